@@ -1,0 +1,26 @@
+// The routes for a gamer's switches, and their costs for waiting and pressing.
+import server/http { Request, Response, SignedIn }
+import server/private_rows { Private }
+import server/verbs { Verbs }
+import ./access
+import ./effort { Costs }
+import ./state { database }
+
+pub fn add_routes(edit router: http.Router<Text>) {
+  router.read("GET /gamers/:gamer/costs", show)
+
+  // allow(mass-assignment): every field of Costs is the gamer's to set.
+  router.write("PUT /gamers/:gamer/costs", set)
+}
+
+fn show(caller: SignedIn<Text>, request: Request, gamer: Str) -> Costs {
+  database.read(request, state => access.viewer_for(caller, gamer).costs(state))
+}
+
+fn set(caller: SignedIn<Text>, request: Request, gamer: Str, costs: Costs) -> Response {
+  database.write(request, caller, (state, tx) => {
+    _ = access.writer_for(tx, gamer)
+    state.costs.put(gamer, Private(gamer, costs))
+    http.json_of(200, costs)
+  })
+}

@@ -1,0 +1,17 @@
+// Helpers for the tests that run the real server on a simulated network, disk and clock.
+import server/scenarios { TestClient, anonymous, as_user }
+import ./main
+
+pub fn with_server(scene: fn()) { scenarios.run(main.main, scene) }
+
+// `home` is the path that this person's own files and menus are under.
+pub data Person { id: Text, home: Text, client: TestClient }
+
+pub fn sign_up(name: Str) -> Person { signed_in("/join", name) }
+pub fn log_in(name: Str) -> Person { signed_in("/login", name) }
+
+fn signed_in(path: Str, name: Str) -> Person {
+  reply = anonymous().post(path, "name={name}&password={name}+password", :form)
+  id = reply.text_at("id")
+  Person { id, home: "/gamers/{id}", client: as_user(name).with_login(reply) }
+}
