@@ -1,0 +1,65 @@
+// Where each file is in a tree of menus.
+//
+// The tree is kept as each file's route through it. A menu exists while a route passes through it,
+// and a position that no route uses is a blank, so removing a file never shifts its neighbors.
+import server/store
+
+pub type FileId = Text
+
+// The position to select in each menu on the way to a file, counting from 0. So [2, 0] is the first
+// choice of the menu that the top menu's third choice opens.
+pub type Route = List<Size> where not it.is_empty()
+
+pub type Layout { pub readonly routes: Map<FileId, Route> = Map() }
+  // Every file can be reached. Selecting a file ends the scan, so no file is on another's route.
+  // allow(slow-guard): it's only read from the store, and a gamer has at most 1,000 files.
+  claim every file, route in @routes {
+    every other, other_route in @routes { other == file or not other_route.starts_with(route) }
+  }
+
+pub Layout is store.Row
+pub Layout is Equal
+
+pub fn Layout.new() -> Layout {
+  claim result.routes.size == 0
+
+  Layout {}
+}
+
+pub fn Layout.has(self, file: Str) -> Bool { @routes.has(file) }
+
+pub fn Layout.route_of(self, file: Str) -> read Route {
+  require @has(file)
+
+  @routes[file]
+}
+
+// Returns false, and changes nothing, if the file is already here or the route isn't free.
+pub fn Layout.add(edit self, file: Str, take route: Route) -> Bool {
+  claim result
+    == (not (old self).has(file) and every _, taken in old @routes {
+      not taken.starts_with(old route) and not (old route).starts_with(taken)
+    })
+
+  claim @routes.get(file) == if result { some(old route) } else { (old @routes).get(file) }
+  claim every other: Text {
+    other == file or @routes.get(other) == (old @routes).get(other)
+  }
+
+  if @has(file) { return false }
+  if @routes.any((_, taken) => taken.starts_with(route) or route.starts_with(taken)) {
+    return false
+  }
+
+  @routes[file] = route
+  true
+}
+
+pub fn Layout.remove(edit self, file: Str) {
+  claim not @has(file)
+  claim every other: Text {
+    other == file or @routes.get(other) == (old @routes).get(other)
+  }
+
+  @routes.swap_remove(file)
+}
