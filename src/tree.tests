@@ -1,0 +1,63 @@
+import ./effort { default_costs }
+
+fn add_new_file(edit layout: Layout, file: Str, costs: Costs) {
+  expect layout.add(file, route_for_new_file(layout, costs))
+}
+
+// What the gamer gets by selecting these positions in turn.
+fn follow(menus: [Menu], route: [Size]) -> Choice {
+  var choice = Choice.submenu(0)
+  for position in route {
+    :submenu(index) = choice else return :blank
+    choice = menus[index].choices.get(position) else :blank
+  }
+
+  choice
+}
+
+expect menus(Layout()) == [Menu { route: [] }]
+
+test "positions that no route uses are blanks" {
+  var layout = Layout()
+  expect layout.add("halo", [2, 1]) and layout.add("forza", [0])
+  expect menus(layout) == [
+    Menu { route: [], choices: [:file("forza"), :blank, :submenu(1)] },
+    Menu { route: [2], choices: [:blank, :file("halo")] },
+  ]
+
+  expect route_for_new_file(layout, default_costs) == [1]
+}
+
+test "a few files share the top menu, and many don't make it long" {
+  var layout = Layout()
+  for number in 0..200 { add_new_file(edit layout, "{number}", default_costs) }
+
+  expect layout.route_of("5") == [5] and layout.route_of("6") == [6, 0]
+
+  // In a single menu, the last file would cost 2,010.
+  expect layout.routes.all((_, route) => default_costs.effort(route) <= 250)
+}
+
+type Number = Int where 0 <= it < 30
+type Edit = add(Number) | add_many | remove(Number)
+
+test "every route leads to its file, whatever is added and removed" (
+  costs: Costs,
+  edits: List<Edit>,
+) {
+  var layout = Layout()
+  for change in edits {
+    match change {
+      :add(number) => if not layout.has("{number}") { add_new_file(edit layout, "{number}", costs) }
+      :add_many => for number in 0..30 {
+        if not layout.has("{number}") { add_new_file(edit layout, "{number}", costs) }
+      }
+      :remove(number) => layout.remove("{number}")
+    }
+
+    all_menus = menus(layout)
+    for file, route in layout.routes { expect follow(all_menus, route) == :file(file) }
+    expect all_menus.sum(menu => menu.choices.count(choice => choice is :file(_)))
+      == layout.routes.size
+  }
+}
