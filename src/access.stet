@@ -5,7 +5,8 @@ import server/http { SignedIn }
 import server/private_rows { Private, Reader }
 import server/saved_state { Tx }
 import ./effort { Costs, default_costs }
-import ./state { State }
+import ./layout { FileId, Layout }
+import ./state { GameFile, State }
 
 // The right to work with one gamer's rows.
 pub check Viewer { reader: Reader }
@@ -33,4 +34,19 @@ fn Viewer.open<T: Copy>(self, stored: Private<T>) -> T {
 
 pub fn Viewer.costs(self, state: State) -> Costs {
   @open(state.costs.get(@gamer()) else return default_costs)
+}
+
+pub fn Viewer.layout(self, state: State) -> Layout {
+  @open(state.layouts.get(@gamer()) else return Layout())
+}
+
+pub fn Viewer.file(self, state: State, id: Str) -> GameFile {
+  @open(error.found(state.files.get((@gamer(), id))))
+}
+
+// Oldest first.
+pub fn Viewer.files(self, state: State) -> Map<FileId, GameFile> {
+  var files = Map<FileId, GameFile>()
+  for row in state.files.all().under(@gamer()) { files[row.key().1] = @open(row.value()) }
+  files
 }

@@ -5,6 +5,7 @@
 import cores
 import settings
 import system
+import server/attachments
 import server/auth
 import server/config
 import server/http
@@ -14,14 +15,16 @@ import server/saved_state
 import ./access
 import ./accounts
 import ./costs
+import ./files
 import ./state { database }
 
 // A gamer's rows can only be read by someone whom access.stet has admitted.
-claim never uses private_rows.read_as except [access.admit]
+claim never uses private_rows.read_as except [access.admit, state.State.rules]
 
 fn add_routes(edit router: http.Router<Text>) {
   accounts.add_routes(edit router)
   costs.add_routes(edit router)
+  files.add_routes(edit router)
   router.health("/healthz", () => true)
 }
 
@@ -42,7 +45,9 @@ pub fn main() {
 
   // Check the settings first, since opening the data may upgrade it, and that can't be undone.
   http_config.validate(host)
-  with saved_state.Store = database.open() {
+  with saved_state.Store = database.open(saved_state.Options {
+    files: attachments.Options { max_bytes_per_owner: 4 << 30 },
+  }) {
     // Up to four cores serve requests. They share what's provided above, and each has its own
     // copy of anything that's created inside this call.
     cores.each(config.core_count(port), _ => {

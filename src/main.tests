@@ -9,6 +9,7 @@ with scenarios
 fn set_up_customer(name: Str) -> Customer {
   (gamer, spare) = (sign_up(name), log_in(name).client)
   _ = gamer.client.put("{gamer.home}/costs", `{"switches":1,"wait":7,"press":9}`)
+  _ = gamer.upload(gamer, "{name}-halo")
   Customer { people: [gamer.client], leavers: [(spare, spare.new_request("POST", "/logout", ""))] }
 }
 

@@ -1,5 +1,5 @@
 // Helpers for the tests that run the real server on a simulated network, disk and clock.
-import server/scenarios { TestClient, anonymous, as_user }
+import server/scenarios { Reply, TestClient, anonymous, as_user }
 import ./main
 
 pub fn with_server(scene: fn()) { scenarios.run(main.main, scene) }
@@ -14,4 +14,13 @@ fn signed_in(path: Str, name: Str) -> Person {
   reply = anonymous().post(path, "name={name}&password={name}+password", :form)
   id = reply.text_at("id")
   Person { id, home: "/gamers/{id}", client: as_user(name).with_login(reply) }
+}
+
+pub fn Person.try_upload(self, gamer: Person, name: Str, kind: Str = "profile") -> Reply {
+  @client.post("{gamer.home}/files?name={name}&kind={kind}", "{name} bytes", :text)
+}
+
+// Returns the id of a new profile, whose contents are its name and " bytes".
+pub fn Person.upload(self, gamer: Person, name: Str) -> Text {
+  @try_upload(gamer, name).text_at("id")
 }

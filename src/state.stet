@@ -1,33 +1,100 @@
 // The stored data, and the rules that it follows. Rows are kept in memory, and each change is
 // synced to a log on disk before its response is sent.
+import json { Json }
+import unicode
+import server/attachments
 import server/private_rows { Private }
 import server/saved_state { Tx }
 import server/store
 import ./effort { Costs }
+import ./layout { FileId, Layout }
+
+pub type FileName = Text
+  where not unicode.trim(it).is_empty() and it.char_count() <= 100, "must have 1 to 100 characters",
+    not it.char_list().any(c => c.is_unsafe_to_print()), "can't have control characters"
+
+pub type Kind = profile | save
+pub Kind is Json
+
+// One upload of a file's contents.
+pub data Version { content: attachments.File, uploaded_by: Text, uploaded_at: Moment }
+
+pub fn Version.of(content: attachments.File, tx: Tx) -> Version {
+  Version { content, uploaded_by: tx.user_id, uploaded_at: tx.now }
+}
+
+pub data GameFile { name: FileName, kind: Kind, current: Version }
+
+// Names are unique, so that a new file can't be mistaken for one that the gamer relies on.
+pub data FileIndexes { name: store.Index<(Text, Text, Text)> }
+
+pub FileIndexes is store.Indexes<(Text, FileId), Private<GameFile>> {
+  fn add_keys(edit self, key: (Text, FileId), stored: Private<GameFile>) {
+    file = stored.read_for_index(@name)
+    @name.add_unique(name_key(key.0, file.kind, file.name))
+  }
+}
+
+fn name_key(gamer: Str, kind: Kind, name: Str) -> (Text, Text, Text) {
+  (gamer, kind.name, unicode.name_key(name))
+}
 
 // Every key begins with the id of the gamer whose row it is. Rows are `Private`, so only
-// access.stet can look inside them.
-pub type State { pub costs: store.Table<Text, Private<Costs>> = store.Table() }
+// access.stet and the rules can look inside them.
+pub type State {
+  pub costs: store.Table<Text, Private<Costs>> = store.Table(),
+  pub files: store.Table<(Text, FileId), Private<GameFile>, store.InMemory, FileIndexes> =
+    store.Table(),
+  pub layouts: store.Table<Text, Private<Layout>> = store.Table(),
+}
 
 pub State is store.Tables
 
 pub const database = saved_state.Database<State>.new()
 
+pub fn State.has_file_named(self, gamer: Str, kind: Kind, name: Str) -> Bool {
+  @files.count_by(it => it.name, name_key(gamer, kind, name)) > 0
+}
+
 // Deletes a removed member's rows. The library calls it as that member.
 pub fn State.remove_member(edit self, edit tx: Tx, _member_id: Str) {
-  State { costs: _ } = self  // A new table won't compile until it's listed here.
+  State { costs: _, files: _, layouts: _ } = self  // A new table won't compile until it's listed.
   @costs.remove(tx.user_id)
+  _ = @files.remove_range(:under(tx.user_id))
+  @layouts.remove(tx.user_id)
 }
 
 pub State is saved_state.Stored {
   keeps_members = true
+  keeps_files = true
 
   // This runs after every change, whichever route made it. If a rule is broken, nothing is saved.
   fn rules(before: State, after: State, edit tx: Tx) {
-    State { costs } = after  // A new table won't compile until it's listed here.
+    State { costs, files, layouts } = after  // A new table won't compile until it's listed here.
 
-    own_costs = costs.all_changes(before.costs, (gamer, _, _) => gamer == tx.user_id)
-    kept_own_costs = tx.keeps_rule("only the gamer sets their costs", own_costs)
-    proved require kept_own_costs
+    own_rows = costs.all_changes(before.costs, (gamer, _, _) => gamer == tx.user_id)
+      and files.all_changes(before.files, ((gamer, _), _, _) => gamer == tx.user_id)
+      and layouts.all_changes(before.layouts, (gamer, _, _) => gamer == tx.user_id)
+    kept_own_rows = tx.keeps_rule("only the gamer changes their rows", own_rows)
+    proved require kept_own_rows
+
+    // This takes two tests, since it can be broken from either table.
+    is_in_menus = files.all_changes(before.files, ((gamer, id), _, file) => {
+      layout_in(layouts.get(gamer)).has(id) == (file is not none)
+    })
+      and layouts.all_changes(before.layouts, (gamer, old_row, new_row) => {
+        (was, now) = (layout_in(old_row), layout_in(new_row))
+        was.routes.all((id, _) => now.has(id) or not files.has((gamer, id)))
+          and now.routes.all((id, _) => was.has(id) or files.has((gamer, id)))
+      })
+
+    kept_is_in_menus = tx.keeps_rule("the menus hold exactly the gamer's files", is_in_menus)
+    proved require kept_is_in_menus
   }
+}
+
+// The rules read every gamer's layout.
+fn layout_in(row: Private<Layout>?) -> Layout {
+  stored = row else return Layout()
+  stored.read(private_rows.read_as(stored.owner)) else panic("its owner can read it")
 }

@@ -2,15 +2,56 @@
 // would notice if a rule were weakened or removed.
 import ./effort { default_costs }
 
-fn is_allowed(user_id: Str, make_edit: fn(edit State)) -> Bool {
-  before = State {}
+fn add_file(edit state: State, id: Str) {
+  current = Version {
+    content: attachments.fake_file("bytes"),
+    uploaded_by: "ann",
+    uploaded_at: Moment.epoch(),
+  }
+
+  state.files.put(("ann", id), Private("ann", GameFile { name: id, kind: :profile, current }))
+}
+
+fn edit_layout(edit state: State, change: fn(edit Layout)) {
+  var layout = layout_in(state.layouts.get("ann"))
+  change(edit layout)
+  state.layouts.put("ann", Private("ann", layout))
+}
+
+fn add_file_at(edit state: State, id: Str, position: Size) {
+  add_file(edit state, id)
+  edit_layout(edit state, layout => { expect layout.add(id, [position]) })
+}
+
+// Returns the rule that `user_id` would break by this edit, or "" if there's none. Ann starts with
+// the files "halo" and "forza".
+fn broken_rule(user_id: Str, make_edit: fn(edit State)) -> Text {
+  var before = State {}
+  add_file_at(edit before, "halo", 0)
+  add_file_at(edit before, "forza", 1)
+
   var after = copy before, tx = saved_state.fake_tx(user_id, Moment.epoch())
   make_edit(edit after)
   saved_state.run_rules(before, after, edit tx)
-  tx.broken_rule is none
+  tx.broken_rule?.text() else ""
 }
 
-test "only the gamer sets their costs" {
-  expect is_allowed("ann", state => state.costs.put("ann", Private("ann", default_costs)))
-  expect not is_allowed("bo", state => state.costs.put("ann", Private("ann", default_costs)))
+test "only the gamer changes their rows" {
+  rule = "only the gamer changes their rows"
+  expect broken_rule("ann", state => state.costs.put("ann", Private("ann", default_costs))) == ""
+  expect broken_rule("bo", state => state.costs.put("ann", Private("ann", default_costs))) == rule
+  expect broken_rule("bo", state => add_file_at(edit state, "doom", 2)) == rule
+}
+
+test "the menus hold exactly the gamer's files" {
+  rule = "the menus hold exactly the gamer's files"
+  expect broken_rule("ann", state => add_file_at(edit state, "doom", 2)) == ""
+  expect broken_rule("ann", state => add_file(edit state, "doom")) == rule
+  expect broken_rule("ann", state => state.files.remove(("ann", "halo"))) == rule
+  expect broken_rule("ann", state => state.layouts.remove("ann")) == rule
+  expect broken_rule("ann", state => edit_layout(edit state, layout => layout.remove("halo")))
+    == rule
+  expect broken_rule("ann", state => edit_layout(edit state, layout => {
+    expect layout.add("doom", [2])
+  })) == rule
 }

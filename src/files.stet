@@ -1,0 +1,125 @@
+// The routes for uploading, listing and fetching controller profiles and saved games.
+import error
+import json { Json }
+import server/attachments
+import server/http { Created, Reply, Request, Response, SignedIn }
+import server/private_rows { Private }
+import server/rules
+import server/verbs { Verbs }
+import ./access { Viewer }
+import ./layout { FileId, Layout, Route }
+import ./state { database, FileName, GameFile, Kind, State, Version }
+import ./tree
+
+pub const max_file_bytes = 256 << 20
+const max_files = 1_000
+
+pub const upload_options: http.Options = http.Options {
+  max_body: max_file_bytes,
+  stream_body: true,
+}
+
+pub fn add_routes(edit router: http.Router<Text>) {
+  router.read("GET /gamers/:gamer/files", list)
+  router.read("GET /gamers/:gamer/files/:id", show)
+  router.stream("GET /gamers/:gamer/files/:id/content", fetch)
+  router.with(upload_options, group => group.write_stream("POST /gamers/:gamer/files", upload))
+}
+
+pub data VersionView { size: Int, sha256: Text, uploaded_by: Text, uploaded_at: Moment }
+pub VersionView is Json
+
+pub fn view_version(version: Version) -> VersionView {
+  VersionView {
+    size: version.content.blob.size,
+    sha256: version.content.sha256,
+    uploaded_by: version.uploaded_by,
+    uploaded_at: version.uploaded_at,
+  }
+}
+
+data FileView is Json { id: FileId, name: Text, kind: Kind, route: Route, current: VersionView }
+
+fn view_file(id: Str, file: GameFile, layout: Layout) -> FileView {
+  FileView {
+    id,
+    name: file.name,
+    kind: file.kind,
+    route: layout.route_of(id),
+    current: view_version(file.current),
+  }
+}
+
+data FileList is Json { files: List<FileView> }
+
+fn list(caller: SignedIn<Text>, request: Request, gamer: Str) -> FileList {
+  database.read(request, state => {
+    viewer = access.viewer_for(caller, gamer)
+    layout = viewer.layout(state)
+    FileList { files: viewer.files(state).map((id, file) => view_file(id, file, layout)) }
+  })
+}
+
+fn show(caller: SignedIn<Text>, request: Request, gamer: Str, id: Str) -> FileView {
+  database.read(request, state => {
+    viewer = access.viewer_for(caller, gamer)
+    view_file(id, viewer.file(state, id), viewer.layout(state))
+  })
+}
+
+fn fetch(caller: SignedIn<Text>, edit out: http.Stream, request: Request, gamer: Str, id: Str) {
+  file = database.read(request, state => access.viewer_for(caller, gamer).file(state, id))
+  send(request, file.name, file.current, edit out)
+}
+
+pub fn send(request: Request, name: Str, version: Version, edit out: http.Stream) {
+  media_type = "application/octet-stream"
+  attachments.send(request, database.upload_folder(), version.content, media_type, name, edit out)
+}
+
+data NewFile is http.Query { name: FileName, kind: Kind }
+
+fn upload(
+  caller: SignedIn<Text>,
+  edit out: http.Stream,
+  request: Request,
+  gamer: Str,
+  new: NewFile,
+) {
+  attachments.receive(
+    request,
+    rules.caller(caller),
+    database.upload_folder(),
+    max_file_bytes,
+    edit out,
+    database,
+    (state, tx) => {
+      check_room_for(state, access.writer_for(tx, gamer), new)
+      gamer
+    },
+    (state, tx, content) => {
+      viewer = access.writer_for(tx, gamer)
+      id = tx.new_id()
+      file = GameFile { name: new.name, kind: new.kind, current: Version.of(content, tx) }
+
+      var layout = viewer.layout(state)
+      if not layout.add(id, tree.route_for_new_file(layout, viewer.costs(state))) {
+        panic("a new file's id and route are free")
+      }
+
+      state.files.insert((gamer, id), Private(gamer, file))
+      state.layouts.put(gamer, Private(gamer, layout))
+      Created(view_file(id, file, layout)).respond()
+    },
+  )
+}
+
+fn check_room_for(state: State, viewer: Viewer, new: NewFile) {
+  if state.has_file_named(viewer.gamer(), new.kind, new.name) {
+    fail error.conflict("There's already a file of that name and kind.", code: "name_taken")
+  }
+
+  if state.files.count_under(viewer.gamer()) >= max_files {
+    fail error.conflict("A gamer can have at most {max_files} files.", code: "too_many_files")
+  }
+}

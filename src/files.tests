@@ -1,0 +1,77 @@
+import tasks
+import server/scenarios { becomes_true, count_files_containing, kill, start }
+import ./scenes { Person, sign_up, with_server }
+
+with scenarios
+
+test "an upload gets a route, and its bytes come back after a crash" {
+  with_server(() => {
+    ann = sign_up("ann")
+    _ = ann.upload(ann, "halo")
+    bytes: List<u8> = [0, 255, 10, 13]
+    reply = ann.client.call_with_bytes("POST", "{ann.home}/files?name=Slot%201&kind=save", bytes)
+    expect reply.status() == 201 and reply.json_at("route") == "[1]"
+    expect reply.text_at("name") == "Slot 1" and reply.int_at("current.size") == 4
+
+    kill()
+    start([])
+    path = "{ann.home}/files/{reply.text_at("id")}"
+    expect ann.client.get(path).body == reply.body
+    expect ann.client.get("{path}/content").bytes() == bytes
+    expect ann.client.get("{ann.home}/files").int_at("files.size") == 2
+    expect ann.client.get("{ann.home}/files/unknown").status() == 404
+  })
+}
+
+test "a name is used once for each kind, and has to be readable" {
+  with_server(() => {
+    ann = sign_up("ann")
+    _ = ann.upload(ann, "halo")
+    expect ann.try_upload(ann, "HALO%20").status() == 409
+    expect ann.try_upload(ann, "halo", "save").status() == 201
+    expect ann.try_upload(ann, "forza", "movie").status() == 400
+    for name in ["", "%20", "a%0Ab", "a".repeat(101)] {
+      expect ann.try_upload(ann, name).status() == 400
+    }
+  })
+}
+
+test "of two uploads with one name at the same time, one is saved" {
+  with_server(() => {
+    ann = sign_up("ann")
+    statuses =
+      simulate(only: [], () => tasks.map_index(2, _ => ann.try_upload(ann, "halo").status()))
+    expect statuses.sorted() == [201, 409]
+  })
+}
+
+test "whatever fails, an acknowledged upload is kept, and a retry doesn't save it twice" {
+  set_time_limit(5m)
+  with_server(() => {
+    ann = sign_up("ann")
+    senders = ["a", "b"].map(key => Person {
+      ..ann,
+      client: ann.client.with_header("idempotency-key", key),
+    })
+
+    replies = simulate(() => tasks.map_index(2, i => senders[i].try_upload(ann, "game{i}")))
+
+    for i, reply in replies {
+      id = senders[i].upload(ann, "game{i}")
+      if reply.end is :status(201) { expect reply.text_at("id") == id }
+      expect ann.client.get("{ann.home}/files/{id}/content").body == "game{i} bytes"
+    }
+
+    expect ann.client.get("{ann.home}/files").int_at("files.size") == 2
+  })
+}
+
+test "deleting an account deletes its uploads" {
+  with_server(() => {
+    ann = sign_up("ann")
+    _ = ann.upload(ann, "halo")
+    expect count_files_containing("halo bytes") == 1
+    expect ann.client.delete("/me").status() == 204
+    expect becomes_true(5m, () => count_files_containing("halo bytes") == 0)
+  })
+}
