@@ -16,6 +16,7 @@ import ./access
 import ./accounts
 import ./costs
 import ./files
+import ./menus
 import ./state { database }
 
 // A gamer's rows can only be read by someone whom access.stet has admitted.
@@ -25,6 +26,7 @@ fn add_routes(edit router: http.Router<Text>) {
   accounts.add_routes(edit router)
   costs.add_routes(edit router)
   files.add_routes(edit router)
+  menus.add_routes(edit router)
   router.health("/healthz", () => true)
 }
 

@@ -1,4 +1,5 @@
 // Helpers for the tests that run the real server on a simulated network, disk and clock.
+import json
 import server/scenarios { Reply, TestClient, anonymous, as_user }
 import ./main
 
@@ -23,4 +24,36 @@ pub fn Person.try_upload(self, gamer: Person, name: Str, kind: Str = "profile") 
 // Returns the id of a new profile, whose contents are its name and " bytes".
 pub fn Person.upload(self, gamer: Person, name: Str) -> Text {
   @try_upload(gamer, name).text_at("id")
+}
+
+// Tries every choice of this person's menus as a client would, and returns the positions that led
+// to each file.
+pub fn Person.scan_menus(self) -> Map<Text, List<Int>> {
+  var found = Map<Text, List<Int>>()
+  scan(json.parse(@client.get("{@home}/menus").body).at("menus"), 0, [], edit found)
+  found
+}
+
+// Returns how many files it found.
+fn scan(
+  menus: json.Node,
+  index: Int,
+  selected: [Int],
+  edit found: Map<Text, List<Int>>,
+) -> ignorable Int {
+  found_before = found.size
+  var route = copy selected
+  route.push(0)
+  for choice in menus.item(index).at("choices").items() {
+    match choice.at("type").text() {
+      "file" => expect found.put(choice.at("id").text(), route) is none
+      "menu" =>
+        expect scan(menus, choice.at("opens").int(), route, edit found) == choice.at("files").int()
+      else => expect choice.at("type").text() == "blank"
+    }
+
+    route[selected.size] += 1
+  }
+
+  found.size - found_before
 }
