@@ -1,12 +1,15 @@
 // The routes for uploading, listing and fetching controller profiles and saved games.
 import error
+import format
 import json { Json }
 import server/attachments
 import server/http { Created, Reply, Request, Response, SignedIn }
 import server/private_rows { Private }
 import server/rules
+import server/saved_state { Tx }
 import server/verbs { Verbs }
 import ./access { Viewer }
+import ./effort { Step }
 import ./layout { FileId, Layout, Route }
 import ./state { database, FileName, GameFile, Kind, State, Version }
 import ./tree
@@ -24,6 +27,9 @@ pub fn add_routes(edit router: http.Router<Text>) {
   router.read("GET /gamers/:gamer/files/:id", show)
   router.stream("GET /gamers/:gamer/files/:id/content", fetch)
   router.with(upload_options, group => group.write_stream("POST /gamers/:gamer/files", upload))
+  router.write("DELETE /gamers/:gamer/files/:id", delete)
+  router.write("PUT /gamers/:gamer/files/:id/pin", pin)
+  router.write("DELETE /gamers/:gamer/files/:id/pin", unpin)
 }
 
 pub data VersionView { size: Int, sha256: Text, uploaded_by: Text, uploaded_at: Moment }
@@ -38,7 +44,14 @@ pub fn view_version(version: Version) -> VersionView {
   }
 }
 
-data FileView is Json { id: FileId, name: Text, kind: Kind, route: Route, current: VersionView }
+data FileView is Json {
+  id: FileId,
+  name: Text,
+  kind: Kind,
+  route: Route,
+  pinned: Bool,
+  current: VersionView,
+}
 
 fn view_file(id: Str, file: GameFile, layout: Layout) -> FileView {
   FileView {
@@ -46,6 +59,7 @@ fn view_file(id: Str, file: GameFile, layout: Layout) -> FileView {
     name: file.name,
     kind: file.kind,
     route: layout.route_of(id),
+    pinned: layout.pinned.has(id),
     current: view_version(file.current),
   }
 }
@@ -60,10 +74,14 @@ fn list(caller: SignedIn<Text>, request: Request, gamer: Str) -> FileList {
   })
 }
 
-fn show(caller: SignedIn<Text>, request: Request, gamer: Str, id: Str) -> FileView {
+data FileDetails is Json { file: format.Flat<FileView>, presses: List<Step> }
+
+fn show(caller: SignedIn<Text>, request: Request, gamer: Str, id: Str) -> FileDetails {
   database.read(request, state => {
     viewer = access.viewer_for(caller, gamer)
-    view_file(id, viewer.file(state, id), viewer.layout(state))
+    file = view_file(id, viewer.file(state, id), viewer.layout(state))
+    presses = viewer.costs(state).steps(file.route)
+    FileDetails { file: format.Flat(file), presses }
   })
 }
 
@@ -122,4 +140,33 @@ fn check_room_for(state: State, viewer: Viewer, new: NewFile) {
   if state.files.count_under(viewer.gamer()) >= max_files {
     fail error.conflict("A gamer can have at most {max_files} files.", code: "too_many_files")
   }
+}
+
+fn delete(caller: SignedIn<Text>, request: Request, gamer: Str, id: Str) -> Response {
+  database.write(request, caller, (state, tx) => {
+    var layout = access.writer_for(tx, gamer).layout(state)
+    if not layout.has(id) { fail error.not_found() }
+    if not layout.remove(id) { fail error.conflict("Unpin the file first.", code: "pinned") }
+
+    state.files.remove((gamer, id))
+    state.layouts.put(gamer, Private(gamer, layout))
+    http.empty(204)
+  })
+}
+
+fn pin(caller: SignedIn<Text>, request: Request, gamer: Str, id: Str) -> Response {
+  database.write(request, caller, (state, tx) => set_pinned(edit state, tx, gamer, id, true))
+}
+
+fn unpin(caller: SignedIn<Text>, request: Request, gamer: Str, id: Str) -> Response {
+  database.write(request, caller, (state, tx) => set_pinned(edit state, tx, gamer, id, false))
+}
+
+fn set_pinned(edit state: State, tx: Tx, gamer: Str, id: Str, is_pinned: Bool) -> Response {
+  var layout = access.writer_for(tx, gamer).layout(state)
+  if not layout.has(id) { fail error.not_found() }
+
+  layout.set_pinned(id, is_pinned)
+  state.layouts.put(gamer, Private(gamer, layout))
+  http.empty(204)
 }

@@ -16,7 +16,8 @@ test "an upload gets a route, and its bytes come back after a crash" {
     kill()
     start([])
     path = "{ann.home}/files/{reply.text_at("id")}"
-    expect ann.client.get(path).body == reply.body
+    expect ann.client.get(path).json_at("current") == reply.json_at("current")
+    expect ann.client.get(path).json_at("presses") == `["wait","select"]`
     expect ann.client.get("{path}/content").bytes() == bytes
     expect ann.client.get("{ann.home}/files").int_at("files.size") == 2
     expect ann.client.get("{ann.home}/files/unknown").status() == 404
@@ -73,5 +74,33 @@ test "deleting an account deletes its uploads" {
     expect count_files_containing("halo bytes") == 1
     expect ann.client.delete("/me").status() == 204
     expect becomes_true(5m, () => count_files_containing("halo bytes") == 0)
+  })
+}
+
+test "a deleted file leaves a blank, which the next upload fills" {
+  with_server(() => {
+    ann = sign_up("ann")
+    (halo, forza) = (ann.upload(ann, "halo"), ann.upload(ann, "forza"))
+
+    expect ann.client.delete("{ann.home}/files/{halo}").status() == 204
+    expect ann.client.delete("{ann.home}/files/{halo}").status() == 404
+    expect ann.client.get("{ann.home}/menus").text_at("menus.0.choices.0.type") == "blank"
+    expect ann.scan_menus()[forza] == [1]
+    expect ann.try_upload(ann, "halo").json_at("route") == "[0]"
+  })
+}
+
+test "a pinned file has to be unpinned before it's deleted" {
+  with_server(() => {
+    ann = sign_up("ann")
+    path = "{ann.home}/files/{ann.upload(ann, "halo")}"
+
+    expect ann.client.put("{path}/pin", "").status() == 204
+    expect ann.client.get(path).json_at("pinned") == "true"
+    expect ann.client.delete(path).status() == 409
+
+    expect ann.client.delete("{path}/pin").status() == 204
+    expect ann.client.delete(path).status() == 204
+    expect ann.client.put("{path}/pin", "").status() == 404
   })
 }

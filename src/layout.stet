@@ -10,7 +10,12 @@ pub type FileId = Text
 // choice of the menu that the top menu's third choice opens.
 pub type Route = List<Size> where not it.is_empty()
 
-pub type Layout { pub readonly routes: Map<FileId, Route> = Map() }
+pub type Layout {
+  pub readonly routes: Map<FileId, Route> = Map(),
+  pub readonly pinned: Set<FileId> = Set(),
+}
+  claim every file in @pinned { @routes.has(file) }
+
   // Every file can be reached. Selecting a file ends the scan, so no file is on another's route.
   // allow(slow-guard): it's only read from the store, and a gamer has at most 1,000 files.
   claim every file, route in @routes {
@@ -21,7 +26,7 @@ pub Layout is store.Row
 pub Layout is Equal
 
 pub fn Layout.new() -> Layout {
-  claim result.routes.size == 0
+  claim result.routes.size == 0 and result.pinned.size == 0
 
   Layout {}
 }
@@ -46,6 +51,9 @@ pub fn Layout.add(edit self, file: Str, take route: Route) -> Bool {
     other == file or @routes.get(other) == (old @routes).get(other)
   }
 
+  claim every pin in old @pinned { @routes.get(pin) == (old @routes).get(pin) }
+  claim identical(@pinned, old @pinned)
+
   if @has(file) { return false }
   if @routes.any((_, taken) => taken.starts_with(route) or route.starts_with(taken)) {
     return false
@@ -55,11 +63,31 @@ pub fn Layout.add(edit self, file: Str, take route: Route) -> Bool {
   true
 }
 
-pub fn Layout.remove(edit self, file: Str) {
-  claim not @has(file)
+// Returns false, and changes nothing, if the file is pinned.
+pub fn Layout.remove(edit self, file: Str) -> Bool {
+  claim result == not (old @pinned).has(file)
+  claim if result { not @has(file) } else { identical(self, old self) }
   claim every other: Text {
     other == file or @routes.get(other) == (old @routes).get(other)
   }
 
+  claim every other, _ in old @routes { other == file or @routes.has(other) }
+  claim every other, _ in @routes { (old @routes).has(other) }
+  claim identical(@pinned, old @pinned)
+
+  if @pinned.has(file) { return false }
   @routes.swap_remove(file)
+  true
+}
+
+pub fn Layout.set_pinned(edit self, file: Str, is_pinned: Bool) {
+  require @has(file)
+  claim @pinned.has(file) == is_pinned
+  claim every other: Text {
+    other == file or @pinned.has(other) == (old @pinned).has(other)
+  }
+
+  claim identical(@routes, old @routes)
+
+  if is_pinned { @pinned.add(file) } else { @pinned.swap_remove(file) }
 }

@@ -13,7 +13,17 @@ test "removing a file frees its route, and moves nothing" {
   var layout = Layout()
   expect layout.add("halo", [0]) and layout.add("forza", [1])
 
-  layout.remove("halo")
+  expect layout.remove("halo")
   expect layout.route_of("forza") == [1]
   expect layout.add("new", [0, 0])
+}
+
+test "a pinned file can't be removed until it's unpinned" {
+  var layout = Layout()
+  expect layout.add("halo", [0])
+
+  layout.set_pinned("halo", true)
+  expect not layout.remove("halo")
+  layout.set_pinned("halo", false)
+  expect layout.remove("halo")
 }

@@ -10,7 +10,7 @@ import ./tree { Choice, Menu }
 
 pub fn add_routes(edit router: http.Router<Text>) { router.read("GET /gamers/:gamer/menus", show) }
 
-data FileChoice { id: FileId, label: Text, kind: Kind, effort: Int }
+data FileChoice { id: FileId, label: Text, kind: Kind, pinned: Bool, effort: Int }
 
 // `opens` is an index into the list of menus, and `files` counts all the files behind it.
 data MenuChoice { opens: Size, label: Text, files: Int }
@@ -46,6 +46,7 @@ pub fn view(layout: Layout, files: Map<FileId, GameFile>, costs: Costs) -> List<
         id,
         label: files[id].name,
         kind: files[id].kind,
+        pinned: layout.pinned.has(id),
         effort: costs.effort(layout.route_of(id)),
       })
       :submenu(index) => ChoiceView.menu(MenuChoice {

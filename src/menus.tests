@@ -19,7 +19,9 @@ test "a file shows its effort, and a submenu is named after what it holds" {
 
     reply = ann.client.get("{ann.home}/menus")
     expect reply.json_at("menus.0.choices.1")
-      == `{"type":"file","id":"` + ids[1] + `","label":"game1","kind":"profile","effort":11}`
+      == `{"type":"file","id":"`
+        + ids[1]
+        + `","label":"game1","kind":"profile","pinned":false,"effort":11}`
     expect reply.json_at("menus.0.choices.6")
       == `{"type":"menu","opens":1,"label":"game6","files":1}`
     expect reply.json_at("menus.1.route") == "[6]"

@@ -90,6 +90,15 @@ pub State is saved_state.Stored {
 
     kept_is_in_menus = tx.keeps_rule("the menus hold exactly the gamer's files", is_in_menus)
     proved require kept_is_in_menus
+
+    // A layout is only removed along with its gamer's account.
+    pins_hold = layouts.all_changes(before.layouts, (_, old_row, new_row) => {
+      (was, now) = (layout_in(old_row), layout_in(new_row))
+      new_row is none or was.pinned.all(id => now.routes.get(id) == was.routes.get(id))
+    })
+
+    kept_pins_hold = tx.keeps_rule("a pinned file keeps its route", pins_hold)
+    proved require kept_pins_hold
   }
 }
 

@@ -24,11 +24,12 @@ fn add_file_at(edit state: State, id: Str, position: Size) {
 }
 
 // Returns the rule that `user_id` would break by this edit, or "" if there's none. Ann starts with
-// the files "halo" and "forza".
+// the files "halo" and "forza", and has pinned "forza".
 fn broken_rule(user_id: Str, make_edit: fn(edit State)) -> Text {
   var before = State {}
   add_file_at(edit before, "halo", 0)
   add_file_at(edit before, "forza", 1)
+  edit_layout(edit before, layout => layout.set_pinned("forza", true))
 
   var after = copy before, tx = saved_state.fake_tx(user_id, Moment.epoch())
   make_edit(edit after)
@@ -49,9 +50,24 @@ test "the menus hold exactly the gamer's files" {
   expect broken_rule("ann", state => add_file(edit state, "doom")) == rule
   expect broken_rule("ann", state => state.files.remove(("ann", "halo"))) == rule
   expect broken_rule("ann", state => state.layouts.remove("ann")) == rule
-  expect broken_rule("ann", state => edit_layout(edit state, layout => layout.remove("halo")))
-    == rule
+  expect broken_rule("ann", state => edit_layout(edit state, layout => {
+    expect layout.remove("halo")
+  })) == rule
+
   expect broken_rule("ann", state => edit_layout(edit state, layout => {
     expect layout.add("doom", [2])
   })) == rule
+}
+
+fn move_file(edit state: State, id: Str, position: Size) {
+  edit_layout(edit state, layout => {
+    layout.set_pinned(id, false)
+    expect layout.remove(id) and layout.add(id, [position])
+  })
+}
+
+test "a pinned file keeps its route" {
+  expect broken_rule("ann", state => move_file(edit state, "forza", 1)) == ""
+  expect broken_rule("ann", state => move_file(edit state, "forza", 2))
+    == "a pinned file keeps its route"
 }

@@ -52,7 +52,7 @@ test "every route leads to its file, whatever is added and removed" (
       :add_many => for number in 0..30 {
         if not layout.has("{number}") { add_new_file(edit layout, "{number}", costs) }
       }
-      :remove(number) => layout.remove("{number}")
+      :remove(number) => expect layout.remove("{number}")
     }
 
     all_menus = menus(layout)
