@@ -11,18 +11,44 @@ import ./state { GameFile, State }
 // The right to work with one gamer's rows.
 pub check Viewer { reader: Reader }
 
+// Who may make a request. `gamer_or` lets in the one helper that it names.
+pub type Allowed = gamer_only | gamer_or(Text) | helpers_too
+
 // For a read.
-pub fn viewer_for(caller: SignedIn<Text>, gamer: Str) -> Viewer { admit(caller.id, gamer) }
-
-// For a change. A handler can't set who a change is for, and the rules see the same person.
-pub fn writer_for(tx: Tx, gamer: Str) -> Viewer { admit(tx.user_id, gamer) }
-
-// A stranger gets 404, as if the gamer didn't exist.
-fn admit(user: Str, gamer: Str) -> Viewer {
-  claim succeeds == (user == gamer)
+pub fn viewer_for(state: State, caller: SignedIn<Text>, gamer: Str, allowed: Allowed) -> Viewer {
+  claim if succeeds { caller.id == gamer or state.helpers.has((gamer, caller.id)) }
   claim if succeeds { result.reader.owner == gamer }
 
-  if user != gamer { fail error.not_found() }
+  admit(state, caller.id, gamer, allowed)
+}
+
+// For a change. A handler can't set who a change is for, and the rules see the same person.
+pub fn writer_for(state: State, tx: Tx, gamer: Str, allowed: Allowed) -> Viewer {
+  claim if succeeds {
+    tx.user_id == gamer or state.helpers.has((gamer, tx.user_id))
+  }
+
+  claim if succeeds { result.reader.owner == gamer }
+
+  admit(state, tx.user_id, gamer, allowed)
+}
+
+// A stranger gets 404, as if the gamer didn't exist.
+fn admit(state: State, user: Str, gamer: Str, allowed: Allowed) -> Viewer {
+  if user != gamer {
+    if not state.helpers.has((gamer, user)) { fail error.not_found() }
+
+    is_allowed = match allowed {
+      :gamer_only => false
+      :gamer_or(helper) => helper == user
+      :helpers_too => true
+    }
+
+    if not is_allowed {
+      fail error.forbidden("Only the gamer can do that.", code: "gamer_only")
+    }
+  }
+
   Viewer { reader: private_rows.read_as(gamer) }
 }
 
@@ -49,4 +75,8 @@ pub fn Viewer.files(self, state: State) -> Map<FileId, GameFile> {
   var files = Map<FileId, GameFile>()
   for row in state.files.all().under(@gamer()) { files[row.key().1] = @open(row.value()) }
   files
+}
+
+pub fn Viewer.helpers(self, state: State) -> List<Text> {
+  state.helpers.all().under(@gamer()).keys().map(((_, helper)) => helper)
 }

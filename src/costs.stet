@@ -14,12 +14,15 @@ pub fn add_routes(edit router: http.Router<Text>) {
 }
 
 fn show(caller: SignedIn<Text>, request: Request, gamer: Str) -> Costs {
-  database.read(request, state => access.viewer_for(caller, gamer).costs(state))
+  database.read(
+    request,
+    state => access.viewer_for(state, caller, gamer, :helpers_too).costs(state),
+  )
 }
 
 fn set(caller: SignedIn<Text>, request: Request, gamer: Str, costs: Costs) -> Response {
   database.write(request, caller, (state, tx) => {
-    _ = access.writer_for(tx, gamer)
+    _ = access.writer_for(state, tx, gamer, :gamer_only)
     state.costs.put(gamer, Private(gamer, costs))
     http.json_of(200, costs)
   })

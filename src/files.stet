@@ -68,7 +68,7 @@ data FileList is Json { files: List<FileView> }
 
 fn list(caller: SignedIn<Text>, request: Request, gamer: Str) -> FileList {
   database.read(request, state => {
-    viewer = access.viewer_for(caller, gamer)
+    viewer = access.viewer_for(state, caller, gamer, :helpers_too)
     layout = viewer.layout(state)
     FileList { files: viewer.files(state).map((id, file) => view_file(id, file, layout)) }
   })
@@ -78,7 +78,7 @@ data FileDetails is Json { file: format.Flat<FileView>, presses: List<Step> }
 
 fn show(caller: SignedIn<Text>, request: Request, gamer: Str, id: Str) -> FileDetails {
   database.read(request, state => {
-    viewer = access.viewer_for(caller, gamer)
+    viewer = access.viewer_for(state, caller, gamer, :helpers_too)
     file = view_file(id, viewer.file(state, id), viewer.layout(state))
     presses = viewer.costs(state).steps(file.route)
     FileDetails { file: format.Flat(file), presses }
@@ -86,7 +86,10 @@ fn show(caller: SignedIn<Text>, request: Request, gamer: Str, id: Str) -> FileDe
 }
 
 fn fetch(caller: SignedIn<Text>, edit out: http.Stream, request: Request, gamer: Str, id: Str) {
-  file = database.read(request, state => access.viewer_for(caller, gamer).file(state, id))
+  file = database.read(
+    request,
+    state => access.viewer_for(state, caller, gamer, :helpers_too).file(state, id),
+  )
   send(request, file.name, file.current, edit out)
 }
 
@@ -112,11 +115,11 @@ fn upload(
     edit out,
     database,
     (state, tx) => {
-      check_room_for(state, access.writer_for(tx, gamer), new)
+      check_room_for(state, access.writer_for(state, tx, gamer, :helpers_too), new)
       gamer
     },
     (state, tx, content) => {
-      viewer = access.writer_for(tx, gamer)
+      viewer = access.writer_for(state, tx, gamer, :helpers_too)
       id = tx.new_id()
       file = GameFile { name: new.name, kind: new.kind, current: Version.of(content, tx) }
 
@@ -144,7 +147,7 @@ fn check_room_for(state: State, viewer: Viewer, new: NewFile) {
 
 fn delete(caller: SignedIn<Text>, request: Request, gamer: Str, id: Str) -> Response {
   database.write(request, caller, (state, tx) => {
-    var layout = access.writer_for(tx, gamer).layout(state)
+    var layout = access.writer_for(state, tx, gamer, :gamer_only).layout(state)
     if not layout.has(id) { fail error.not_found() }
     if not layout.remove(id) { fail error.conflict("Unpin the file first.", code: "pinned") }
 
@@ -163,7 +166,7 @@ fn unpin(caller: SignedIn<Text>, request: Request, gamer: Str, id: Str) -> Respo
 }
 
 fn set_pinned(edit state: State, tx: Tx, gamer: Str, id: Str, is_pinned: Bool) -> Response {
-  var layout = access.writer_for(tx, gamer).layout(state)
+  var layout = access.writer_for(state, tx, gamer, :gamer_only).layout(state)
   if not layout.has(id) { fail error.not_found() }
 
   layout.set_pinned(id, is_pinned)

@@ -39,6 +39,11 @@ pub fn Layout.route_of(self, file: Str) -> read Route {
   @routes[file]
 }
 
+// Whether every file of `earlier` is where it was, and the same ones are pinned.
+pub fn Layout.only_adds_to(self, earlier: Layout) -> Bool {
+  earlier.routes.all((file, route) => @routes.get(file) == route) and @pinned == earlier.pinned
+}
+
 // Returns false, and changes nothing, if the file is already here or the route isn't free.
 pub fn Layout.add(edit self, file: Str, take route: Route) -> Bool {
   claim result
@@ -53,6 +58,7 @@ pub fn Layout.add(edit self, file: Str, take route: Route) -> Bool {
 
   claim every pin in old @pinned { @routes.get(pin) == (old @routes).get(pin) }
   claim identical(@pinned, old @pinned)
+  claim @only_adds_to(old self)
 
   if @has(file) { return false }
   if @routes.any((_, taken) => taken.starts_with(route) or route.starts_with(taken)) {

@@ -16,22 +16,34 @@ import ./access
 import ./accounts
 import ./costs
 import ./files
+import ./helpers
 import ./menus
 import ./state { database }
 
-// A gamer's rows can only be read by someone whom access.stet has admitted.
-claim never uses private_rows.read_as except [access.admit, state.State.rules]
+// A gamer's rows can only be read by the gamer and their helpers, as the claims in access.stet say.
+claim never uses private_rows.read_as except [
+  access.viewer_for,
+  access.writer_for,
+  state.State.rules,
+]
 
 fn add_routes(edit router: http.Router<Text>) {
   accounts.add_routes(edit router)
   costs.add_routes(edit router)
   files.add_routes(edit router)
+  helpers.add_routes(edit router)
   menus.add_routes(edit router)
   router.health("/healthz", () => true)
 }
 
 fn sign_in(request: http.SignInRequest) -> auth.SignIn<Text> {
   members.identify_caller(request, database.members())
+}
+
+// Helpers are invited by name, and an unconfirmed email address would only look trustworthy.
+const store_options: saved_state.Options = saved_state.Options {
+  members: members.Options { names: :words },
+  files: attachments.Options { max_bytes_per_owner: 4 << 30 },
 }
 
 // HOSTS lists the names that the server answers to, and DATA is the folder for its data.
@@ -47,9 +59,7 @@ pub fn main() {
 
   // Check the settings first, since opening the data may upgrade it, and that can't be undone.
   http_config.validate(host)
-  with saved_state.Store = database.open(saved_state.Options {
-    files: attachments.Options { max_bytes_per_owner: 4 << 30 },
-  }) {
+  with saved_state.Store = database.open(store_options) {
     // Up to four cores serve requests. They share what's provided above, and each has its own
     // copy of anything that's created inside this call.
     cores.each(config.core_count(port), _ => {

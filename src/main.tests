@@ -6,16 +6,35 @@ import ./scenes { log_in, sign_up, with_server }
 
 with scenarios
 
+// A customer is a gamer and their helpers.
 fn set_up_customer(name: Str) -> Customer {
   (gamer, spare) = (sign_up(name), log_in(name).client)
+  (helper, dismissed) = (sign_up("{name}-helper"), sign_up("{name}-dismissed"))
+  gamer.invite("{name}-helper")
+  gamer.invite("{name}-dismissed")
   _ = gamer.client.put("{gamer.home}/costs", `{"switches":1,"wait":7,"press":9}`)
   _ = gamer.upload(gamer, "{name}-halo")
-  Customer { people: [gamer.client], leavers: [(spare, spare.new_request("POST", "/logout", ""))] }
+  _ = dismissed.upload(gamer, "{name}-forza")
+
+  Customer {
+    people: [gamer.client, helper.client],
+    leavers: [
+      (spare, spare.new_request("POST", "/logout", "")),
+      (
+        dismissed.client,
+        gamer.client.new_request("DELETE", "{gamer.home}/helpers/{dismissed.id}", ""),
+      ),
+    ],
+  }
 }
 
 test "each route keeps gamers apart" {
   set_time_limit(5m)
-  access_test.run(with_server, set_up_customer)
+
+  // A gamer may invite any member by name, including another gamer's helper.
+  access_test.run(with_server, set_up_customer, [
+    :shared_input("POST /gamers/:gamer/helpers", "name"),
+  ])
 }
 
 // This fails if a generated request breaks a rule in state.stet, causes a panic or gets a 500.

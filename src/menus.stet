@@ -26,7 +26,7 @@ data Menus is Json { switches: Int, menus: List<MenuView> }
 
 fn show(caller: SignedIn<Text>, request: Request, gamer: Str) -> Menus {
   database.read(request, state => {
-    viewer = access.viewer_for(caller, gamer)
+    viewer = access.viewer_for(state, caller, gamer, :helpers_too)
     costs = viewer.costs(state)
     Menus {
       switches: costs.switches,

@@ -26,6 +26,10 @@ pub fn Person.upload(self, gamer: Person, name: Str) -> Text {
   @try_upload(gamer, name).text_at("id")
 }
 
+pub fn Person.invite(self, name: Str) {
+  expect @client.post("{@home}/helpers", json.object().put("name", name).finish()).status() == 201
+}
+
 // Tries every choice of this person's menus as a client would, and returns the positions that led
 // to each file.
 pub fn Person.scan_menus(self) -> Map<Text, List<Int>> {

@@ -39,6 +39,12 @@ fn name_key(gamer: Str, kind: Kind, name: Str) -> (Text, Text, Text) {
   (gamer, kind.name, unicode.name_key(name))
 }
 
+pub data HelperIndexes { helper: store.Index<Text> }
+
+pub HelperIndexes is store.Indexes<(Text, Text), Moment> {
+  fn add_keys(edit self, key: (Text, Text), _invited_at: Moment) { @helper.add(key.1) }
+}
+
 // Every key begins with the id of the gamer whose row it is. Rows are `Private`, so only
 // access.stet and the rules can look inside them.
 pub type State {
@@ -46,6 +52,9 @@ pub type State {
   pub files: store.Table<(Text, FileId), Private<GameFile>, store.InMemory, FileIndexes> =
     store.Table(),
   pub layouts: store.Table<Text, Private<Layout>> = store.Table(),
+
+  // When each helper was invited, by gamer and helper.
+  pub helpers: store.Table<(Text, Text), Moment, store.InMemory, HelperIndexes> = store.Table(),
 }
 
 pub State is store.Tables
@@ -56,12 +65,19 @@ pub fn State.has_file_named(self, gamer: Str, kind: Kind, name: Str) -> Bool {
   @files.count_by(it => it.name, name_key(gamer, kind, name)) > 0
 }
 
+pub fn State.gamers_helped_by(self, helper: Str) -> List<Text> {
+  @helpers.all_with_key(it => it.helper, helper).keys().map(((gamer, _)) => gamer)
+}
+
 // Deletes a removed member's rows. The library calls it as that member.
 pub fn State.remove_member(edit self, edit tx: Tx, _member_id: Str) {
-  State { costs: _, files: _, layouts: _ } = self  // A new table won't compile until it's listed.
+  // A new table won't compile until it's listed here.
+  State { costs: _, files: _, layouts: _, helpers: _ } = self
   @costs.remove(tx.user_id)
   _ = @files.remove_range(:under(tx.user_id))
   @layouts.remove(tx.user_id)
+  _ = @helpers.remove_range(:under(tx.user_id))
+  for gamer in @gamers_helped_by(tx.user_id) { @helpers.remove((gamer, tx.user_id)) }
 }
 
 pub State is saved_state.Stored {
@@ -70,13 +86,34 @@ pub State is saved_state.Stored {
 
   // This runs after every change, whichever route made it. If a rule is broken, nothing is saved.
   fn rules(before: State, after: State, edit tx: Tx) {
-    State { costs, files, layouts } = after  // A new table won't compile until it's listed here.
+    // A new table won't compile until it's listed here.
+    State { costs, files, layouts, helpers } = after
+    user = tx.user_id
 
-    own_rows = costs.all_changes(before.costs, (gamer, _, _) => gamer == tx.user_id)
-      and files.all_changes(before.files, ((gamer, _), _, _) => gamer == tx.user_id)
-      and layouts.all_changes(before.layouts, (gamer, _, _) => gamer == tx.user_id)
-    kept_own_rows = tx.keeps_rule("only the gamer changes their rows", own_rows)
-    proved require kept_own_rows
+    own_settings = costs.all_changes(before.costs, (gamer, _, _) => gamer == user)
+      and helpers.all_changes(before.helpers, ((gamer, helper), _, row) => {
+        gamer == user or (helper == user and row is none)
+      })
+
+    kept_own_settings = tx.keeps_rule("only the gamer sets their costs and helpers", own_settings)
+    proved require kept_own_settings
+
+    files_only_added = files.all_changes(before.files, ((gamer, _), old_row, _) => {
+      gamer == user or (before.helpers.has((gamer, user)) and old_row is none)
+    })
+
+    kept_files_only_added =
+      tx.keeps_rule("a helper can only add files, and a stranger can't", files_only_added)
+    proved require kept_files_only_added
+
+    choices_only_added = layouts.all_changes(before.layouts, (gamer, old_row, new_row) => {
+      (was, now) = (layout_in(old_row), layout_in(new_row))
+      gamer == user or (before.helpers.has((gamer, user)) and now.only_adds_to(was))
+    })
+
+    kept_choices_only_added =
+      tx.keeps_rule("a helper can't move, remove, pin or unpin a choice", choices_only_added)
+    proved require kept_choices_only_added
 
     // This takes two tests, since it can be broken from either table.
     is_in_menus = files.all_changes(before.files, ((gamer, id), _, file) => {

@@ -2,9 +2,9 @@
 // would notice if a rule were weakened or removed.
 import ./effort { default_costs }
 
-fn add_file(edit state: State, id: Str) {
+fn add_file(edit state: State, id: Str, contents: Str = "bytes") {
   current = Version {
-    content: attachments.fake_file("bytes"),
+    content: attachments.fake_file(contents),
     uploaded_by: "ann",
     uploaded_at: Moment.epoch(),
   }
@@ -24,12 +24,14 @@ fn add_file_at(edit state: State, id: Str, position: Size) {
 }
 
 // Returns the rule that `user_id` would break by this edit, or "" if there's none. Ann starts with
-// the files "halo" and "forza", and has pinned "forza".
+// the files "halo" and "forza", and has pinned "forza". Bo is her helper, and Cy is a stranger.
 fn broken_rule(user_id: Str, make_edit: fn(edit State)) -> Text {
   var before = State {}
   add_file_at(edit before, "halo", 0)
   add_file_at(edit before, "forza", 1)
   edit_layout(edit before, layout => layout.set_pinned("forza", true))
+
+  before.helpers.put(("ann", "bo"), Moment.epoch())
 
   var after = copy before, tx = saved_state.fake_tx(user_id, Moment.epoch())
   make_edit(edit after)
@@ -37,11 +39,33 @@ fn broken_rule(user_id: Str, make_edit: fn(edit State)) -> Text {
   tx.broken_rule?.text() else ""
 }
 
-test "only the gamer changes their rows" {
-  rule = "only the gamer changes their rows"
+test "only the gamer sets their costs and helpers" {
+  rule = "only the gamer sets their costs and helpers"
   expect broken_rule("ann", state => state.costs.put("ann", Private("ann", default_costs))) == ""
   expect broken_rule("bo", state => state.costs.put("ann", Private("ann", default_costs))) == rule
-  expect broken_rule("bo", state => add_file_at(edit state, "doom", 2)) == rule
+  expect broken_rule("cy", state => state.helpers.put(("ann", "cy"), Moment.epoch())) == rule
+  expect broken_rule("cy", state => state.helpers.remove(("ann", "bo"))) == rule
+  expect broken_rule("bo", state => state.helpers.remove(("ann", "bo"))) == ""
+}
+
+test "a helper can only add files, and a stranger can't" {
+  rule = "a helper can only add files, and a stranger can't"
+  expect broken_rule("bo", state => add_file_at(edit state, "doom", 2)) == ""
+  expect broken_rule("cy", state => add_file_at(edit state, "doom", 2)) == rule
+  expect broken_rule("bo", state => add_file(edit state, "halo", "other bytes")) == rule
+  expect broken_rule("bo", state => state.files.remove(("ann", "halo"))) == rule
+}
+
+test "a helper can't move, remove, pin or unpin a choice" {
+  rule = "a helper can't move, remove, pin or unpin a choice"
+  expect broken_rule("bo", state => move_file(edit state, "halo", 2)) == rule
+  expect broken_rule("bo", state => state.layouts.remove("ann")) == rule
+  for (id, is_pinned) in [("halo", true), ("forza", false)] {
+    expect broken_rule(
+      "bo",
+      state => edit_layout(edit state, layout => layout.set_pinned(id, is_pinned)),
+    ) == rule
+  }
 }
 
 test "the menus hold exactly the gamer's files" {

@@ -1,0 +1,97 @@
+import tasks
+import server/scenarios { becomes_true, stored_rows, wait }
+import ./scenes { sign_up, with_server }
+
+with scenarios
+
+test "a helper can see and add files from their invitation until they're dismissed" {
+  with_server(() => {
+    (ann, bo) = (sign_up("ann"), sign_up("bo"))
+    halo = ann.upload(ann, "halo")
+    expect bo.try_upload(ann, "forza").status() == 404
+
+    ann.invite("BO")
+    expect bo.client.get("/me").text_at("helping.0.id") == ann.id
+    expect ann.client.get("{ann.home}/helpers").text_at("helpers.0.name") == "bo"
+    expect bo.try_upload(ann, "forza").text_at("current.uploaded_by") == bo.id
+    expect bo.client.get("{ann.home}/files/{halo}/content").body == "halo bytes"
+    expect ann.client.get("{bo.home}/files").status() == 404
+
+    expect ann.client.delete("{ann.home}/helpers/{bo.id}").status() == 204
+    expect bo.client.get("{ann.home}/files/{halo}/content").status() == 404
+    expect bo.try_upload(ann, "doom").status() == 404
+    expect ann.scan_menus().size == 2
+  })
+}
+
+test "a helper can't do what's the gamer's to decide, but can leave" {
+  with_server(() => {
+    (ann, bo, cy) = (sign_up("ann"), sign_up("bo"), sign_up("cy"))
+    path = "{ann.home}/files/{ann.upload(ann, "halo")}"
+    ann.invite("bo")
+    ann.invite("cy")
+
+    expect bo.client.delete(path).status() == 403
+    expect bo.client.put("{path}/pin", "").status() == 403
+    expect bo.client.delete("{path}/pin").status() == 403
+    expect bo.client.put("{ann.home}/costs", `{"switches":1,"wait":1,"press":1}`).status() == 403
+    expect bo.client.post("{ann.home}/helpers", `{"name":"cy"}`).status() == 403
+    expect bo.client.delete("{ann.home}/helpers/{cy.id}").status() == 403
+    expect bo.client.delete("{ann.home}/helpers/{bo.id}").status() == 204
+  })
+}
+
+test "an invitation needs someone else's name, and can be repeated" {
+  with_server(() => {
+    (ann, _) = (sign_up("ann"), sign_up("bo"))
+    statuses = ["nobody", "ann", "bo", "bo"].map(name => {
+      ann.client.post("{ann.home}/helpers", "\{\"name\":\"{name}\"}").status()
+    })
+
+    expect statuses == [404, 400, 201, 200]
+  })
+}
+
+test "an upload that's under way when its helper is dismissed isn't saved" {
+  with_server(() => {
+    (ann, bo) = (sign_up("ann"), sign_up("bo"))
+    ann.invite("bo")
+    slow = bo.client.with_slow_body(10s)
+    (upload, _) = tasks.all(
+      () => slow.post("{ann.home}/files?name=halo&kind=save", "a".repeat(100), :text),
+      () => {
+        wait(2s)
+        expect ann.client.delete("{ann.home}/helpers/{bo.id}").status() == 204
+      },
+    )
+
+    expect upload.status() == 404 and ann.scan_menus().is_empty()
+  })
+}
+
+test "helpers who upload at the same time get different routes, and move nothing" {
+  with_server(() => {
+    (ann, bo, cy) = (sign_up("ann"), sign_up("bo"), sign_up("cy"))
+    halo = ann.upload(ann, "halo")
+    ann.invite("bo")
+    ann.invite("cy")
+
+    ids = simulate(only: [], () => tasks.map_index(3, i => [ann, bo, cy][i].upload(ann, "game{i}")))
+    routes = ann.scan_menus()
+    expect routes[halo] == [0]
+    expect ids.map(id => routes[id][0]).sorted() == [1, 2, 3]
+  })
+}
+
+test "deleting an account ends its invitations both ways, and keeps what it gave others" {
+  with_server(() => {
+    (ann, bo) = (sign_up("ann"), sign_up("bo"))
+    ann.invite("bo")
+    bo.invite("ann")
+    halo = bo.upload(ann, "halo")
+
+    expect bo.client.delete("/me").status() == 204
+    expect becomes_true(1m, () => stored_rows("helpers").is_empty())
+    expect ann.client.get("{ann.home}/files/{halo}/content").body == "halo bytes"
+  })
+}
