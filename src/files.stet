@@ -1,4 +1,4 @@
-// The routes for uploading, listing and fetching controller profiles and saved games.
+// The routes for a gamer's controller profiles and saved games.
 import error
 import format
 import json { Json }
@@ -26,7 +26,12 @@ pub fn add_routes(edit router: http.Router<Text>) {
   router.read("GET /gamers/:gamer/files", list)
   router.read("GET /gamers/:gamer/files/:id", show)
   router.stream("GET /gamers/:gamer/files/:id/content", fetch)
-  router.with(upload_options, group => group.write_stream("POST /gamers/:gamer/files", upload))
+  router.with(upload_options, group => {
+    group.write_stream("POST /gamers/:gamer/files", upload)
+    group.write_stream("PUT /gamers/:gamer/files/:id/content", overwrite)
+  })
+
+  router.write("POST /gamers/:gamer/files/:id/restore", restore)
   router.write("DELETE /gamers/:gamer/files/:id", delete)
   router.write("PUT /gamers/:gamer/files/:id/pin", pin)
   router.write("DELETE /gamers/:gamer/files/:id/pin", unpin)
@@ -51,6 +56,7 @@ data FileView is Json {
   route: Route,
   pinned: Bool,
   current: VersionView,
+  previous: VersionView?,
 }
 
 fn view_file(id: Str, file: GameFile, layout: Layout) -> FileView {
@@ -61,6 +67,7 @@ fn view_file(id: Str, file: GameFile, layout: Layout) -> FileView {
     route: layout.route_of(id),
     pinned: layout.pinned.has(id),
     current: view_version(file.current),
+    previous: file.previous.map(version => view_version(version)),
   }
 }
 
@@ -143,6 +150,45 @@ fn check_room_for(state: State, viewer: Viewer, new: NewFile) {
   if state.files.count_under(viewer.gamer()) >= max_files {
     fail error.conflict("A gamer can have at most {max_files} files.", code: "too_many_files")
   }
+}
+
+fn overwrite(caller: SignedIn<Text>, edit out: http.Stream, request: Request, gamer: Str, id: Str) {
+  attachments.receive(
+    request,
+    rules.caller(caller),
+    database.upload_folder(),
+    max_file_bytes,
+    edit out,
+    database,
+    (state, tx) => {
+      _ = access.writer_for(state, tx, gamer, :gamer_only).file(state, id)
+      gamer
+    },
+    (state, tx, content) => replace_version(edit state, tx, gamer, id, Version.of(content, tx)),
+  )
+}
+
+fn restore(caller: SignedIn<Text>, request: Request, gamer: Str, id: Str) -> Response {
+  database.write(request, caller, (state, tx) => {
+    file = access.writer_for(state, tx, gamer, :gamer_only).file(state, id)
+    previous = file.previous
+      else fail error.conflict("The file has never been replaced.", code: "no_previous")
+    replace_version(edit state, tx, gamer, id, previous)
+  })
+}
+
+pub fn replace_version(
+  edit state: State,
+  tx: Tx,
+  gamer: Str,
+  id: Str,
+  version: Version,
+) -> Response {
+  viewer = access.writer_for(state, tx, gamer, :gamer_only)
+  var file = viewer.file(state, id)
+  file.replace_with(version)
+  state.files.put((gamer, id), Private(gamer, file))
+  http.json_of(200, view_file(id, file, viewer.layout(state)))
 }
 
 fn delete(caller: SignedIn<Text>, request: Request, gamer: Str, id: Str) -> Response {

@@ -104,3 +104,20 @@ test "a pinned file has to be unpinned before it's deleted" {
     expect ann.client.put("{path}/pin", "").status() == 404
   })
 }
+
+test "only the gamer can replace a file, and they can go back to its last version" {
+  with_server(() => {
+    (ann, bo) = (sign_up("ann"), sign_up("bo"))
+    ann.invite("bo")
+    path = "{ann.home}/files/{bo.upload(ann, "halo")}"
+    expect ann.client.post("{path}/restore", "").status() == 409
+    expect bo.client.put("{path}/content", "new bytes", :text).status() == 403
+
+    expect ann.client.put("{path}/content", "new bytes", :text).json_at("route") == "[0]"
+    expect bo.client.post("{path}/restore", "").status() == 403
+    expect ann.client.get("{path}/content").body == "new bytes"
+
+    expect ann.client.post("{path}/restore", "").int_at("previous.size") == 9
+    expect ann.client.get("{path}/content").body == "halo bytes"
+  })
+}

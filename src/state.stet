@@ -23,7 +23,15 @@ pub fn Version.of(content: attachments.File, tx: Tx) -> Version {
   Version { content, uploaded_by: tx.user_id, uploaded_at: tx.now }
 }
 
-pub data GameFile { name: FileName, kind: Kind, current: Version }
+pub data GameFile { name: FileName, kind: Kind, current: Version, previous: Version? = none }
+
+// The last version is kept, because a profile that doesn't work can lock its gamer out of a game.
+pub fn GameFile.replace_with(edit self, version: Version) {
+  claim @current == version and @previous == old @current
+
+  @previous = @current
+  @current = version
+}
 
 // Names are unique, so that a new file can't be mistaken for one that the gamer relies on.
 pub data FileIndexes { name: store.Index<(Text, Text, Text)> }
