@@ -6,7 +6,7 @@ import server/private_rows { Private, Reader }
 import server/saved_state { Tx }
 import ./effort { Costs, default_costs }
 import ./layout { FileId, Layout }
-import ./state { GameFile, State }
+import ./state { GameFile, Offer, State }
 
 // The right to work with one gamer's rows.
 pub check Viewer { reader: Reader }
@@ -75,6 +75,17 @@ pub fn Viewer.files(self, state: State) -> Map<FileId, GameFile> {
   var files = Map<FileId, GameFile>()
   for row in state.files.all().under(@gamer()) { files[row.key().1] = @open(row.value()) }
   files
+}
+
+pub fn Viewer.offer(self, state: State, id: Str) -> Offer {
+  @open(error.found(state.offers.get((@gamer(), id))))
+}
+
+// Oldest first.
+pub fn Viewer.offers(self, state: State) -> Map<Text, Offer> {
+  var offers = Map<Text, Offer>()
+  for row in state.offers.all().under(@gamer()) { offers[row.key().1] = @open(row.value()) }
+  offers
 }
 
 pub fn Viewer.helpers(self, state: State) -> List<Text> {

@@ -197,7 +197,7 @@ fn delete(caller: SignedIn<Text>, request: Request, gamer: Str, id: Str) -> Resp
     if not layout.has(id) { fail error.not_found() }
     if not layout.remove(id) { fail error.conflict("Unpin the file first.", code: "pinned") }
 
-    state.files.remove((gamer, id))
+    state.remove_file(gamer, id)
     state.layouts.put(gamer, Private(gamer, layout))
     http.empty(204)
   })

@@ -74,7 +74,7 @@ fn dismiss(caller: SignedIn<Text>, request: Request, gamer: Str, id: Str) -> Res
     _ = access.writer_for(state, tx, gamer, :gamer_or(id))
     if not state.helpers.has((gamer, id)) { fail error.not_found() }
 
-    state.helpers.remove((gamer, id))
+    state.remove_helper(gamer, id)
     tx.withhold_stored_responses(id)
     tx.allow_when_full()
     http.empty(204)

@@ -18,6 +18,7 @@ import ./costs
 import ./files
 import ./helpers
 import ./menus
+import ./offers
 import ./state { database }
 
 // A gamer's rows can only be read by the gamer and their helpers, as the claims in access.stet say.
@@ -33,6 +34,7 @@ fn add_routes(edit router: http.Router<Text>) {
   files.add_routes(edit router)
   helpers.add_routes(edit router)
   menus.add_routes(edit router)
+  offers.add_routes(edit router)
   router.health("/healthz", () => true)
 }
 

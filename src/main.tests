@@ -15,7 +15,8 @@ fn set_up_customer(name: Str) -> Customer {
   _ = gamer.client.put("{gamer.home}/costs", `{"switches":1,"wait":7,"press":9}`)
   halo = "{gamer.home}/files/{gamer.upload(gamer, "{name}-halo")}"
   _ = gamer.client.put("{halo}/content", "{name} replacement", :text)
-  _ = dismissed.upload(gamer, "{name}-forza")
+  forza = dismissed.upload(gamer, "{name}-forza")
+  for author in [helper, dismissed] { _ = author.offer(gamer, forza, "{name} offer") }
 
   Customer {
     people: [gamer.client, helper.client],

@@ -26,6 +26,12 @@ pub fn Person.upload(self, gamer: Person, name: Str) -> Text {
   @try_upload(gamer, name).text_at("id")
 }
 
+// Returns the new offer's path.
+pub fn Person.offer(self, gamer: Person, file: Str, contents: Str) -> Text {
+  reply = @client.post("{gamer.home}/files/{file}/offers", contents, :text)
+  "{gamer.home}/offers/{reply.text_at("id")}"
+}
+
 pub fn Person.invite(self, name: Str) {
   expect @client.post("{@home}/helpers", json.object().put("name", name).finish()).status() == 201
 }

@@ -47,6 +47,20 @@ fn name_key(gamer: Str, kind: Kind, name: Str) -> (Text, Text, Text) {
   (gamer, kind.name, unicode.name_key(name))
 }
 
+// A version that waits for the gamer to accept it.
+pub data Offer { file: FileId, version: Version }
+
+// Both keys begin with the gamer's id.
+pub data OfferIndexes { file: store.Index<(Text, FileId)>, author: store.Index<(Text, Text)> }
+
+pub OfferIndexes is store.Indexes<(Text, Text), Private<Offer>> {
+  fn add_keys(edit self, key: (Text, Text), stored: Private<Offer>) {
+    offer = stored.read_for_index(@file)
+    @file.add((key.0, offer.file))
+    @author.add((key.0, offer.version.uploaded_by))
+  }
+}
+
 pub data HelperIndexes { helper: store.Index<Text> }
 
 pub HelperIndexes is store.Indexes<(Text, Text), Moment> {
@@ -60,6 +74,8 @@ pub type State {
   pub files: store.Table<(Text, FileId), Private<GameFile>, store.InMemory, FileIndexes> =
     store.Table(),
   pub layouts: store.Table<Text, Private<Layout>> = store.Table(),
+  pub offers: store.Table<(Text, Text), Private<Offer>, store.InMemory, OfferIndexes> =
+    store.Table(),
 
   // When each helper was invited, by gamer and helper.
   pub helpers: store.Table<(Text, Text), Moment, store.InMemory, HelperIndexes> = store.Table(),
@@ -77,15 +93,31 @@ pub fn State.gamers_helped_by(self, helper: Str) -> List<Text> {
   @helpers.all_with_key(it => it.helper, helper).keys().map(((gamer, _)) => gamer)
 }
 
+// A helper's offers go with them.
+pub fn State.remove_helper(edit self, gamer: Str, helper: Str) {
+  @helpers.remove((gamer, helper))
+  for (_, id) in @offers.all_with_key(it => it.author, (gamer, helper)).keys() {
+    @offers.remove((gamer, id))
+  }
+}
+
+pub fn State.remove_file(edit self, gamer: Str, file: Str) {
+  @files.remove((gamer, file))
+  for (_, id) in @offers.all_with_key(it => it.file, (gamer, file)).keys() {
+    @offers.remove((gamer, id))
+  }
+}
+
 // Deletes a removed member's rows. The library calls it as that member.
 pub fn State.remove_member(edit self, edit tx: Tx, _member_id: Str) {
   // A new table won't compile until it's listed here.
-  State { costs: _, files: _, layouts: _, helpers: _ } = self
+  State { costs: _, files: _, layouts: _, offers: _, helpers: _ } = self
   @costs.remove(tx.user_id)
   _ = @files.remove_range(:under(tx.user_id))
   @layouts.remove(tx.user_id)
+  _ = @offers.remove_range(:under(tx.user_id))
   _ = @helpers.remove_range(:under(tx.user_id))
-  for gamer in @gamers_helped_by(tx.user_id) { @helpers.remove((gamer, tx.user_id)) }
+  for gamer in @gamers_helped_by(tx.user_id) { @remove_helper(gamer, tx.user_id) }
 }
 
 pub State is saved_state.Stored {
@@ -95,7 +127,7 @@ pub State is saved_state.Stored {
   // This runs after every change, whichever route made it. If a rule is broken, nothing is saved.
   fn rules(before: State, after: State, edit tx: Tx) {
     // A new table won't compile until it's listed here.
-    State { costs, files, layouts, helpers } = after
+    State { costs, files, layouts, offers, helpers } = after
     user = tx.user_id
 
     own_settings = costs.all_changes(before.costs, (gamer, _, _) => gamer == user)
@@ -122,6 +154,14 @@ pub State is saved_state.Stored {
     kept_choices_only_added =
       tx.keeps_rule("a helper can't move, remove, pin or unpin a choice", choices_only_added)
     proved require kept_choices_only_added
+
+    offers_are_fixed = offers.all_changes(before.offers, ((gamer, _), old_row, new_row) => {
+      new_row is none or (old_row is none and (gamer == user or before.helpers.has((gamer, user))))
+    })
+
+    kept_offers_are_fixed =
+      tx.keeps_rule("a stranger can't make an offer, and nobody can edit one", offers_are_fixed)
+    proved require kept_offers_are_fixed
 
     // This takes two tests, since it can be broken from either table.
     is_in_menus = files.all_changes(before.files, ((gamer, id), _, file) => {

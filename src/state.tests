@@ -2,14 +2,21 @@
 // would notice if a rule were weakened or removed.
 import ./effort { default_costs }
 
-fn add_file(edit state: State, id: Str, contents: Str = "bytes") {
-  current = Version {
+fn version(contents: Str) -> Version {
+  Version {
     content: attachments.fake_file(contents),
-    uploaded_by: "ann",
+    uploaded_by: "bo",
     uploaded_at: Moment.epoch(),
   }
+}
 
-  state.files.put(("ann", id), Private("ann", GameFile { name: id, kind: :profile, current }))
+fn add_file(edit state: State, id: Str, contents: Str = "bytes") {
+  file = GameFile { name: id, kind: :profile, current: version(contents) }
+  state.files.put(("ann", id), Private("ann", file))
+}
+
+fn put_offer(edit state: State, id: Str, contents: Str) {
+  state.offers.put(("ann", id), Private("ann", Offer { file: "halo", version: version(contents) }))
 }
 
 fn edit_layout(edit state: State, change: fn(edit Layout)) {
@@ -31,6 +38,7 @@ fn broken_rule(user_id: Str, make_edit: fn(edit State)) -> Text {
   add_file_at(edit before, "forza", 1)
   edit_layout(edit before, layout => layout.set_pinned("forza", true))
 
+  put_offer(edit before, "first", "bytes")
   before.helpers.put(("ann", "bo"), Moment.epoch())
 
   var after = copy before, tx = saved_state.fake_tx(user_id, Moment.epoch())
@@ -66,6 +74,13 @@ test "a helper can't move, remove, pin or unpin a choice" {
       state => edit_layout(edit state, layout => layout.set_pinned(id, is_pinned)),
     ) == rule
   }
+}
+
+test "a stranger can't make an offer, and nobody can edit one" {
+  rule = "a stranger can't make an offer, and nobody can edit one"
+  expect broken_rule("bo", state => put_offer(edit state, "second", "bytes")) == ""
+  expect broken_rule("cy", state => put_offer(edit state, "second", "bytes")) == rule
+  expect broken_rule("bo", state => put_offer(edit state, "first", "other bytes")) == rule
 }
 
 test "the menus hold exactly the gamer's files" {

@@ -1,0 +1,99 @@
+// The routes for replacements that helpers offer, which change nothing until the gamer accepts.
+//
+// An offer can't be edited, so what the gamer accepts is exactly what they looked at.
+import error
+import json { Json }
+import server/attachments
+import server/http { Created, Reply, Request, Response, SignedIn }
+import server/private_rows { Private }
+import server/rules
+import server/verbs { Verbs }
+import ./access { Viewer }
+import ./files { VersionView }
+import ./layout { FileId }
+import ./state { database, Offer, State, Version }
+
+const max_offers = 1_000
+
+pub fn add_routes(edit router: http.Router<Text>) {
+  router.with(files.upload_options, group => {
+    group.write_stream("POST /gamers/:gamer/files/:id/offers", create)
+  })
+
+  router.read("GET /gamers/:gamer/offers", list)
+  router.stream("GET /gamers/:gamer/offers/:id/content", fetch)
+  router.write("POST /gamers/:gamer/offers/:id/accept", accept)
+  router.write("DELETE /gamers/:gamer/offers/:id", drop)
+}
+
+data OfferView is Json { id: Text, file: FileId, name: Text, version: VersionView }
+
+fn view_offer(state: State, viewer: Viewer, id: Str, offer: Offer) -> OfferView {
+  name = viewer.file(state, offer.file).name
+  OfferView { id, file: offer.file, name, version: files.view_version(offer.version) }
+}
+
+fn create(caller: SignedIn<Text>, edit out: http.Stream, request: Request, gamer: Str, id: Str) {
+  attachments.receive(
+    request,
+    rules.caller(caller),
+    database.upload_folder(),
+    files.max_file_bytes,
+    edit out,
+    database,
+    (state, tx) => {
+      _ = access.writer_for(state, tx, gamer, :helpers_too).file(state, id)
+      if state.offers.count_under(gamer) >= max_offers {
+        fail error.conflict("At most {max_offers} offers can wait.", code: "too_many_offers")
+      }
+
+      gamer
+    },
+    (state, tx, content) => {
+      viewer = access.writer_for(state, tx, gamer, :helpers_too)
+      offer_id = tx.new_id()
+      offer = Offer { file: id, version: Version.of(content, tx) }
+      state.offers.insert((gamer, offer_id), Private(gamer, offer))
+      Created(view_offer(state, viewer, offer_id, offer)).respond()
+    },
+  )
+}
+
+data OfferList is Json { offers: List<OfferView> }
+
+fn list(caller: SignedIn<Text>, request: Request, gamer: Str) -> OfferList {
+  database.read(request, state => {
+    viewer = access.viewer_for(state, caller, gamer, :helpers_too)
+    OfferList {
+      offers: viewer.offers(state).map((id, offer) => view_offer(state, viewer, id, offer)),
+    }
+  })
+}
+
+fn fetch(caller: SignedIn<Text>, edit out: http.Stream, request: Request, gamer: Str, id: Str) {
+  (name, version) = database.read(request, state => {
+    viewer = access.viewer_for(state, caller, gamer, :helpers_too)
+    offer = viewer.offer(state, id)
+    (viewer.file(state, offer.file).name, offer.version)
+  })
+
+  files.send(request, name, version, edit out)
+}
+
+fn accept(caller: SignedIn<Text>, request: Request, gamer: Str, id: Str) -> Response {
+  database.write(request, caller, (state, tx) => {
+    offer = access.writer_for(state, tx, gamer, :gamer_only).offer(state, id)
+    state.offers.remove((gamer, id))
+    files.replace_version(edit state, tx, gamer, offer.file, offer.version)
+  })
+}
+
+// The gamer declines an offer, or its author withdraws it.
+fn drop(caller: SignedIn<Text>, request: Request, gamer: Str, id: Str) -> Response {
+  database.write(request, caller, (state, tx) => {
+    offer = access.writer_for(state, tx, gamer, :helpers_too).offer(state, id)
+    _ = access.writer_for(state, tx, gamer, :gamer_or(offer.version.uploaded_by))
+    state.offers.remove((gamer, id))
+    http.empty(204)
+  })
+}

@@ -1,0 +1,81 @@
+import tasks
+import server/scenarios { becomes_true }
+import ./scenes { Person, sign_up, with_server }
+
+with scenarios
+
+// Ann has the profile "halo", whose id is `file`, and Bo and Cy are her helpers.
+data Team { ann: Person, bo: Person, cy: Person, file: Text }
+
+fn with_team(scene: fn(Team)) {
+  with_server(() => {
+    (ann, bo, cy) = (sign_up("ann"), sign_up("bo"), sign_up("cy"))
+    ann.invite("bo")
+    ann.invite("cy")
+    scene(Team { ann, bo, cy, file: ann.upload(ann, "halo") })
+  })
+}
+
+fn Team.contents(self) -> Text { @ann.client.get("{@ann.home}/files/{@file}/content").body }
+fn Team.offer_count(self) -> Int { @ann.client.get("{@ann.home}/offers").int_at("offers.size") }
+
+test "an offer replaces a profile only once the gamer accepts it" {
+  with_team(team => {
+    Team { ann, bo, cy, file } = team
+    offer = bo.offer(ann, file, "bo's bytes")
+    _ = cy.offer(ann, file, "cy's bytes")
+    expect ann.client.get("{offer}/content").body == "bo's bytes"
+    expect bo.client.post("{offer}/accept", "").status() == 403
+    expect team.contents() == "halo bytes"
+
+    accepted = ann.client.post("{offer}/accept", "")
+    expect accepted.text_at("current.uploaded_by") == bo.id and accepted.json_at("route") == "[0]"
+    expect team.contents() == "bo's bytes" and team.offer_count() == 1
+    expect ann.client.post("{offer}/accept", "").status() == 404
+
+    expect ann.client.post("{ann.home}/files/{file}/restore", "").status() == 200
+    expect team.contents() == "halo bytes"
+  })
+}
+
+test "an offer can be dropped by the gamer or its author, and not by another helper" {
+  with_team(team => {
+    Team { ann, bo, cy, file } = team
+    (first, second) = (bo.offer(ann, file, "a"), bo.offer(ann, file, "b"))
+    expect cy.client.delete(first).status() == 403
+    expect bo.client.delete(first).status() == 204 and ann.client.delete(second).status() == 204
+    expect team.contents() == "halo bytes" and team.offer_count() == 0
+  })
+}
+
+test "offers go when their helper is dismissed or leaves, or their file is deleted" {
+  with_team(team => {
+    Team { ann, bo, cy, file } = team
+    for person in [ann, bo, cy] { _ = person.offer(ann, file, "a") }
+
+    expect ann.client.delete("{ann.home}/helpers/{bo.id}").status() == 204
+    expect team.offer_count() == 2
+    expect cy.client.delete("/me").status() == 204
+    expect becomes_true(1m, () => team.offer_count() == 1)
+    expect ann.client.delete("{ann.home}/files/{file}").status() == 204
+    expect team.offer_count() == 0
+    expect ann.client.post("{ann.home}/files/{file}/offers", "a", :text).status() == 404
+  })
+}
+
+test "if an offer is accepted as it's withdrawn, just one of those happens" {
+  with_team(team => {
+    Team { ann, bo, file, .. } = team
+    offer = bo.offer(ann, file, "bo's bytes")
+    statuses = simulate(
+      only: [],
+      () => tasks.all(
+        () => ann.client.post("{offer}/accept", "").status(),
+        () => bo.client.delete(offer).status(),
+      ),
+    )
+
+    expect (statuses == (200, 404) and team.contents() == "bo's bytes")
+      or (statuses == (404, 204) and team.contents() == "halo bytes")
+  })
+}
