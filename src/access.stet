@@ -6,7 +6,7 @@ import server/private_rows { Private, Reader }
 import server/saved_state { Tx }
 import ./effort { Costs, default_costs }
 import ./layout { FileId, Layout }
-import ./state { GameFile, Offer, State }
+import ./state { Download, GameFile, Offer, State }
 
 // The right to work with one gamer's rows.
 pub check Viewer { reader: Reader }
@@ -86,6 +86,11 @@ pub fn Viewer.offers(self, state: State) -> Map<Text, Offer> {
   var offers = Map<Text, Offer>()
   for row in state.offers.all().under(@gamer()) { offers[row.key().1] = @open(row.value()) }
   offers
+}
+
+// Oldest first.
+pub fn Viewer.downloads(self, state: State) -> List<Download> {
+  state.downloads.all().under(@gamer()).values().map(stored => @open(stored))
 }
 
 pub fn Viewer.helpers(self, state: State) -> List<Text> {

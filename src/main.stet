@@ -17,6 +17,7 @@ import ./accounts
 import ./costs
 import ./files
 import ./helpers
+import ./history
 import ./menus
 import ./offers
 import ./state { database }
@@ -33,6 +34,7 @@ fn add_routes(edit router: http.Router<Text>) {
   costs.add_routes(edit router)
   files.add_routes(edit router)
   helpers.add_routes(edit router)
+  history.add_routes(edit router)
   menus.add_routes(edit router)
   offers.add_routes(edit router)
   router.health("/healthz", () => true)

@@ -17,6 +17,7 @@ fn set_up_customer(name: Str) -> Customer {
   _ = gamer.client.put("{halo}/content", "{name} replacement", :text)
   forza = dismissed.upload(gamer, "{name}-forza")
   for author in [helper, dismissed] { _ = author.offer(gamer, forza, "{name} offer") }
+  gamer.download(forza)
 
   Customer {
     people: [gamer.client, helper.client],

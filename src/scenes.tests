@@ -26,6 +26,12 @@ pub fn Person.upload(self, gamer: Person, name: Str) -> Text {
   @try_upload(gamer, name).text_at("id")
 }
 
+pub fn Person.download(self, file: Str, times: Int = 1) {
+  for _ in 0..times {
+    expect @client.post("{@home}/files/{file}/download", "").status() == 200
+  }
+}
+
 // Returns the new offer's path.
 pub fn Person.offer(self, gamer: Person, file: Str, contents: Str) -> Text {
   reply = @client.post("{gamer.home}/files/{file}/offers", contents, :text)

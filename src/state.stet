@@ -61,6 +61,15 @@ pub OfferIndexes is store.Indexes<(Text, Text), Private<Offer>> {
   }
 }
 
+pub data Download { file: FileId, at: Moment }
+pub data DownloadIndexes { file: store.Index<(Text, FileId)> }
+
+pub DownloadIndexes is store.Indexes<(Text, Text), Private<Download>> {
+  fn add_keys(edit self, key: (Text, Text), stored: Private<Download>) {
+    @file.add((key.0, stored.read_for_index(@file).file))
+  }
+}
+
 pub data HelperIndexes { helper: store.Index<Text> }
 
 pub HelperIndexes is store.Indexes<(Text, Text), Moment> {
@@ -75,6 +84,8 @@ pub type State {
     store.Table(),
   pub layouts: store.Table<Text, Private<Layout>> = store.Table(),
   pub offers: store.Table<(Text, Text), Private<Offer>, store.InMemory, OfferIndexes> =
+    store.Table(),
+  pub downloads: store.Table<(Text, Text), Private<Download>, store.InMemory, DownloadIndexes> =
     store.Table(),
 
   // When each helper was invited, by gamer and helper.
@@ -106,16 +117,21 @@ pub fn State.remove_file(edit self, gamer: Str, file: Str) {
   for (_, id) in @offers.all_with_key(it => it.file, (gamer, file)).keys() {
     @offers.remove((gamer, id))
   }
+
+  for (_, id) in @downloads.all_with_key(it => it.file, (gamer, file)).keys() {
+    @downloads.remove((gamer, id))
+  }
 }
 
 // Deletes a removed member's rows. The library calls it as that member.
 pub fn State.remove_member(edit self, edit tx: Tx, _member_id: Str) {
   // A new table won't compile until it's listed here.
-  State { costs: _, files: _, layouts: _, offers: _, helpers: _ } = self
+  State { costs: _, files: _, layouts: _, offers: _, downloads: _, helpers: _ } = self
   @costs.remove(tx.user_id)
   _ = @files.remove_range(:under(tx.user_id))
   @layouts.remove(tx.user_id)
   _ = @offers.remove_range(:under(tx.user_id))
+  _ = @downloads.remove_range(:under(tx.user_id))
   _ = @helpers.remove_range(:under(tx.user_id))
   for gamer in @gamers_helped_by(tx.user_id) { @remove_helper(gamer, tx.user_id) }
 }
@@ -127,7 +143,7 @@ pub State is saved_state.Stored {
   // This runs after every change, whichever route made it. If a rule is broken, nothing is saved.
   fn rules(before: State, after: State, edit tx: Tx) {
     // A new table won't compile until it's listed here.
-    State { costs, files, layouts, offers, helpers } = after
+    State { costs, files, layouts, offers, downloads, helpers } = after
     user = tx.user_id
 
     own_settings = costs.all_changes(before.costs, (gamer, _, _) => gamer == user)
@@ -137,6 +153,10 @@ pub State is saved_state.Stored {
 
     kept_own_settings = tx.keeps_rule("only the gamer sets their costs and helpers", own_settings)
     proved require kept_own_settings
+
+    own_history = downloads.all_changes(before.downloads, ((gamer, _), _, _) => gamer == user)
+    kept_own_history = tx.keeps_rule("only the gamer changes their history", own_history)
+    proved require kept_own_history
 
     files_only_added = files.all_changes(before.files, ((gamer, _), old_row, _) => {
       gamer == user or (before.helpers.has((gamer, user)) and old_row is none)

@@ -56,6 +56,13 @@ test "only the gamer sets their costs and helpers" {
   expect broken_rule("bo", state => state.helpers.remove(("ann", "bo"))) == ""
 }
 
+test "only the gamer changes their history" {
+  download = Private("ann", Download { file: "halo", at: Moment.epoch() })
+  expect broken_rule("ann", state => state.downloads.put(("ann", "1"), download)) == ""
+  expect broken_rule("bo", state => state.downloads.put(("ann", "1"), download))
+    == "only the gamer changes their history"
+}
+
 test "a helper can only add files, and a stranger can't" {
   rule = "a helper can only add files, and a stranger can't"
   expect broken_rule("bo", state => add_file_at(edit state, "doom", 2)) == ""
