@@ -97,3 +97,16 @@ pub fn Layout.set_pinned(edit self, file: Str, is_pinned: Bool) {
 
   if is_pinned { @pinned.add(file) } else { @pinned.swap_remove(file) }
 }
+
+// Whether `other` has the same files, and has the ones that are pinned here on the same routes.
+pub fn Layout.can_become(self, other: Layout) -> Bool {
+  @routes.all((file, _) => other.has(file))
+    and other.routes.all((file, _) => @has(file))
+    and @pinned.all(file => other.routes.get(file) == @routes.get(file))
+}
+
+pub fn Layout.with_routes_of(self, other: Layout) -> Layout {
+  require @can_become(other)
+
+  Layout { routes: other.routes, pinned: @pinned }
+}
