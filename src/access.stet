@@ -6,7 +6,7 @@ import server/private_rows { Private, Reader }
 import server/saved_state { Tx }
 import ./effort { Costs, default_costs }
 import ./layout { FileId, Layout }
-import ./state { Download, GameFile, Offer, State }
+import ./state { Download, GameFile, Offer, Proposal, State }
 
 // The right to work with one gamer's rows.
 pub check Viewer { reader: Reader }
@@ -65,6 +65,8 @@ pub fn Viewer.costs(self, state: State) -> Costs {
 pub fn Viewer.layout(self, state: State) -> Layout {
   @open(state.layouts.get(@gamer()) else return Layout())
 }
+
+pub fn Viewer.proposal(self, state: State) -> Proposal? { @open(try state.proposals.get(@gamer())) }
 
 pub fn Viewer.file(self, state: State, id: Str) -> GameFile {
   @open(error.found(state.files.get((@gamer(), id))))

@@ -20,6 +20,7 @@ import ./helpers
 import ./history
 import ./menus
 import ./offers
+import ./proposals
 import ./state { database }
 
 // A gamer's rows can only be read by the gamer and their helpers, as the claims in access.stet say.
@@ -37,6 +38,7 @@ fn add_routes(edit router: http.Router<Text>) {
   history.add_routes(edit router)
   menus.add_routes(edit router)
   offers.add_routes(edit router)
+  proposals.add_routes(edit router)
   router.health("/healthz", () => true)
 }
 

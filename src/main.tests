@@ -18,6 +18,7 @@ fn set_up_customer(name: Str) -> Customer {
   forza = dismissed.upload(gamer, "{name}-forza")
   for author in [helper, dismissed] { _ = author.offer(gamer, forza, "{name} offer") }
   gamer.download(forza)
+  _ = gamer.client.post("{gamer.home}/proposal", "")
 
   Customer {
     people: [gamer.client, helper.client],

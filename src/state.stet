@@ -70,6 +70,9 @@ pub DownloadIndexes is store.Indexes<(Text, Text), Private<Download>> {
   }
 }
 
+// A rearrangement that waits for the gamer to accept it.
+pub data Proposal { id: Text, layout: Layout }
+
 pub data HelperIndexes { helper: store.Index<Text> }
 
 pub HelperIndexes is store.Indexes<(Text, Text), Moment> {
@@ -83,6 +86,7 @@ pub type State {
   pub files: store.Table<(Text, FileId), Private<GameFile>, store.InMemory, FileIndexes> =
     store.Table(),
   pub layouts: store.Table<Text, Private<Layout>> = store.Table(),
+  pub proposals: store.Table<Text, Private<Proposal>> = store.Table(),
   pub offers: store.Table<(Text, Text), Private<Offer>, store.InMemory, OfferIndexes> =
     store.Table(),
   pub downloads: store.Table<(Text, Text), Private<Download>, store.InMemory, DownloadIndexes> =
@@ -126,10 +130,11 @@ pub fn State.remove_file(edit self, gamer: Str, file: Str) {
 // Deletes a removed member's rows. The library calls it as that member.
 pub fn State.remove_member(edit self, edit tx: Tx, _member_id: Str) {
   // A new table won't compile until it's listed here.
-  State { costs: _, files: _, layouts: _, offers: _, downloads: _, helpers: _ } = self
+  State { costs: _, files: _, layouts: _, proposals: _, offers: _, downloads: _, helpers: _ } = self
   @costs.remove(tx.user_id)
   _ = @files.remove_range(:under(tx.user_id))
   @layouts.remove(tx.user_id)
+  @proposals.remove(tx.user_id)
   _ = @offers.remove_range(:under(tx.user_id))
   _ = @downloads.remove_range(:under(tx.user_id))
   _ = @helpers.remove_range(:under(tx.user_id))
@@ -143,7 +148,7 @@ pub State is saved_state.Stored {
   // This runs after every change, whichever route made it. If a rule is broken, nothing is saved.
   fn rules(before: State, after: State, edit tx: Tx) {
     // A new table won't compile until it's listed here.
-    State { costs, files, layouts, offers, downloads, helpers } = after
+    State { costs, files, layouts, proposals, offers, downloads, helpers } = after
     user = tx.user_id
 
     own_settings = costs.all_changes(before.costs, (gamer, _, _) => gamer == user)
@@ -157,6 +162,11 @@ pub State is saved_state.Stored {
     own_history = downloads.all_changes(before.downloads, ((gamer, _), _, _) => gamer == user)
     kept_own_history = tx.keeps_rule("only the gamer changes their history", own_history)
     proved require kept_own_history
+
+    own_proposals = proposals.all_changes(before.proposals, (gamer, _, _) => gamer == user)
+    kept_own_proposals =
+      tx.keeps_rule("only the gamer asks for or answers a proposal", own_proposals)
+    proved require kept_own_proposals
 
     files_only_added = files.all_changes(before.files, ((gamer, _), old_row, _) => {
       gamer == user or (before.helpers.has((gamer, user)) and old_row is none)
@@ -204,11 +214,22 @@ pub State is saved_state.Stored {
 
     kept_pins_hold = tx.keeps_rule("a pinned file keeps its route", pins_hold)
     proved require kept_pins_hold
+
+    moves_were_proposed = layouts.all_changes(before.layouts, (gamer, old_row, new_row) => {
+      (was, now) = (layout_in(old_row), layout_in(new_row))
+      was.routes.all((id, route) => not now.has(id) or now.routes.get(id) == route)
+        or (before.proposals.get(gamer) is some(row) and opened(row).layout.routes == now.routes)
+    })
+
+    kept_moves_were_proposed =
+      tx.keeps_rule("files move only as a proposal says", moves_were_proposed)
+    proved require kept_moves_were_proposed
   }
 }
 
-// The rules read every gamer's layout.
-fn layout_in(row: Private<Layout>?) -> Layout {
-  stored = row else return Layout()
+// The rules read every gamer's rows.
+fn opened<T: Copy>(stored: Private<T>) -> T {
   stored.read(private_rows.read_as(stored.owner)) else panic("its owner can read it")
 }
+
+fn layout_in(row: Private<Layout>?) -> Layout { opened(row else return Layout()) }

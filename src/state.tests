@@ -30,8 +30,15 @@ fn add_file_at(edit state: State, id: Str, position: Size) {
   edit_layout(edit state, layout => { expect layout.add(id, [position]) })
 }
 
+fn layout_with_halo_at(position: Size) -> Layout {
+  var layout = Layout()
+  expect layout.add("halo", [position]) and layout.add("forza", [1])
+  layout
+}
+
 // Returns the rule that `user_id` would break by this edit, or "" if there's none. Ann starts with
-// the files "halo" and "forza", and has pinned "forza". Bo is her helper, and Cy is a stranger.
+// the files "halo" and "forza", and has pinned "forza". Bo is her helper, and Cy is a stranger. A
+// proposal would move "halo" to position 5.
 fn broken_rule(user_id: Str, make_edit: fn(edit State)) -> Text {
   var before = State {}
   add_file_at(edit before, "halo", 0)
@@ -39,6 +46,7 @@ fn broken_rule(user_id: Str, make_edit: fn(edit State)) -> Text {
   edit_layout(edit before, layout => layout.set_pinned("forza", true))
 
   put_offer(edit before, "first", "bytes")
+  before.proposals.put("ann", Private("ann", Proposal { id: "1", layout: layout_with_halo_at(5) }))
   before.helpers.put(("ann", "bo"), Moment.epoch())
 
   var after = copy before, tx = saved_state.fake_tx(user_id, Moment.epoch())
@@ -116,4 +124,16 @@ test "a pinned file keeps its route" {
   expect broken_rule("ann", state => move_file(edit state, "forza", 1)) == ""
   expect broken_rule("ann", state => move_file(edit state, "forza", 2))
     == "a pinned file keeps its route"
+}
+
+test "only the gamer asks for or answers a proposal" {
+  expect broken_rule("ann", state => state.proposals.remove("ann")) == ""
+  expect broken_rule("bo", state => state.proposals.remove("ann"))
+    == "only the gamer asks for or answers a proposal"
+}
+
+test "files move only as a proposal says" {
+  expect broken_rule("ann", state => move_file(edit state, "halo", 5)) == ""
+  expect broken_rule("ann", state => move_file(edit state, "halo", 4))
+    == "files move only as a proposal says"
 }

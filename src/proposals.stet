@@ -1,0 +1,126 @@
+// The routes for proposing a rearrangement, and for the gamer's answer.
+//
+// A gamer has at most one proposal waiting. Files, pins, costs and history may all change while it
+// waits, so it's reviewed again whenever it's shown or accepted.
+import error
+import json { Json }
+import server/http { Created, Reply, Request, Response, SignedIn }
+import server/private_rows { Private }
+import server/verbs { Verbs }
+import ./access { Viewer }
+import ./layout { FileId, Layout, Route }
+import ./menus { MenuView }
+import ./planner { Improvement, Rejection }
+import ./state { database, Proposal, State }
+
+pub fn add_routes(edit router: http.Router<Text>) {
+  router.write("POST /gamers/:gamer/proposal", propose)
+  router.read("GET /gamers/:gamer/proposal", show)
+  router.write("POST /gamers/:gamer/proposal/:id/accept", accept)
+  router.write("DELETE /gamers/:gamer/proposal/:id", decline)
+}
+
+fn history(state: State, viewer: Viewer) -> List<FileId> {
+  viewer.downloads(state).map(download => download.file)
+}
+
+fn review(state: State, viewer: Viewer, planned: Layout) -> Improvement {
+  planner.review(viewer.layout(state), planned, history(state, viewer), viewer.costs(state))
+}
+
+fn refusal(rejection: Rejection) -> error.Error {
+  match rejection {
+    :outdated => error.conflict("The files or pins have changed. Ask again.", code: "outdated")
+    :no_saving => error.conflict("It would no longer save effort. Ask again.", code: "no_saving")
+  }
+}
+
+data Move is Json { id: FileId, name: Text, from: Route, to: Route }
+
+// The efforts are totals over the `downloads` in the history.
+data ProposalView is Json {
+  id: Text,
+  downloads: Int,
+  effort_before: Int,
+  effort_after: Int,
+  saving: Int,
+  moves: List<Move>,
+  menus: List<MenuView>,
+}
+
+fn view(state: State, viewer: Viewer, id: Str, improvement: Improvement) -> ProposalView {
+  (current, files) = (viewer.layout(state), viewer.files(state))
+  moves = files.filter_map((file_id, file) => {
+    (from, to) = (current.route_of(file_id), improvement.layout.route_of(file_id))
+    if from != to { Move { id: file_id, name: file.name, from, to } } else { none }
+  })
+
+  ProposalView {
+    id,
+    downloads: state.downloads.count_under(viewer.gamer()),
+    effort_before: improvement.effort_before,
+    effort_after: improvement.effort_after,
+    saving: improvement.effort_before - improvement.effort_after,
+    moves,
+    menus: menus.view(improvement.layout, files, viewer.costs(state)),
+  }
+}
+
+fn propose(caller: SignedIn<Text>, request: Request, gamer: Str) -> Response {
+  // The search runs in a read, so that other writers don't wait for it.
+  planned = database.read(request, state => {
+    viewer = access.viewer_for(state, caller, gamer, :gamer_only)
+    Frozen.of(planner.plan(viewer.layout(state), history(state, viewer), viewer.costs(state)))
+  })
+
+  database.write(request, caller, (state, tx) => {
+    viewer = access.writer_for(state, tx, gamer, :gamer_only)
+    improvement = review(state, viewer, planned.value) catch rejection {
+      if rejection is :outdated { fail refusal(rejection) }
+      state.proposals.remove(gamer)
+      return http.empty(204)
+    }
+
+    id = tx.new_id()
+    state.proposals.put(gamer, Private(gamer, Proposal { id, layout: improvement.layout }))
+    Created(view(state, viewer, id, improvement)).respond()
+  })
+}
+
+fn show(caller: SignedIn<Text>, request: Request, gamer: Str) -> Response {
+  database.read(request, state => {
+    viewer = access.viewer_for(state, caller, gamer, :gamer_only)
+    proposal = viewer.proposal(state) else return http.empty(204)
+    improvement = review(state, viewer, proposal.layout) catch Rejection(_) {
+      return http.empty(204)
+    }
+
+    http.json_of(200, view(state, viewer, proposal.id, improvement))
+  })
+}
+
+// The gamer answers by id, so that they can't accept a newer proposal than the one they saw.
+fn waiting_proposal(state: State, viewer: Viewer, id: Str) -> Proposal {
+  if viewer.proposal(state) is some(proposal) and proposal.id == id { return proposal }
+  fail error.not_found()
+}
+
+fn accept(caller: SignedIn<Text>, request: Request, gamer: Str, id: Str) -> Response {
+  database.write(request, caller, (state, tx) => {
+    viewer = access.writer_for(state, tx, gamer, :gamer_only)
+    proposal = waiting_proposal(state, viewer, id)
+    improvement = review(state, viewer, proposal.layout) catch rejection { fail refusal(rejection) }
+
+    state.layouts.put(gamer, Private(gamer, improvement.layout))
+    state.proposals.remove(gamer)
+    http.empty(204)
+  })
+}
+
+fn decline(caller: SignedIn<Text>, request: Request, gamer: Str, id: Str) -> Response {
+  database.write(request, caller, (state, tx) => {
+    _ = waiting_proposal(state, access.writer_for(state, tx, gamer, :gamer_only), id)
+    state.proposals.remove(gamer)
+    http.empty(204)
+  })
+}

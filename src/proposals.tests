@@ -1,0 +1,113 @@
+import tasks
+import server/scenarios { kill, start }
+import ./scenes { Person, sign_up, with_server }
+
+with scenarios
+
+// Ann's menu is halo, forza and doom, and she has downloaded doom twice. Bo is her helper.
+data Setup { ann: Person, bo: Person, halo: Text, forza: Text, doom: Text }
+
+fn with_setup(scene: fn(Setup)) {
+  with_server(() => {
+    (ann, bo) = (sign_up("ann"), sign_up("bo"))
+    ann.invite("bo")
+    (halo, forza, doom) =
+      (ann.upload(ann, "halo"), ann.upload(ann, "forza"), ann.upload(ann, "doom"))
+    ann.download(doom, times: 2)
+    scene(Setup { ann, bo, halo, forza, doom })
+  })
+}
+
+fn ask_for_proposal(gamer: Person) -> scenarios.Reply {
+  gamer.client.post("{gamer.home}/proposal", "")
+}
+
+fn waiting(gamer: Person) -> scenarios.Reply { gamer.client.get("{gamer.home}/proposal") }
+
+fn path_of(gamer: Person, proposal: scenarios.Reply) -> Text {
+  "{gamer.home}/proposal/{proposal.text_at("id")}"
+}
+
+fn accept_as(person: Person, gamer: Person, proposal: scenarios.Reply) -> Int {
+  person.client.post("{path_of(gamer, proposal)}/accept", "").status()
+}
+
+test "a proposal shows its savings and moves, and nothing moves until the gamer accepts" {
+  with_setup((Setup { ann, bo, halo, forza, doom }) => {
+    proposal = ask_for_proposal(ann)
+    expect proposal.status() == 201 and proposal.int_at("downloads") == 2
+    expect proposal.int_at("effort_before") == 80 and proposal.int_at("effort_after") == 40
+    expect proposal.int_at("saving") == 40 and proposal.int_at("moves.size") == 2
+    expect proposal.text_at("moves.1.name") == "doom"
+    expect proposal.json_at("moves.1.from") == "[2]" and proposal.json_at("moves.1.to") == "[0]"
+
+    expect accept_as(bo, ann, proposal) == 403
+    expect bo.client.post("{ann.home}/proposal", "").status() == 403
+    expect bo.client.get("{ann.home}/proposal").status() == 403
+    expect bo.client.delete(path_of(ann, proposal)).status() == 403
+    expect ann.scan_menus()[doom] == [2]
+
+    kill()
+    start([])
+    expect waiting(ann).body == proposal.body
+    expect accept_as(ann, ann, proposal) == 204
+    expect ann.client.get("{ann.home}/menus").json_at("menus") == proposal.json_at("menus")
+
+    routes = ann.scan_menus()
+    expect routes[doom] == [0] and routes[forza] == [1] and routes[halo] == [2]
+    expect waiting(ann).status() == 204 and ask_for_proposal(ann).status() == 204
+  })
+}
+
+test "a proposal that was declined or superseded can't be accepted" {
+  with_setup((Setup { ann, .. }) => {
+    (first, second) = (ask_for_proposal(ann), ask_for_proposal(ann))
+    expect accept_as(ann, ann, first) == 404
+    expect ann.client.delete(path_of(ann, second)).status() == 204
+    expect accept_as(ann, ann, second) == 404 and waiting(ann).status() == 204
+  })
+}
+
+type Since = upload | delete | pin | downloads
+
+test "a proposal is withheld once it would lose a file, move a pin or save nothing" {
+  since = each(Since.all)
+  with_setup((Setup { ann, bo, halo, forza, .. }) => {
+    proposal = ask_for_proposal(ann)
+    match since {
+      :upload => _ = bo.upload(ann, "new")
+      :delete => expect ann.client.delete("{ann.home}/files/{forza}").status() == 204
+      :pin => expect ann.client.put("{ann.home}/files/{halo}/pin", "").status() == 204
+      :downloads => ann.download(halo, times: 2)
+    }
+
+    routes = ann.scan_menus()
+    expect waiting(ann).status() == 204 and accept_as(ann, ann, proposal) == 409
+    expect ann.scan_menus() == routes
+  })
+}
+
+test "a waiting proposal follows new costs, and keeps a new pin that it doesn't move" {
+  with_setup((Setup { ann, forza, .. }) => {
+    proposal = ask_for_proposal(ann)
+    _ = ann.client.put("{ann.home}/costs", `{"switches":2,"wait":1,"press":7}`)
+    _ = ann.client.put("{ann.home}/files/{forza}/pin", "")
+
+    expect waiting(ann).int_at("saving") == 28
+    expect accept_as(ann, ann, proposal) == 204
+    expect ann.client.get("{ann.home}/files/{forza}").json_at("pinned") == "true"
+  })
+}
+
+test "an upload that races with an acceptance is still in the menus" {
+  with_setup((Setup { ann, bo, doom, .. }) => {
+    proposal = ask_for_proposal(ann)
+    (status, added) = simulate(only: [], () => {
+      tasks.all(() => accept_as(ann, ann, proposal), () => bo.upload(ann, "new"))
+    })
+
+    routes = ann.scan_menus()
+    expect routes.size == 4 and routes[added] == [3]
+    expect (status == 204 and routes[doom] == [0]) or (status == 409 and routes[doom] == [2])
+  })
+}
