@@ -95,3 +95,15 @@ test "deleting an account ends its invitations both ways, and keeps what it gave
     expect ann.client.get("{ann.home}/files/{halo}/content").body == "halo bytes"
   })
 }
+
+test "a gamer has at most 100 helpers" {
+  set_time_limit(2m)
+  with_server(() => {
+    ann = sign_up("ann")
+    for number in 0..=100 { _ = sign_up("helper{number}") }
+    for number in 0..100 { ann.invite("helper{number}") }
+
+    expect ann.client.post("{ann.home}/helpers", `{"name":"helper100"}`).status() == 409
+    expect ann.client.get("{ann.home}/helpers").int_at("helpers.size") == 100
+  })
+}
