@@ -1,4 +1,4 @@
-import server/scenarios { kill, start }
+import server/scenarios { kill, set_disk_fault, start }
 import ./scenes { Person, sign_up, with_server }
 
 fn history_of(gamer: Person) -> List<Text> {
@@ -49,4 +49,16 @@ test "a full history drops that gamer's oldest download" {
   kept = state.downloads.all().under("ann").keys()
   expect kept.size == 1_000 and kept[0].1 == "0002" and kept[999].1 == "1001"
   expect state.downloads.has(("al", "0000"))
+}
+
+test "on a full disk a download can't be recorded, and the file can still be fetched"
+    with scenarios {
+  with_server(() => {
+    ann = sign_up("ann")
+    path = "{ann.home}/files/{ann.upload(ann, "halo")}"
+
+    set_disk_fault(:full)
+    expect ann.client.post("{path}/download", "").status() == 507
+    expect ann.client.get("{path}/content").body == "halo bytes"
+  })
 }
