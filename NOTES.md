@@ -16,3 +16,23 @@
 4. No choice moves unless I accept a rearrangement, whatever a helper does.
 5. No file of mine is replaced or deleted unless I do it or accept it.
 6. Only I and the helpers that I've invited can see my files or add to them.
+
+## Other rules
+- Menus have no "back" choice, and no limit on length or depth. The costs alone shape them, so a
+  client decides what happens when the light passes the last choice.
+- A new file takes the cheapest free route, which may be the blank that a deleted file left. From a
+  menu's seventh position on, it starts a submenu if passing the earlier choices costs more than a
+  press.
+- Deleting a file moves no other. It also deletes the file's offers, and its downloads in the history.
+- A download counts once it's asked for, even if the transfer breaks. If it can't be recorded, as on
+  a failed disk, it's refused, and `GET /files/:id/content` still works.
+- A file that isn't in the history moves only if a proposal needs its route.
+- Proposals are made on request, and a new one takes the place of the last.
+- A waiting proposal is withheld, and accepting it gets 409, once a file has been added or deleted,
+  a file that it would move is pinned, or it no longer saves effort.
+- A file's name has 1 to 100 characters, and is unique among the gamer's files of its kind, ignoring
+  case. The service doesn't look inside a file.
+- Accepting an offer replaces whatever the file holds by then, and one earlier version is kept.
+- An invitation takes effect at once. When a helper goes, their offers go too, and their files stay.
+- A stranger gets 404 for everything of a gamer's, and a helper gets 403 for what's only the gamer's.
+- Deleting an account needs the password, unless the session is under ten minutes old.

@@ -2,3 +2,106 @@
 
 An HTTP service that stores a gamer's controller profiles and saved games, and arranges them into
 scanning menus that take little effort with one or two switches.
+
+## Running it
+
+    stet build
+    tmp/main
+
+It listens on `HOST` and `PORT` (127.0.0.1:8080), and keeps its data in the folder `DATA` (data/).
+
+```sh
+field() { python3 -c "import json, sys; print(json.load(sys.stdin)['$1'])"; }
+me=$(curl -s 127.0.0.1:8080/join --json '{"name": "ann", "password": "a long password"}')
+home=127.0.0.1:8080/gamers/$(echo "$me" | field id)
+ann() { curl -s -H "Authorization: Bearer $(echo "$me" | field token)" "$@"; }
+
+ann "$home/files?kind=profile&name=Halo" --data-binary 'sip = jump'
+forza=$(ann "$home/files?kind=profile&name=Forza" --data-binary 'puff = brake' | field id)
+ann -X POST "$home/files/$forza/download"
+proposal=$(ann -X POST "$home/proposal" | field id)
+ann "$home/proposal"    # "effort_before":30,"effort_after":20,"saving":10, and the moves
+ann -X POST "$home/proposal/$proposal/accept"
+ann "$home/menus"       # Forza is now first
+```
+
+## Menus and effort
+
+A file's *route* is the position to select in each menu, counting from 0. Each selection costs
+`press`. Each choice that's passed over costs `wait` with one switch, or `press` with two, where the
+second switch moves the light. So with one switch, `[2, 0]` is wait, wait, select, select. The
+*total effort* is the sum of that over the gamer's download history.
+
+`menus[0]` is the top menu, and `opens` is an index into the same list. A blank lights up like any
+other choice, so that those after it keep their timing.
+
+```json
+{"switches": 1, "menus": [
+  {"route": [], "choices": [
+    {"type": "file", "id": "…", "label": "Forza", "kind": "profile", "pinned": true, "effort": 20},
+    {"type": "blank"},
+    {"type": "menu", "opens": 1, "label": "Halo", "files": 1}]},
+  {"route": [2], "choices": [
+    {"type": "file", "id": "…", "label": "Halo", "kind": "save", "pinned": false, "effort": 60}]}]}
+```
+
+## Routes
+
+`POST /join` and `POST /login` take a `name` and a `password`, and return an `id` and a bearer
+`token`. `POST /logout` ends a session, `GET /me` lists the gamers that you help, and `DELETE /me`
+deletes your account. The rest are under `/gamers/ID`. An upload's body is the file's bytes. A write
+that's retried with the same `idempotency-key` header is done once.
+
+| Route | What it does | Helpers too |
+|-|-|-|
+| `GET /menus` | The menu tree | yes |
+| `GET /costs` | `{"switches": 1, "wait": 10, "press": 20}`, until they're set | yes |
+| `PUT /costs` | Sets all three. A cost is 1 to 1,000, in any unit | |
+| `POST /files?name=…&kind=…` | Uploads a new `profile` or `save` | yes |
+| `GET /files`, `GET /files/:id` | Files and their routes. One file also has its `presses` | yes |
+| `POST /files/:id/download` | Sends the file, and adds that to the history | |
+| `GET /files/:id/content` | Sends the file, and records nothing | yes |
+| `PUT /files/:id/content` | Replaces the contents | |
+| `POST /files/:id/restore` | Swaps the contents with the version before | |
+| `DELETE /files/:id` | Deletes a file that isn't pinned | |
+| `PUT /files/:id/pin`, `DELETE /files/:id/pin` | Pins and unpins | |
+| `GET /history` | The downloads that count | |
+| `POST /proposal` | Proposes a rearrangement (201), or finds none that saves effort (204) | |
+| `GET /proposal` | The waiting proposal with its savings as of now, or 204 | |
+| `POST /proposal/:id/accept`, `DELETE /proposal/:id` | Accepts or declines it | |
+| `POST /files/:id/offers` | Uploads a replacement for the gamer to accept | yes |
+| `GET /offers`, `GET /offers/:id/content` | The waiting replacements | yes |
+| `POST /offers/:id/accept` | Accepts one | |
+| `DELETE /offers/:id` | Declines or withdraws one | their own |
+| `GET /helpers`, `POST /helpers` | Lists helpers, or invites the member `{"name": "bo"}` | |
+| `DELETE /helpers/:id` | Dismisses a helper | themselves |
+
+A gamer may have 1,000 files of up to 256 MiB, 1,000 waiting offers and 100 helpers, and 4 GiB in
+all, counting offers and earlier versions.
+
+## What's proved and what's tested
+
+**Proved of every change that's saved** (`State.rules` in src/state.stet, and src/layout.stet):
+- Every file has a route, and no other file is in its way.
+- A pinned file keeps its route.
+- A helper can't move, remove, pin or unpin a file, or replace one. Nor can they change the gamer's
+  costs, history or proposal.
+- A file's route changes only in a request by the gamer, and only to what their waiting proposal says.
+- A waiting replacement can't be edited.
+
+It's also proved that a request can read a gamer's stored files, layout, costs, history, offers and
+proposal only if it's from that gamer or a current helper. That trusts the library's sign-in and store.
+
+**Checked on every call.** The search isn't proved. Its answer goes through `review` in
+src/planner.stet, which is proved to pass it exactly when it keeps the same files, moves no pin and
+lowers the total effort of the history that it's given. A route that's chosen for a file is checked
+to be free.
+
+**Only tested:**
+- That the JSON menus and `presses` follow the routes.
+- That a proposal is reviewed against the gamer's real history and costs whenever it's made, shown
+  or accepted, and that an offer or a proposal takes effect only by its `accept`.
+- That helpers can't read the history, the proposal or the list of helpers.
+- That the search is good. It matches an exhaustive search in 600 cases of up to six files, but it
+  can miss the best tree. With 1,000 files, a proposal takes under a second.
+- Races, crashes during an upload, and the limits on how many files, offers and helpers there are.
