@@ -34,10 +34,37 @@ pub fn Costs.effort(self, route: [Size]) -> Int {
 pub type Step = wait | next | select
 pub Step is Json
 
+// The step that passes over one choice.
+pub spec fn pass_step(switches: Int) -> Step {
+  if switches == 1 { :wait } else { :next }
+}
+
+pub spec fn passes(count: Int, switches: Int) -> [Step] {
+  range_list(0, count).map(_ => pass_step(switches))
+}
+
+// The exact steps for a route. They depend on the number of switches, and not on the costs.
+pub spec fn steps_for(route: [Size], switches: Int) -> [Step] {
+  position = route.last() else return []
+  steps_for(route[..route.size - 1], switches) + passes(position, switches) + [:select]
+}
+
+spec fn cost_of(steps: [Step], costs: Costs) -> Int {
+  steps.sum(step => if step is :wait { costs.wait } else { costs.press })
+}
+
 // What the gamer does to follow a route.
 pub fn Costs.steps(self, route: [Size]) -> List<Step> {
+  claim result == steps_for(route, @switches)
+
+  // The effort that proposals lower is what the gamer's waits and presses really cost.
+  claim cost_of(result, self) == effort_of(route, self)
+
   var steps = List<Step>()
-  for position in route {
+  for depth, position in route {
+    invariant steps == steps_for(route[..depth], @switches)
+    invariant cost_of(steps, self) == effort_of(route[..depth], self)
+
     steps.grow_by(position, if @switches == 1 { :wait } else { :next })
     steps.push(:select)
   }

@@ -5,7 +5,7 @@ fn add_new_file(edit layout: Layout, file: Str, costs: Costs) {
 }
 
 // What the gamer gets by selecting these positions in turn.
-fn follow(menus: [Menu], route: [Size]) -> Choice {
+fn select_in_turn(menus: [Menu], route: [Size]) -> Choice {
   var choice = Choice.submenu(0)
   for position in route {
     :submenu(index) = choice else return :blank
@@ -56,7 +56,7 @@ test "every route leads to its file, whatever is added and removed" (
     }
 
     all_menus = menus(layout)
-    for file, route in layout.routes { expect follow(all_menus, route) == :file(file) }
+    for file, route in layout.routes { expect select_in_turn(all_menus, route) == :file(file) }
     expect all_menus.sum(menu => menu.choices.count(choice => choice is :file(_)))
       == layout.routes.size
   }
