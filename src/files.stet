@@ -9,7 +9,7 @@ import server/rules
 import server/saved_state { Tx }
 import server/verbs { Verbs }
 import ./access { Viewer }
-import ./effort { Step }
+import ./effort { Step, steps_for }
 import ./layout { FileId, Layout, Route }
 import ./state { database, FileName, GameFile, Kind, State, Version }
 import ./tree
@@ -49,7 +49,7 @@ pub fn view_version(version: Version) -> VersionView {
   }
 }
 
-data FileView is Json {
+pub data FileView {
   id: FileId,
   name: Text,
   kind: Kind,
@@ -58,6 +58,8 @@ data FileView is Json {
   current: VersionView,
   previous: VersionView?,
 }
+
+pub FileView is Json
 
 fn view_file(id: Str, file: GameFile, layout: Layout) -> FileView {
   FileView {
@@ -81,15 +83,24 @@ fn list(caller: SignedIn<Text>, request: Request, gamer: Str) -> FileList {
   })
 }
 
-data FileDetails is Json { file: format.Flat<FileView>, presses: List<Step> }
+pub data FileDetails { file: format.Flat<FileView>, presses: List<Step> }
+pub FileDetails is Json
 
 fn show(caller: SignedIn<Text>, request: Request, gamer: Str, id: Str) -> FileDetails {
-  database.read(request, state => {
-    viewer = access.viewer_for(state, caller, gamer, :helpers_too)
-    file = view_file(id, viewer.file(state, id), viewer.layout(state))
-    presses = viewer.costs(state).steps(file.route)
-    FileDetails { file: format.Flat(file), presses }
-  })
+  database.read(request, state => read_file(state, caller, gamer, id))
+}
+
+pub fn read_file(state: State, caller: SignedIn<Text>, gamer: Str, id: Str) -> FileDetails {
+  // Only the file's route and the number of switches decide its presses.
+  claim if succeeds {
+    state.layout_of(gamer).routes.get(id) is some(route)
+      and result.presses == steps_for(route, state.costs_of(gamer).switches)
+  }
+
+  viewer = access.viewer_for(state, caller, gamer, :helpers_too)
+  file = view_file(id, viewer.file(state, id), viewer.layout(state))
+  presses = viewer.costs(state).steps(file.route)
+  FileDetails { file: format.Flat(file), presses }
 }
 
 fn fetch(caller: SignedIn<Text>, edit out: http.Stream, request: Request, gamer: Str, id: Str) {

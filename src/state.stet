@@ -6,7 +6,7 @@ import server/attachments
 import server/private_rows { Private }
 import server/saved_state { Tx }
 import server/store
-import ./effort { Costs }
+import ./effort { Costs, default_costs }
 import ./layout { FileId, Layout }
 
 pub type FileName = Text
@@ -233,3 +233,9 @@ fn opened<T: Copy>(stored: Private<T>) -> T {
 }
 
 fn layout_in(row: Private<Layout>?) -> Layout { opened(row else return Layout()) }
+
+fn costs_in(row: Private<Costs>?) -> Costs { opened(row else return default_costs) }
+
+// What's stored for a gamer, as the rules see it. Only claims can call these.
+pub spec fn State.layout_of(self, gamer: Text) -> Layout { layout_in(@layouts.row(gamer)) }
+pub spec fn State.costs_of(self, gamer: Text) -> Costs { costs_in(@costs.row(gamer)) }
