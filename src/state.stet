@@ -1,5 +1,7 @@
 // The stored data, and the rules that it follows. Rows are kept in memory, and each change is
 // synced to a log on disk before its response is sent.
+part proofs/state
+
 import json { Json }
 import unicode
 import server/attachments
@@ -110,10 +112,19 @@ pub fn State.gamers_helped_by(self, helper: Str) -> List<Text> {
 
 // A helper's offers go with them.
 pub fn State.remove_helper(edit self, gamer: Str, helper: Str) {
-  @helpers.remove((gamer, helper))
-  for (_, id) in @offers.all_with_key(it => it.author, (gamer, helper)).keys() {
-    @offers.remove((gamer, id))
+  claim @offers.count_by(it => it.author, (gamer, helper)) == 0
+  claim every id: Text { not is_by(@offers.row((gamer, id)), helper) }
+  claim every key: (Text, Text) {
+    identical(@offers.row(key), (old @offers).row(key))
+      or (@offers.row(key) is none and key.0 == gamer and is_by((old @offers).row(key), helper))
   }
+
+  @helpers.remove((gamer, helper))
+  keys = @offers.all_with_key(it => it.author, (gamer, helper)).keys()
+  prove every key in keys { @offers.row(key) is not none }
+  prove every key in keys { key.0 == gamer }
+  prove every key in keys { is_by(@offers.row(key), helper) }
+  for key in keys { @offers.remove(key) }
 }
 
 pub fn State.remove_file(edit self, gamer: Str, file: Str) {
@@ -129,6 +140,12 @@ pub fn State.remove_file(edit self, gamer: Str, file: Str) {
 
 // Deletes a removed member's rows. The library calls it as that member.
 pub fn State.remove_member(edit self, edit tx: Tx, _member_id: Str) {
+  claim every key: (Text, Text) {
+    if (old @helpers).row(key) is not none and @helpers.row(key) is none {
+      @offers.count_by(it => it.author, key) == 0
+    }
+  }
+
   // A new table won't compile until it's listed here.
   State { costs: _, files: _, layouts: _, proposals: _, offers: _, downloads: _, helpers: _ } = self
   @costs.remove(tx.user_id)
@@ -138,7 +155,23 @@ pub fn State.remove_member(edit self, edit tx: Tx, _member_id: Str) {
   _ = @offers.remove_range(:under(tx.user_id))
   _ = @downloads.remove_range(:under(tx.user_id))
   _ = @helpers.remove_range(:under(tx.user_id))
-  for gamer in @gamers_helped_by(tx.user_id) { @remove_helper(gamer, tx.user_id) }
+  for gamer in @gamers_helped_by(tx.user_id) {
+    invariant every key: (Text, Text) {
+      if (old @helpers).row(key) is not none and @helpers.row(key) is none {
+        every id: Text { not is_by(@offers.row((key.0, id)), key.1) }
+      }
+    }
+
+    @remove_helper(gamer, tx.user_id)
+  }
+
+  prove every key: (Text, Text) {
+    if (old @helpers).row(key) is not none and @helpers.row(key) is none {
+      @offers.count_by(it => it.author, key) == 0
+    }
+  } by {
+    index_finds_no_offers(self, key)
+  }
 }
 
 pub State is saved_state.Stored {
@@ -193,6 +226,36 @@ pub State is saved_state.Stored {
       tx.keeps_rule("a stranger can't make an offer, and nobody can edit one", offers_are_fixed)
     proved require kept_offers_are_fixed
 
+    offers_are_signed =
+      offers.all_changes(before.offers, (_, _, new_row) => new_row is none or is_by(new_row, user))
+    kept_offers_are_signed = tx.keeps_rule("an offer names its real author", offers_are_signed)
+    proved require kept_offers_are_signed
+
+    own_offers = offers.all_changes(before.offers, ((gamer, _), old_row, _) => {
+      old_row is none or gamer == user or is_by(old_row, user)
+    })
+
+    kept_own_offers = tx.keeps_rule("only the gamer or its author removes an offer", own_offers)
+    proved require kept_own_offers
+
+    no_offers_left = helpers.all_changes(before.helpers, (key, _, row) => {
+      row is not none or offers.count_by(it => it.author, key) == 0
+    })
+
+    kept_no_offers_left = tx.keeps_rule("a helper's offers go with them", no_offers_left)
+    proved require kept_no_offers_left
+
+    // A row with another owner would be shown to that person, and would break its gamer's menus.
+    rows_are_owned = costs.all_changes(before.costs, (gamer, _, row) => belongs_to(row, gamer))
+      and files.all_changes(before.files, ((gamer, _), _, row) => belongs_to(row, gamer))
+      and layouts.all_changes(before.layouts, (gamer, _, row) => belongs_to(row, gamer))
+      and proposals.all_changes(before.proposals, (gamer, _, row) => belongs_to(row, gamer))
+      and offers.all_changes(before.offers, ((gamer, _), _, row) => belongs_to(row, gamer))
+      and downloads.all_changes(before.downloads, ((gamer, _), _, row) => belongs_to(row, gamer))
+
+    kept_rows_are_owned = tx.keeps_rule("a row belongs to the gamer in its key", rows_are_owned)
+    proved require kept_rows_are_owned
+
     // This takes two tests, since it can be broken from either table.
     is_in_menus = files.all_changes(before.files, ((gamer, id), _, file) => {
       layout_in(layouts.get(gamer)).has(id) == (file is not none)
@@ -230,6 +293,12 @@ pub State is saved_state.Stored {
 // The rules read every gamer's rows.
 fn opened<T: Copy>(stored: Private<T>) -> T {
   stored.read(private_rows.read_as(stored.owner)) else panic("its owner can read it")
+}
+
+fn belongs_to<T>(row: Private<T>?, gamer: Str) -> Bool { (row else return true).owner == gamer }
+
+fn is_by(offer: Private<Offer>?, author: Str) -> Bool {
+  opened(offer else return false).version.uploaded_by == author
 }
 
 fn layout_in(row: Private<Layout>?) -> Layout { opened(row else return Layout()) }

@@ -37,8 +37,8 @@ fn layout_with_halo_at(position: Size) -> Layout {
 }
 
 // Returns the rule that `user_id` would break by this edit, or "" if there's none. Ann starts with
-// the files "halo" and "forza", and has pinned "forza". Bo is her helper, and Cy is a stranger. A
-// proposal would move "halo" to position 5.
+// the files "halo" and "forza", and has pinned "forza". Bo and Di are her helpers, and Cy is a
+// stranger. Bo has made the offer "first", and a proposal would move "halo" to position 5.
 fn broken_rule(user_id: Str, make_edit: fn(edit State)) -> Text {
   var before = State {}
   add_file_at(edit before, "halo", 0)
@@ -47,7 +47,7 @@ fn broken_rule(user_id: Str, make_edit: fn(edit State)) -> Text {
 
   put_offer(edit before, "first", "bytes")
   before.proposals.put("ann", Private("ann", Proposal { id: "1", layout: layout_with_halo_at(5) }))
-  before.helpers.put(("ann", "bo"), Moment.epoch())
+  for helper in ["bo", "di"] { before.helpers.put(("ann", helper), Moment.epoch()) }
 
   var after = copy before, tx = saved_state.fake_tx(user_id, Moment.epoch())
   make_edit(edit after)
@@ -61,7 +61,7 @@ test "only the gamer sets their costs and helpers" {
   expect broken_rule("bo", state => state.costs.put("ann", Private("ann", default_costs))) == rule
   expect broken_rule("cy", state => state.helpers.put(("ann", "cy"), Moment.epoch())) == rule
   expect broken_rule("cy", state => state.helpers.remove(("ann", "bo"))) == rule
-  expect broken_rule("bo", state => state.helpers.remove(("ann", "bo"))) == ""
+  expect broken_rule("bo", state => state.remove_helper("ann", "bo")) == ""
 }
 
 test "only the gamer changes their history" {
@@ -96,6 +96,55 @@ test "a stranger can't make an offer, and nobody can edit one" {
   expect broken_rule("bo", state => put_offer(edit state, "second", "bytes")) == ""
   expect broken_rule("cy", state => put_offer(edit state, "second", "bytes")) == rule
   expect broken_rule("bo", state => put_offer(edit state, "first", "other bytes")) == rule
+}
+
+test "an offer names its real author" {
+  expect broken_rule("di", state => put_offer(edit state, "second", "bytes"))
+    == "an offer names its real author"
+}
+
+test "only the gamer or its author removes an offer" {
+  for user in ["ann", "bo"] {
+    expect broken_rule(user, state => state.offers.remove(("ann", "first"))) == ""
+  }
+
+  for user in ["cy", "di", ""] {
+    expect broken_rule(user, state => state.offers.remove(("ann", "first")))
+      == "only the gamer or its author removes an offer"
+  }
+}
+
+test "a helper's offers go with them" {
+  expect broken_rule("ann", state => state.remove_helper("ann", "bo")) == ""
+  expect broken_rule("ann", state => state.helpers.remove(("ann", "di"))) == ""
+  expect broken_rule(each("ann", "bo"), state => state.helpers.remove(("ann", "bo")))
+    == "a helper's offers go with them"
+}
+
+// Saves one of Ann's rows again, with Bo as its owner.
+fn give_away<T: Copy>(row: Private<T>?) -> Private<T> {
+  Private("bo", opened(row else panic("Ann has that row")))
+}
+
+test "a row belongs to the gamer in its key" {
+  rule = "a row belongs to the gamer in its key"
+  download = Download { file: "halo", at: Moment.epoch() }
+  expect broken_rule("ann", state => state.costs.put("ann", Private("bo", default_costs))) == rule
+  expect broken_rule("ann", state => state.downloads.put(("ann", "9"), Private("bo", download)))
+    == rule
+  expect broken_rule("ann", state => state.layouts.put("ann", give_away(state.layouts.get("ann"))))
+    == rule
+  expect broken_rule("ann", state => {
+    state.proposals.put("ann", give_away(state.proposals.get("ann")))
+  }) == rule
+
+  expect broken_rule("ann", state => {
+    state.files.put(("ann", "halo"), give_away(state.files.get(("ann", "halo"))))
+  }) == rule
+
+  expect broken_rule("bo", state => {
+    state.offers.put(("ann", "second"), give_away(state.offers.get(("ann", "first"))))
+  }) == rule
 }
 
 test "the menus hold exactly the gamer's files" {
