@@ -74,9 +74,12 @@ pub fn Viewer.file(self, state: State, id: Str) -> GameFile {
 
 // Oldest first.
 pub fn Viewer.files(self, state: State) -> Map<FileId, GameFile> {
-  var files = Map<FileId, GameFile>()
-  for row in state.files.all().under(@gamer()) { files[row.key().1] = @open(row.value()) }
-  files
+  claim every id: Text {
+    result.has(id) == (state.files.row((@gamer(), id)) is not none)
+  }
+
+  rows = state.files.all().under(@gamer()).to_list()
+  Map.of(rows, (((_, id), stored)) => (id, @open(stored)))
 }
 
 pub fn Viewer.offer(self, state: State, id: Str) -> Offer {
@@ -85,9 +88,8 @@ pub fn Viewer.offer(self, state: State, id: Str) -> Offer {
 
 // Oldest first.
 pub fn Viewer.offers(self, state: State) -> Map<Text, Offer> {
-  var offers = Map<Text, Offer>()
-  for row in state.offers.all().under(@gamer()) { offers[row.key().1] = @open(row.value()) }
-  offers
+  rows = state.offers.all().under(@gamer()).to_list()
+  Map.of(rows, (((_, id), stored)) => (id, @open(stored)))
 }
 
 // Oldest first.

@@ -44,6 +44,11 @@ pub fn Layout.only_adds_to(self, earlier: Layout) -> Bool {
   earlier.routes.all((file, route) => @routes.get(file) == route) and @pinned == earlier.pinned
 }
 
+// Whether every file of `earlier` that's still here is where it was.
+pub fn Layout.moves_nothing_of(self, earlier: Layout) -> Bool {
+  earlier.routes.all((file, route) => not @has(file) or @routes.get(file) == route)
+}
+
 // Returns false, and changes nothing, if the file is already here or the route isn't free.
 pub fn Layout.add(edit self, file: Str, take route: Route) -> Bool {
   claim result

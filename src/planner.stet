@@ -9,7 +9,7 @@ pub spec fn history_effort(routes: Map<FileId, Route>, history: [FileId], costs:
   history.sum(file => if routes.get(file) is some(route) { effort_of(route, costs) } else { 0 })
 }
 
-fn total_effort(routes: Map<FileId, Route>, history: [FileId], costs: Costs) -> Int {
+pub fn total_effort(routes: Map<FileId, Route>, history: [FileId], costs: Costs) -> Int {
   claim result == history_effort(routes, history, costs)
 
   history.sum(file => if routes.get(file) is some(route) { costs.effort(route) } else { 0 })

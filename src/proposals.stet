@@ -8,6 +8,7 @@ import server/http { Created, Reply, Request, Response, SignedIn }
 import server/private_rows { Private }
 import server/verbs { Verbs }
 import ./access { Viewer }
+import ./effort
 import ./layout { FileId, Layout, Route }
 import ./menus { MenuView }
 import ./planner { Improvement, Rejection }
@@ -21,6 +22,8 @@ pub fn add_routes(edit router: http.Router<Text>) {
 }
 
 fn history(state: State, viewer: Viewer) -> List<FileId> {
+  claim result == state.history_of(viewer.gamer())
+
   viewer.downloads(state).map(download => download.file)
 }
 
@@ -35,10 +38,10 @@ fn refusal(rejection: Rejection) -> error.Error {
   }
 }
 
-data Move is Json { id: FileId, name: Text, from: Route, to: Route }
+pub data Move { id: FileId, name: Text, from: Route, to: Route }
 
 // The efforts are totals over the `downloads` in the history.
-data ProposalView is Json {
+pub data ProposalView {
   id: Text,
   downloads: Int,
   effort_before: Int,
@@ -48,7 +51,25 @@ data ProposalView is Json {
   menus: List<MenuView>,
 }
 
+pub ProposalView is Json
+
 fn view(state: State, viewer: Viewer, id: Str, improvement: Improvement) -> ProposalView {
+  // The gamer is told of every move, and is shown the menus that they'd get.
+  spec gamer = viewer.gamer()
+  claim every file, from in state.layout_of(gamer).routes {
+    if state.files.has((gamer, file))
+        and improvement.layout.routes.get(file) is some(to)
+        and to != from {
+      any move in result.moves { move.id == file and move.from == from and move.to == to }
+    }
+  }
+
+  spec switches = state.costs_of(gamer).switches
+  claim every file, route in improvement.layout.routes {
+    menus.scan(result.menus, switches, effort.steps_for(route, switches)) is :picked(choice)
+      and choice.id == file
+  }
+
   (current, files) = (viewer.layout(state), viewer.files(state))
   moves = files.filter_map((file_id, file) => {
     (from, to) = (current.route_of(file_id), improvement.layout.route_of(file_id))
@@ -89,14 +110,41 @@ fn propose(caller: SignedIn<Text>, request: Request, gamer: Str) -> Response {
 
 fn show(caller: SignedIn<Text>, request: Request, gamer: Str) -> Response {
   database.read(request, state => {
-    viewer = access.viewer_for(state, caller, gamer, :gamer_only)
-    proposal = viewer.proposal(state) else return http.empty(204)
-    improvement = review(state, viewer, proposal.layout) catch Rejection(_) {
-      return http.empty(204)
-    }
-
-    http.json_of(200, view(state, viewer, proposal.id, improvement))
+    http.json_of(200, read_proposal(state, caller, gamer) else return http.empty(204))
   })
+}
+
+pub fn read_proposal(state: State, caller: SignedIn<Text>, gamer: Str) -> ProposalView? {
+  // The proposal is shown exactly while it fits the files and pins, and saves effort.
+  claim if succeeds {
+    (result is not none)
+      == (state.proposal_of(gamer) is some(waiting)
+        and state.layout_of(gamer).can_become(waiting.layout)
+        and effort_in(waiting.layout, state, gamer)
+          < effort_in(state.layout_of(gamer), state, gamer))
+  }
+
+  claim if succeeds and result is some(shown) {
+    state.proposal_of(gamer) is some(waiting)
+      and shown.id == waiting.id
+      and shown.tells_savings_of(waiting.layout, state, gamer)
+  }
+
+  viewer = access.viewer_for(state, caller, gamer, :gamer_only)
+  proposal = try viewer.proposal(state)
+  improvement = review(state, viewer, proposal.layout) catch Rejection(_) { return none }
+  view(state, viewer, proposal.id, improvement)
+}
+
+// The total effort of the gamer's stored history, at their stored costs.
+spec fn effort_in(layout: Layout, state: State, gamer: Text) -> Int {
+  planner.history_effort(layout.routes, state.history_of(gamer), state.costs_of(gamer))
+}
+
+spec fn ProposalView.tells_savings_of(self, planned: Layout, state: State, gamer: Text) -> Bool {
+  @effort_before == effort_in(state.layout_of(gamer), state, gamer)
+    and @effort_after == effort_in(planned, state, gamer)
+    and @saving == @effort_before - @effort_after
 }
 
 // The gamer answers by id, so that they can't accept a newer proposal than the one they saw.

@@ -10,6 +10,7 @@ import server/saved_state { Tx }
 import server/store
 import ./effort { Costs, default_costs }
 import ./layout { FileId, Layout }
+import ./planner
 
 pub type FileName = Text
   where not unicode.trim(it).is_empty() and it.char_count() <= 100, "must have 1 to 100 characters",
@@ -280,14 +281,41 @@ pub State is saved_state.Stored {
 
     moves_were_proposed = layouts.all_changes(before.layouts, (gamer, old_row, new_row) => {
       (was, now) = (layout_in(old_row), layout_in(new_row))
-      was.routes.all((id, route) => not now.has(id) or now.routes.get(id) == route)
+      now.moves_nothing_of(was)
         or (before.proposals.get(gamer) is some(row) and opened(row).layout.routes == now.routes)
     })
 
     kept_moves_were_proposed =
       tx.keeps_rule("files move only as a proposal says", moves_were_proposed)
     proved require kept_moves_were_proposed
+
+    // The history and the costs can change while a proposal waits, so this takes two tests.
+    effort_is_saved = proposals.all_changes(before.proposals, (gamer, _, new_row) => {
+      if new_row is some(row) { before.gains_from(gamer, opened(row).layout) } else { true }
+    })
+      and layouts.all_changes(before.layouts, (gamer, old_row, new_row) => {
+        now = layout_in(new_row)
+        now.moves_nothing_of(layout_in(old_row)) or before.gains_from(gamer, now)
+      })
+
+    kept_effort_is_saved =
+      tx.keeps_rule("a rearrangement lowers the history's total effort", effort_is_saved)
+    proved require kept_effort_is_saved
   }
+}
+
+// Whether the gamer's stored history, at their stored costs, would take less effort in `planned`.
+// That has to have the same files, since leaving one out would make its downloads seem free.
+fn State.gains_from(self, gamer: Str, planned: Layout) -> Bool {
+  current = layout_in(@layouts.get(gamer))
+  (history, costs) = (history_in(self, gamer), costs_in(@costs.get(gamer)))
+  current.can_become(planned)
+    and planner.total_effort(planned.routes, history, costs)
+      < planner.total_effort(current.routes, history, costs)
+}
+
+fn history_in(state: State, gamer: Str) -> List<FileId> {
+  state.downloads.all().under(gamer).values().map(row => opened(row).file)
 }
 
 // The rules read every gamer's rows.
@@ -308,3 +336,5 @@ fn costs_in(row: Private<Costs>?) -> Costs { opened(row else return default_cost
 // What's stored for a gamer, as the rules see it. Only claims can call these.
 pub spec fn State.layout_of(self, gamer: Text) -> Layout { layout_in(@layouts.row(gamer)) }
 pub spec fn State.costs_of(self, gamer: Text) -> Costs { costs_in(@costs.row(gamer)) }
+pub spec fn State.history_of(self, gamer: Text) -> [FileId] { history_in(self, gamer) }
+pub spec fn State.proposal_of(self, gamer: Text) -> Proposal? { opened(try @proposals.row(gamer)) }

@@ -36,23 +36,40 @@ fn layout_with_halo_at(position: Size) -> Layout {
   layout
 }
 
-// Returns the rule that `user_id` would break by this edit, or "" if there's none. Ann starts with
-// the files "halo" and "forza", and has pinned "forza". Bo and Di are her helpers, and Cy is a
-// stranger. Bo has made the offer "first", and a proposal would move "halo" to position 5.
-fn broken_rule(user_id: Str, make_edit: fn(edit State)) -> Text {
-  var before = State {}
-  add_file_at(edit before, "halo", 0)
-  add_file_at(edit before, "forza", 1)
-  edit_layout(edit before, layout => layout.set_pinned("forza", true))
+fn propose(edit state: State, layout: Layout) {
+  state.proposals.put("ann", Private("ann", Proposal { id: "1", layout }))
+}
 
-  put_offer(edit before, "first", "bytes")
-  before.proposals.put("ann", Private("ann", Proposal { id: "1", layout: layout_with_halo_at(5) }))
-  for helper in ["bo", "di"] { before.helpers.put(("ann", helper), Moment.epoch()) }
+fn download(edit state: State, id: Str, file: Str) {
+  state.downloads.put(("ann", id), Private("ann", Download { file, at: Moment.epoch() }))
+}
 
+// Ann has "forza" pinned at position 1, and "halo" at position 6. She has downloaded "halo" once,
+// and the proposal "1" would move it to position 5. Bo and Di are her helpers, and Cy is a
+// stranger. Bo has made the offer "first".
+fn sample_state() -> State {
+  var state = State {}
+  add_file_at(edit state, "halo", 6)
+  add_file_at(edit state, "forza", 1)
+  edit_layout(edit state, layout => layout.set_pinned("forza", true))
+  download(edit state, "0", "halo")
+  propose(edit state, layout_with_halo_at(5))
+
+  for helper in ["bo", "di"] { state.helpers.put(("ann", helper), Moment.epoch()) }
+  put_offer(edit state, "first", "bytes")
+  state
+}
+
+// Returns the rule that `user_id` would break by this edit, or "" if there's none.
+fn broken_rule_in(before: State, user_id: Str, make_edit: fn(edit State)) -> Text {
   var after = copy before, tx = saved_state.fake_tx(user_id, Moment.epoch())
   make_edit(edit after)
   saved_state.run_rules(before, after, edit tx)
   tx.broken_rule?.text() else ""
+}
+
+fn broken_rule(user_id: Str, make_edit: fn(edit State)) -> Text {
+  broken_rule_in(sample_state(), user_id, make_edit)
 }
 
 test "only the gamer sets their costs and helpers" {
@@ -65,9 +82,8 @@ test "only the gamer sets their costs and helpers" {
 }
 
 test "only the gamer changes their history" {
-  download = Private("ann", Download { file: "halo", at: Moment.epoch() })
-  expect broken_rule("ann", state => state.downloads.put(("ann", "1"), download)) == ""
-  expect broken_rule("bo", state => state.downloads.put(("ann", "1"), download))
+  expect broken_rule("ann", state => download(edit state, "1", "halo")) == ""
+  expect broken_rule("bo", state => download(edit state, "1", "halo"))
     == "only the gamer changes their history"
 }
 
@@ -128,10 +144,9 @@ fn give_away<T: Copy>(row: Private<T>?) -> Private<T> {
 
 test "a row belongs to the gamer in its key" {
   rule = "a row belongs to the gamer in its key"
-  download = Download { file: "halo", at: Moment.epoch() }
+  row = Download { file: "halo", at: Moment.epoch() }
   expect broken_rule("ann", state => state.costs.put("ann", Private("bo", default_costs))) == rule
-  expect broken_rule("ann", state => state.downloads.put(("ann", "9"), Private("bo", download)))
-    == rule
+  expect broken_rule("ann", state => state.downloads.put(("ann", "9"), Private("bo", row))) == rule
   expect broken_rule("ann", state => state.layouts.put("ann", give_away(state.layouts.get("ann"))))
     == rule
   expect broken_rule("ann", state => {
@@ -185,4 +200,35 @@ test "files move only as a proposal says" {
   expect broken_rule("ann", state => move_file(edit state, "halo", 5)) == ""
   expect broken_rule("ann", state => move_file(edit state, "halo", 4))
     == "files move only as a proposal says"
+}
+
+const saves_effort = "a rearrangement lowers the history's total effort"
+
+test "a proposal is saved only if it lowers the history's total effort" {
+  expect broken_rule("ann", state => propose(edit state, layout_with_halo_at(0))) == ""
+  for position in [6, 7] {
+    expect broken_rule("ann", state => propose(edit state, layout_with_halo_at(position)))
+      == saves_effort
+  }
+
+  var without_halo = layout_with_halo_at(0)
+  expect without_halo.remove("halo")
+  expect broken_rule("ann", state => propose(edit state, without_halo)) == saves_effort
+}
+
+test "a proposal takes effect only if it still lowers the effort, by its gamer's own history" {
+  var before = sample_state()
+  before.downloads.remove(("ann", "0"))
+  download(edit before, "1", "forza")
+  before.downloads.put(("bo", "2"), Private("bo", Download { file: "halo", at: Moment.epoch() }))
+  expect broken_rule_in(before, "ann", state => move_file(edit state, "halo", 5)) == saves_effort
+}
+
+test "a rearrangement is judged at the stored costs" {
+  var in_submenu = layout_with_halo_at(0), before = sample_state()
+  expect in_submenu.remove("halo") and in_submenu.add("halo", [0, 0])
+  expect broken_rule_in(before, "ann", state => propose(edit state, in_submenu)) == ""
+
+  before.costs.put("ann", Private("ann", Costs { switches: 1, wait: 1, press: 6 }))
+  expect broken_rule_in(before, "ann", state => propose(edit state, in_submenu)) == saves_effort
 }
