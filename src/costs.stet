@@ -4,7 +4,7 @@ import server/private_rows { Private }
 import server/verbs { Verbs }
 import ./access
 import ./effort { Costs }
-import ./state { database }
+import ./state { database, State }
 
 pub fn add_routes(edit router: http.Router<Text>) {
   router.read("GET /gamers/:gamer/costs", show)
@@ -21,8 +21,11 @@ fn show(caller: SignedIn<Text>, request: Request, gamer: Str) -> Costs {
 }
 
 fn set(caller: SignedIn<Text>, request: Request, gamer: Str, costs: Costs) -> Response {
+  claim before State.decide(_, decision) { decision == :set_costs(costs) }
+
   database.write(request, caller, (state, tx) => {
     _ = access.writer_for(state, tx, gamer, :gamer_only)
+    state.decide(:set_costs(costs))
     state.costs.put(gamer, Private(gamer, costs))
     http.json_of(200, costs)
   })

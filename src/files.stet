@@ -164,6 +164,8 @@ fn check_room_for(state: State, viewer: Viewer, new: NewFile) {
 }
 
 fn overwrite(caller: SignedIn<Text>, edit out: http.Stream, request: Request, gamer: Str, id: Str) {
+  claim before State.decide(_, decision) { decision == :overwrite(id) }
+
   attachments.receive(
     request,
     rules.caller(caller),
@@ -175,15 +177,21 @@ fn overwrite(caller: SignedIn<Text>, edit out: http.Stream, request: Request, ga
       _ = access.writer_for(state, tx, gamer, :gamer_only).file(state, id)
       gamer
     },
-    (state, tx, content) => replace_version(edit state, tx, gamer, id, Version.of(content, tx)),
+    (state, tx, content) => {
+      state.decide(:overwrite(id))
+      replace_version(edit state, tx, gamer, id, Version.of(content, tx))
+    },
   )
 }
 
 fn restore(caller: SignedIn<Text>, request: Request, gamer: Str, id: Str) -> Response {
+  claim before State.decide(_, decision) { decision == :restore(id) }
+
   database.write(request, caller, (state, tx) => {
     file = access.writer_for(state, tx, gamer, :gamer_only).file(state, id)
     previous = file.previous
       else fail error.conflict("The file has never been replaced.", code: "no_previous")
+    state.decide(:restore(id))
     replace_version(edit state, tx, gamer, id, previous)
   })
 }
@@ -203,11 +211,14 @@ pub fn replace_version(
 }
 
 fn delete(caller: SignedIn<Text>, request: Request, gamer: Str, id: Str) -> Response {
+  claim before State.decide(_, decision) { decision == :delete(id) }
+
   database.write(request, caller, (state, tx) => {
     var layout = access.writer_for(state, tx, gamer, :gamer_only).layout(state)
     if not layout.has(id) { fail error.not_found() }
     if not layout.remove(id) { fail error.conflict("Unpin the file first.", code: "pinned") }
 
+    state.decide(:delete(id))
     state.remove_file(gamer, id)
     state.layouts.put(gamer, Private(gamer, layout))
     http.empty(204)
@@ -219,7 +230,12 @@ fn pin(caller: SignedIn<Text>, request: Request, gamer: Str, id: Str) -> Respons
 }
 
 fn unpin(caller: SignedIn<Text>, request: Request, gamer: Str, id: Str) -> Response {
-  database.write(request, caller, (state, tx) => set_pinned(edit state, tx, gamer, id, false))
+  claim before State.decide(_, decision) { decision == :unpin(id) }
+
+  database.write(request, caller, (state, tx) => {
+    state.decide(:unpin(id))
+    set_pinned(edit state, tx, gamer, id, false)
+  })
 }
 
 fn set_pinned(edit state: State, tx: Tx, gamer: Str, id: Str, is_pinned: Bool) -> Response {

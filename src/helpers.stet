@@ -5,7 +5,7 @@ import server/http { Created, Reply, Request, Response, SignedIn }
 import server/members { Members }
 import server/verbs { Verbs }
 import ./access
-import ./state { database }
+import ./state { database, State }
 
 const max_helpers = 100
 
@@ -50,6 +50,8 @@ fn invite(
   gamer: Str,
   invitation: Invitation,
 ) -> Response {
+  claim before State.decide(_, decision) { decision is :invite(_) }
+
   database.write(request, caller, (state, tx) => {
     _ = access.writer_for(state, tx, gamer, :gamer_only)
     helper = tx.members.by_name(invitation.name) else fail error.not_found("Nobody has that name.")
@@ -64,6 +66,7 @@ fn invite(
       )
     }
 
+    state.decide(:invite(helper.id))
     state.helpers.insert((gamer, helper.id), tx.now)
     Created(person).respond()
   })

@@ -41,7 +41,7 @@ test "a retried download sends the file again, and counts once" with scenarios {
 }
 
 test "a full history drops that gamer's oldest download" {
-  var state = State {}
+  var state = State()
   download = Download { file: "halo", at: Moment.epoch() }
   record(edit state, "al", "0000", download)
   for number in 0..1_002 { record(edit state, "ann", number.zero_pad(4), download) }

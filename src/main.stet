@@ -30,6 +30,19 @@ claim never uses private_rows.read_as except [
   state.State.rules,
 ]
 
+// Only these can tell the rules what a gamer asked for, and each has a claim about what it says.
+claim never uses state.State.decide except [
+  costs.set,
+  files.overwrite,
+  files.restore,
+  files.delete,
+  files.unpin,
+  helpers.invite,
+  offers.accept,
+  proposals.accept,
+  state.State.remove_member,
+]
+
 fn add_routes(edit router: http.Router<Text>) {
   accounts.add_routes(edit router)
   costs.add_routes(edit router)

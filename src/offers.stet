@@ -81,8 +81,11 @@ fn fetch(caller: SignedIn<Text>, edit out: http.Stream, request: Request, gamer:
 }
 
 fn accept(caller: SignedIn<Text>, request: Request, gamer: Str, id: Str) -> Response {
+  claim before State.decide(_, decision) { decision == :accept_offer(id) }
+
   database.write(request, caller, (state, tx) => {
     offer = access.writer_for(state, tx, gamer, :gamer_only).offer(state, id)
+    state.decide(:accept_offer(id))
     state.offers.remove((gamer, id))
     files.replace_version(edit state, tx, gamer, offer.file, offer.version)
   })

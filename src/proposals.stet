@@ -154,11 +154,14 @@ fn waiting_proposal(state: State, viewer: Viewer, id: Str) -> Proposal {
 }
 
 fn accept(caller: SignedIn<Text>, request: Request, gamer: Str, id: Str) -> Response {
+  claim before State.decide(_, decision) { decision == :accept_proposal(id) }
+
   database.write(request, caller, (state, tx) => {
     viewer = access.writer_for(state, tx, gamer, :gamer_only)
     proposal = waiting_proposal(state, viewer, id)
     improvement = review(state, viewer, proposal.layout) catch rejection { fail refusal(rejection) }
 
+    state.decide(:accept_proposal(id))
     state.layouts.put(gamer, Private(gamer, improvement.layout))
     state.proposals.remove(gamer)
     http.empty(204)

@@ -82,6 +82,25 @@ pub HelperIndexes is store.Indexes<(Text, Text), Moment> {
   fn add_keys(edit self, key: (Text, Text), _invited_at: Moment) { @helper.add(key.1) }
 }
 
+// What a gamer asked for, where that can cost them a file, a route or their privacy. The rules
+// can't see a request, so its handler tells them by `State.decide`. An id is a file's, unless the
+// case names something else.
+pub type Decision =
+  | accept_proposal(Text)
+  | accept_offer(Text)
+  | overwrite(FileId)
+  | restore(FileId)
+  | delete(FileId)
+  | unpin(FileId)
+  | set_costs(Costs)
+  | invite(helper: Text)
+  | leave
+
+// The number tells a decision that was made in this change from the same one made earlier.
+data NumberedDecision { number: Int, decision: Decision }
+
+const latest = "latest"
+
 // Every key begins with the id of the gamer whose row it is. Rows are `Private`, so only
 // access.stet and the rules can look inside them.
 pub type State {
@@ -97,11 +116,28 @@ pub type State {
 
   // When each helper was invited, by gamer and helper.
   pub helpers: store.Table<(Text, Text), Moment, store.InMemory, HelperIndexes> = store.Table(),
+
+  // This has just the row `latest`, whoever's it is. It's a table so that it needn't be saved.
+  decisions: store.Table<Text, NumberedDecision, store.Unsaved> = store.Table(),
 }
 
 pub State is store.Tables
 
+pub fn State.new() -> State { State {} }
+
 pub const database = saved_state.Database<State>.new()
+
+// Tells the rules what the user of this change has asked for. A change gets one decision, and
+// main.stet lists the handlers that may make one.
+pub fn State.decide(edit self, take decision: Decision) {
+  number = (@decisions.get(latest)?.number else 0) + 1
+  @decisions.put(latest, NumberedDecision { number, decision })
+}
+
+fn State.decision_since(self, before: State) -> Decision? {
+  made = try @decisions.get(latest)
+  if made.number == before.decisions.get(latest)?.number { none } else { made.decision }
+}
 
 pub fn State.has_file_named(self, gamer: Str, kind: Kind, name: Str) -> Bool {
   @files.count_by(it => it.name, name_key(gamer, kind, name)) > 0
@@ -147,8 +183,21 @@ pub fn State.remove_member(edit self, edit tx: Tx, _member_id: Str) {
     }
   }
 
+  claim before State.decide(_, decision) { decision is :leave }
+
   // A new table won't compile until it's listed here.
-  State { costs: _, files: _, layouts: _, proposals: _, offers: _, downloads: _, helpers: _ } = self
+  State {
+    costs: _,
+    files: _,
+    layouts: _,
+    proposals: _,
+    offers: _,
+    downloads: _,
+    helpers: _,
+    decisions: _,
+  } = self
+
+  @decide(:leave)
   @costs.remove(tx.user_id)
   _ = @files.remove_range(:under(tx.user_id))
   @layouts.remove(tx.user_id)
@@ -182,8 +231,9 @@ pub State is saved_state.Stored {
   // This runs after every change, whichever route made it. If a rule is broken, nothing is saved.
   fn rules(before: State, after: State, edit tx: Tx) {
     // A new table won't compile until it's listed here.
-    State { costs, files, layouts, proposals, offers, downloads, helpers } = after
+    State { costs, files, layouts, proposals, offers, downloads, helpers, decisions: _ } = after
     user = tx.user_id
+    decision = after.decision_since(before)
 
     own_settings = costs.all_changes(before.costs, (gamer, _, _) => gamer == user)
       and helpers.all_changes(before.helpers, ((gamer, helper), _, row) => {
@@ -270,24 +320,63 @@ pub State is saved_state.Stored {
     kept_is_in_menus = tx.keeps_rule("the menus hold exactly the gamer's files", is_in_menus)
     proved require kept_is_in_menus
 
-    // A layout is only removed along with its gamer's account.
+    // The rules above let only the gamer do what follows. These say that they have to ask for it.
     pins_hold = layouts.all_changes(before.layouts, (_, old_row, new_row) => {
       (was, now) = (layout_in(old_row), layout_in(new_row))
-      new_row is none or was.pinned.all(id => now.routes.get(id) == was.routes.get(id))
+      (new_row is none and decision is some(:leave))
+        or was.pinned.all(id => now.routes.get(id) == was.routes.get(id))
     })
 
     kept_pins_hold = tx.keeps_rule("a pinned file keeps its route", pins_hold)
     proved require kept_pins_hold
 
-    moves_were_proposed = layouts.all_changes(before.layouts, (gamer, old_row, new_row) => {
+    unpins_were_asked = layouts.all_changes(before.layouts, (_, old_row, new_row) => {
       (was, now) = (layout_in(old_row), layout_in(new_row))
-      now.moves_nothing_of(was)
-        or (before.proposals.get(gamer) is some(row) and opened(row).layout.routes == now.routes)
+      new_row is none or was.pinned.all(id => now.pinned.has(id) or decision == some(:unpin(id)))
     })
 
-    kept_moves_were_proposed =
-      tx.keeps_rule("files move only as a proposal says", moves_were_proposed)
-    proved require kept_moves_were_proposed
+    kept_unpins_were_asked =
+      tx.keeps_rule("a pin stays until the gamer unpins it", unpins_were_asked)
+    proved require kept_unpins_were_asked
+
+    moves_were_accepted = layouts.all_changes(before.layouts, (gamer, old_row, new_row) => {
+      (was, now) = (layout_in(old_row), layout_in(new_row))
+      now.moves_nothing_of(was)
+        or (before.proposals.get(gamer) is some(row)
+          and decision == some(:accept_proposal(opened(row).id))
+          and opened(row).layout.routes == now.routes)
+    })
+
+    kept_moves_were_accepted = tx.keeps_rule(
+      "files move only as the proposal that the gamer accepts says",
+      moves_were_accepted,
+    )
+    proved require kept_moves_were_accepted
+
+    losses_were_asked = files.all_changes(before.files, (key, old_row, new_row) => {
+      was = opened(old_row else return true)
+      now = opened(new_row else return decision is some(:leave) or decision == some(:delete(key.1)))
+      (now.current == was.current and now.previous == was.previous)
+        or (now.previous == was.current and before.asks_for(decision, key, was, now.current, tx))
+    })
+
+    kept_losses_were_asked =
+      tx.keeps_rule("a file is replaced or deleted only as the gamer asks", losses_were_asked)
+    proved require kept_losses_were_asked
+
+    // The number of switches is among the costs, and changes a pinned file's presses.
+    settings_were_asked = costs.all_changes(before.costs, (_, _, new_row) => {
+      decision == some(if new_row is some(row) { :set_costs(opened(row)) } else { :leave })
+    })
+      and helpers.all_changes(before.helpers, ((_, helper), _, new_row) => {
+        new_row is none or decision == some(:invite(helper))
+      })
+
+    kept_settings_were_asked = tx.keeps_rule(
+      "costs are set and helpers are added only as the gamer asks",
+      settings_were_asked,
+    )
+    proved require kept_settings_were_asked
 
     // The history and the costs can change while a proposal waits, so this takes two tests.
     effort_is_saved = proposals.all_changes(before.proposals, (gamer, _, new_row) => {
@@ -301,6 +390,25 @@ pub State is saved_state.Stored {
     kept_effort_is_saved =
       tx.keeps_rule("a rearrangement lowers the history's total effort", effort_is_saved)
     proved require kept_effort_is_saved
+  }
+}
+
+// Whether the decision is to put `version` in place of the file that's stored under `key`.
+fn State.asks_for(
+  self,
+  decision: Decision?,
+  key: (Text, FileId),
+  file: GameFile,
+  version: Version,
+  tx: Tx,
+) -> Bool {
+  (gamer, id) = key
+  match decision {
+    some(:overwrite(named)) => named == id and version == Version.of(version.content, tx)
+    some(:restore(named)) => named == id and file.previous == version
+    some(:accept_offer(offer_id)) => @offers.get((gamer, offer_id)) is some(row)
+      and opened(row) == Offer { file: id, version }
+    else => false
   }
 }
 

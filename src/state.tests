@@ -11,7 +11,13 @@ fn version(contents: Str) -> Version {
 }
 
 fn add_file(edit state: State, id: Str, contents: Str = "bytes") {
-  file = GameFile { name: id, kind: :profile, current: version(contents) }
+  file = GameFile {
+    name: id,
+    kind: :profile,
+    current: version(contents),
+    previous: version("old bytes"),
+  }
+
   state.files.put(("ann", id), Private("ann", file))
 }
 
@@ -56,7 +62,7 @@ fn sample_state() -> State {
   propose(edit state, layout_with_halo_at(5))
 
   for helper in ["bo", "di"] { state.helpers.put(("ann", helper), Moment.epoch()) }
-  put_offer(edit state, "first", "bytes")
+  put_offer(edit state, "first", "offered bytes")
   state
 }
 
@@ -72,9 +78,49 @@ fn broken_rule(user_id: Str, make_edit: fn(edit State)) -> Text {
   broken_rule_in(sample_state(), user_id, make_edit)
 }
 
+// The same, for an edit that Ann makes after this decision.
+fn broken_rule_after(decision: Decision, make_edit: fn(edit State)) -> Text {
+  broken_rule("ann", state => {
+    state.decide(decision)
+    make_edit(edit state)
+  })
+}
+
+// A decision of each kind about "halo", "forza" or what's waiting, and one about something else.
+fn sample_decisions() -> List<Decision> {
+  var decisions: List<Decision> = [:leave, :set_costs(default_costs), :set_costs(two_switches)]
+  for id in ["halo", "forza", "1", "first", "cy", "other"] {
+    decisions.extend([
+      :accept_proposal(id),
+      :accept_offer(id),
+      :overwrite(id),
+      :restore(id),
+      :delete(id),
+      :unpin(id),
+      :invite(id),
+    ])
+  }
+
+  decisions
+}
+
+const two_switches: Costs = Costs { ..default_costs, switches: 2 }
+
+// Ann may make this edit after that one decision. Without it, the edit breaks the rule.
+fn expect_needs(needed: Decision, rule: Str, make_edit: fn(edit State)) {
+  expect broken_rule_after(needed, make_edit) == ""
+  expect broken_rule("ann", make_edit) == rule
+  for other in sample_decisions() {
+    if other != needed { expect broken_rule_after(other, make_edit) == rule }
+  }
+
+  var decided_earlier = sample_state()
+  decided_earlier.decide(needed)
+  expect broken_rule_in(decided_earlier, "ann", make_edit) == rule
+}
+
 test "only the gamer sets their costs and helpers" {
   rule = "only the gamer sets their costs and helpers"
-  expect broken_rule("ann", state => state.costs.put("ann", Private("ann", default_costs))) == ""
   expect broken_rule("bo", state => state.costs.put("ann", Private("ann", default_costs))) == rule
   expect broken_rule("cy", state => state.helpers.put(("ann", "cy"), Moment.epoch())) == rule
   expect broken_rule("cy", state => state.helpers.remove(("ann", "bo"))) == rule
@@ -185,9 +231,19 @@ fn move_file(edit state: State, id: Str, position: Size) {
 }
 
 test "a pinned file keeps its route" {
-  expect broken_rule("ann", state => move_file(edit state, "forza", 1)) == ""
-  expect broken_rule("ann", state => move_file(edit state, "forza", 2))
+  expect broken_rule_after(:unpin("forza"), state => move_file(edit state, "forza", 2))
     == "a pinned file keeps its route"
+
+  expect_needs(:leave, "a pinned file keeps its route", state => {
+    for id in ["halo", "forza"] { state.remove_file("ann", id) }
+    state.layouts.remove("ann")
+  })
+}
+
+test "a pin stays until the gamer unpins it" {
+  expect_needs(:unpin("forza"), "a pin stays until the gamer unpins it", state => {
+    move_file(edit state, "forza", 1)
+  })
 }
 
 test "only the gamer asks for or answers a proposal" {
@@ -196,10 +252,69 @@ test "only the gamer asks for or answers a proposal" {
     == "only the gamer asks for or answers a proposal"
 }
 
-test "files move only as a proposal says" {
-  expect broken_rule("ann", state => move_file(edit state, "halo", 5)) == ""
-  expect broken_rule("ann", state => move_file(edit state, "halo", 4))
-    == "files move only as a proposal says"
+test "files move only as the proposal that the gamer accepts says" {
+  rule = "files move only as the proposal that the gamer accepts says"
+  expect_needs(:accept_proposal("1"), rule, state => move_file(edit state, "halo", 5))
+  expect broken_rule_after(:accept_proposal("1"), state => move_file(edit state, "halo", 4)) == rule
+}
+
+fn edit_file(edit state: State, id: Str, change: fn(edit GameFile)) {
+  var file = opened(state.files.get(("ann", id)) else panic("Ann has that file"))
+  change(edit file)
+  state.files.put(("ann", id), Private("ann", file))
+}
+
+fn replace_file(edit state: State, id: Str, version: Version) {
+  edit_file(edit state, id, file => file.replace_with(version))
+}
+
+const asked_for = "a file is replaced or deleted only as the gamer asks"
+
+test "an offer takes effect only if the gamer accepts it, and only on its own file" {
+  offered = version("offered bytes")
+  expect_needs(
+    :accept_offer("first"),
+    asked_for,
+    state => replace_file(edit state, "halo", offered),
+  )
+  for (id, contents) in [("forza", "offered bytes"), ("halo", "other bytes")] {
+    expect broken_rule_after(:accept_offer("first"), state => {
+      replace_file(edit state, id, version(contents))
+    }) == asked_for
+  }
+}
+
+test "a file is overwritten or restored only as the gamer asks, and its last version is kept" {
+  own = Version { ..version("new bytes"), uploaded_by: "ann" }
+  expect_needs(:overwrite("halo"), asked_for, state => replace_file(edit state, "halo", own))
+  expect_needs(:restore("halo"), asked_for, state => {
+    replace_file(edit state, "halo", version("old bytes"))
+  })
+
+  expect broken_rule_after(:overwrite("halo"), state => {
+    edit_file(edit state, "halo", file => file.current = own)
+  }) == asked_for
+
+  expect broken_rule("ann", state => edit_file(edit state, "halo", file => file.previous = none))
+    == asked_for
+}
+
+test "a file is deleted only if the gamer asks for that, or leaves" {
+  for decision in sample_decisions() {
+    expect broken_rule_after(decision, state => {
+      state.remove_file("ann", "halo")
+      edit_layout(edit state, layout => { expect layout.remove("halo") })
+    }) == if decision == :delete("halo") or decision is :leave { "" } else { asked_for }
+  }
+}
+
+test "costs are set and helpers are added only as the gamer asks" {
+  rule = "costs are set and helpers are added only as the gamer asks"
+  expect_needs(:set_costs(two_switches), rule, state => {
+    state.costs.put("ann", Private("ann", two_switches))
+  })
+
+  expect_needs(:invite("cy"), rule, state => state.helpers.put(("ann", "cy"), Moment.epoch()))
 }
 
 const saves_effort = "a rearrangement lowers the history's total effort"
@@ -221,7 +336,10 @@ test "a proposal takes effect only if it still lowers the effort, by its gamer's
   before.downloads.remove(("ann", "0"))
   download(edit before, "1", "forza")
   before.downloads.put(("bo", "2"), Private("bo", Download { file: "halo", at: Moment.epoch() }))
-  expect broken_rule_in(before, "ann", state => move_file(edit state, "halo", 5)) == saves_effort
+  expect broken_rule_in(before, "ann", state => {
+    state.decide(:accept_proposal("1"))
+    move_file(edit state, "halo", 5)
+  }) == saves_effort
 }
 
 test "a rearrangement is judged at the stored costs" {
