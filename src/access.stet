@@ -9,7 +9,7 @@ import ./layout { FileId, Layout }
 import ./state { Download, GameFile, Offer, Proposal, State }
 
 // The right to work with one gamer's rows.
-pub check Viewer { reader: Reader }
+pub check Viewer { reader: Reader, pub readonly is_gamer: Bool }
 
 // Who may make a request. `gamer_or` lets in the one helper that it names.
 pub type Allowed = gamer_only | gamer_or(Text) | helpers_too
@@ -17,7 +17,11 @@ pub type Allowed = gamer_only | gamer_or(Text) | helpers_too
 // For a read.
 pub fn viewer_for(state: State, caller: SignedIn<Text>, gamer: Str, allowed: Allowed) -> Viewer {
   claim if succeeds { caller.id == gamer or state.helpers.has((gamer, caller.id)) }
-  claim if succeeds { result.reader.owner == gamer }
+  claim if succeeds {
+    result.reader.owner == gamer and result.is_gamer == (caller.id == gamer)
+  }
+
+  claim succeeds == lets_in(state, caller.id, gamer, allowed)
 
   admit(state, caller.id, gamer, allowed)
 }
@@ -28,9 +32,19 @@ pub fn writer_for(state: State, tx: Tx, gamer: Str, allowed: Allowed) -> Viewer 
     tx.user_id == gamer or state.helpers.has((gamer, tx.user_id))
   }
 
-  claim if succeeds { result.reader.owner == gamer }
+  claim if succeeds {
+    result.reader.owner == gamer and result.is_gamer == (tx.user_id == gamer)
+  }
+
+  claim succeeds == lets_in(state, tx.user_id, gamer, allowed)
 
   admit(state, tx.user_id, gamer, allowed)
+}
+
+spec fn lets_in(state: State, user: Text, gamer: Text, allowed: Allowed) -> Bool {
+  user == gamer
+    or (state.helpers.row((gamer, user)) is not none
+      and (allowed is :helpers_too or allowed == :gamer_or(user)))
 }
 
 // A stranger gets 404, as if the gamer didn't exist.
@@ -49,7 +63,7 @@ fn admit(state: State, user: Str, gamer: Str, allowed: Allowed) -> Viewer {
     }
   }
 
-  Viewer { reader: private_rows.read_as(gamer) }
+  Viewer { reader: private_rows.read_as(gamer), is_gamer: user == gamer }
 }
 
 pub fn Viewer.gamer(self) -> Str { @reader.owner }
@@ -66,7 +80,11 @@ pub fn Viewer.layout(self, state: State) -> Layout {
   @open(state.layouts.get(@gamer()) else return Layout())
 }
 
-pub fn Viewer.proposal(self, state: State) -> Proposal? { @open(try state.proposals.get(@gamer())) }
+pub fn Viewer.proposal(self, state: State) -> Proposal? {
+  proved require @is_gamer
+
+  @open(try state.proposals.get(@gamer()))
+}
 
 pub fn Viewer.file(self, state: State, id: Str) -> GameFile {
   @open(error.found(state.files.get((@gamer(), id))))
@@ -94,9 +112,13 @@ pub fn Viewer.offers(self, state: State) -> Map<Text, Offer> {
 
 // Oldest first.
 pub fn Viewer.downloads(self, state: State) -> List<Download> {
+  proved require @is_gamer
+
   state.downloads.all().under(@gamer()).values().map(stored => @open(stored))
 }
 
 pub fn Viewer.helpers(self, state: State) -> List<Text> {
+  proved require @is_gamer
+
   state.helpers.all().under(@gamer()).keys().map(((_, helper)) => helper)
 }

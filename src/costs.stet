@@ -14,10 +14,11 @@ pub fn add_routes(edit router: http.Router<Text>) {
 }
 
 fn show(caller: SignedIn<Text>, request: Request, gamer: Str) -> Costs {
-  database.read(
-    request,
-    state => access.viewer_for(state, caller, gamer, :helpers_too).costs(state),
-  )
+  database.read(request, state => read_costs(state, caller, gamer))
+}
+
+pub fn read_costs(state: State, caller: SignedIn<Text>, gamer: Str) -> Costs {
+  access.viewer_for(state, caller, gamer, :helpers_too).costs(state)
 }
 
 fn set(caller: SignedIn<Text>, request: Request, gamer: Str, costs: Costs) -> Response {

@@ -73,14 +73,17 @@ fn view_file(id: Str, file: GameFile, layout: Layout) -> FileView {
   }
 }
 
-data FileList is Json { files: List<FileView> }
+pub data FileList { files: List<FileView> }
+pub FileList is Json
 
 fn list(caller: SignedIn<Text>, request: Request, gamer: Str) -> FileList {
-  database.read(request, state => {
-    viewer = access.viewer_for(state, caller, gamer, :helpers_too)
-    layout = viewer.layout(state)
-    FileList { files: viewer.files(state).map((id, file) => view_file(id, file, layout)) }
-  })
+  database.read(request, state => read_files(state, caller, gamer))
+}
+
+pub fn read_files(state: State, caller: SignedIn<Text>, gamer: Str) -> FileList {
+  viewer = access.viewer_for(state, caller, gamer, :helpers_too)
+  layout = viewer.layout(state)
+  FileList { files: viewer.files(state).map((id, file) => view_file(id, file, layout)) }
 }
 
 pub data FileDetails { file: format.Flat<FileView>, presses: List<Step> }
@@ -104,11 +107,14 @@ pub fn read_file(state: State, caller: SignedIn<Text>, gamer: Str, id: Str) -> F
 }
 
 fn fetch(caller: SignedIn<Text>, edit out: http.Stream, request: Request, gamer: Str, id: Str) {
-  file = database.read(
-    request,
-    state => access.viewer_for(state, caller, gamer, :helpers_too).file(state, id),
-  )
-  send(request, file.name, file.current, edit out)
+  (name, version) = database.read(request, state => read_content(state, caller, gamer, id))
+  send(request, name, version, edit out)
+}
+
+// Returns the file's name, and the version to send.
+pub fn read_content(state: State, caller: SignedIn<Text>, gamer: Str, id: Str) -> (Text, Version) {
+  file = access.viewer_for(state, caller, gamer, :helpers_too).file(state, id)
+  (file.name, file.current)
 }
 
 pub fn send(request: Request, name: Str, version: Version, edit out: http.Stream) {

@@ -35,11 +35,12 @@ fn show_me(caller: SignedIn<Text>, request: Request) -> Me {
 data HelperList is Json { helpers: List<Person> }
 
 fn list(caller: SignedIn<Text>, request: Request, gamer: Str) -> HelperList {
-  ids = database.read(request, state => {
-    access.viewer_for(state, caller, gamer, :gamer_only).helpers(state)
-  })
-
+  ids = database.read(request, state => read_helpers(state, caller, gamer))
   HelperList { helpers: people(ids, database.members()) }
+}
+
+pub fn read_helpers(state: State, caller: SignedIn<Text>, gamer: Str) -> List<Text> {
+  access.viewer_for(state, caller, gamer, :gamer_only).helpers(state)
 }
 
 data Invitation is Json { name: Text }

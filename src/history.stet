@@ -41,14 +41,17 @@ fn record(edit state: State, gamer: Str, id: Str, download: Download) {
   state.downloads.insert((gamer, id), Private(gamer, download))
 }
 
-data DownloadView is Json { file: FileId, at: Moment }
-data History is Json { downloads: List<DownloadView> }
+pub data DownloadView { file: FileId, at: Moment }
+pub data History { downloads: List<DownloadView> }
+pub History is Json
 
 fn list(caller: SignedIn<Text>, request: Request, gamer: Str) -> History {
-  database.read(request, state => {
-    downloads = access.viewer_for(state, caller, gamer, :gamer_only).downloads(state)
-    History {
-      downloads: downloads.map(download => DownloadView { file: download.file, at: download.at }),
-    }
-  })
+  database.read(request, state => read_history(state, caller, gamer))
+}
+
+pub fn read_history(state: State, caller: SignedIn<Text>, gamer: Str) -> History {
+  downloads = access.viewer_for(state, caller, gamer, :gamer_only).downloads(state)
+  History {
+    downloads: downloads.map(download => DownloadView { file: download.file, at: download.at }),
+  }
 }

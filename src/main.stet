@@ -20,6 +20,7 @@ import ./helpers
 import ./history
 import ./menus
 import ./offers
+import ./privacy
 import ./proposals
 import ./state { database }
 

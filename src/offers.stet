@@ -8,10 +8,10 @@ import server/http { Created, Reply, Request, Response, SignedIn }
 import server/private_rows { Private }
 import server/rules
 import server/verbs { Verbs }
-import ./access { Viewer }
+import ./access
 import ./files { VersionView }
 import ./layout { FileId }
-import ./state { database, Offer, State, Version }
+import ./state { database, GameFile, Offer, State, Version }
 
 const max_offers = 1_000
 
@@ -26,11 +26,11 @@ pub fn add_routes(edit router: http.Router<Text>) {
   router.write("DELETE /gamers/:gamer/offers/:id", drop)
 }
 
-data OfferView is Json { id: Text, file: FileId, name: Text, version: VersionView }
+pub data OfferView { id: Text, file: FileId, name: Text, version: VersionView }
+pub OfferView is Json
 
-fn view_offer(state: State, viewer: Viewer, id: Str, offer: Offer) -> OfferView {
-  name = viewer.file(state, offer.file).name
-  OfferView { id, file: offer.file, name, version: files.view_version(offer.version) }
+fn view_offer(id: Str, offer: Offer, file: GameFile) -> OfferView {
+  OfferView { id, file: offer.file, name: file.name, version: files.view_version(offer.version) }
 }
 
 fn create(caller: SignedIn<Text>, edit out: http.Stream, request: Request, gamer: Str, id: Str) {
@@ -54,30 +54,36 @@ fn create(caller: SignedIn<Text>, edit out: http.Stream, request: Request, gamer
       offer_id = tx.new_id()
       offer = Offer { file: id, version: Version.of(content, tx) }
       state.offers.insert((gamer, offer_id), Private(gamer, offer))
-      Created(view_offer(state, viewer, offer_id, offer)).respond()
+      Created(view_offer(offer_id, offer, viewer.file(state, id))).respond()
     },
   )
 }
 
-data OfferList is Json { offers: List<OfferView> }
+pub data OfferList { offers: List<OfferView> }
+pub OfferList is Json
 
 fn list(caller: SignedIn<Text>, request: Request, gamer: Str) -> OfferList {
-  database.read(request, state => {
-    viewer = access.viewer_for(state, caller, gamer, :helpers_too)
-    OfferList {
-      offers: viewer.offers(state).map((id, offer) => view_offer(state, viewer, id, offer)),
-    }
-  })
+  database.read(request, state => read_offers(state, caller, gamer))
+}
+
+pub fn read_offers(state: State, caller: SignedIn<Text>, gamer: Str) -> OfferList {
+  viewer = access.viewer_for(state, caller, gamer, :helpers_too)
+  OfferList {
+    offers: viewer.offers(state)
+      .map((id, offer) => view_offer(id, offer, viewer.file(state, offer.file))),
+  }
 }
 
 fn fetch(caller: SignedIn<Text>, edit out: http.Stream, request: Request, gamer: Str, id: Str) {
-  (name, version) = database.read(request, state => {
-    viewer = access.viewer_for(state, caller, gamer, :helpers_too)
-    offer = viewer.offer(state, id)
-    (viewer.file(state, offer.file).name, offer.version)
-  })
-
+  (name, version) = database.read(request, state => read_content(state, caller, gamer, id))
   files.send(request, name, version, edit out)
+}
+
+// Returns the name of the offer's file, and the version to send.
+pub fn read_content(state: State, caller: SignedIn<Text>, gamer: Str, id: Str) -> (Text, Version) {
+  viewer = access.viewer_for(state, caller, gamer, :helpers_too)
+  offer = viewer.offer(state, id)
+  (viewer.file(state, offer.file).name, offer.version)
 }
 
 fn accept(caller: SignedIn<Text>, request: Request, gamer: Str, id: Str) -> Response {

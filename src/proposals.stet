@@ -22,12 +22,15 @@ pub fn add_routes(edit router: http.Router<Text>) {
 }
 
 fn history(state: State, viewer: Viewer) -> List<FileId> {
+  proved require viewer.is_gamer
   claim result == state.history_of(viewer.gamer())
 
   viewer.downloads(state).map(download => download.file)
 }
 
 fn review(state: State, viewer: Viewer, planned: Layout) -> Improvement {
+  proved require viewer.is_gamer
+
   planner.review(viewer.layout(state), planned, history(state, viewer), viewer.costs(state))
 }
 
@@ -149,6 +152,8 @@ spec fn ProposalView.tells_savings_of(self, planned: Layout, state: State, gamer
 
 // The gamer answers by id, so that they can't accept a newer proposal than the one they saw.
 fn waiting_proposal(state: State, viewer: Viewer, id: Str) -> Proposal {
+  proved require viewer.is_gamer
+
   if viewer.proposal(state) is some(proposal) and proposal.id == id { return proposal }
   fail error.not_found()
 }

@@ -1,0 +1,48 @@
+// Each test plays a scene with a secret and without it, and then has the outsiders try every route.
+// So these also cover what the proof doesn't: writes, headers, `GET /me` and routes that are new.
+// The outsiders then make ids of their own, which mustn't have counted the secret's.
+import server/scenarios
+import server/two_worlds
+import ./scenes { Person, sign_up, with_server }
+
+with scenarios
+
+// Ann's menu is halo and then forza. Bo is her helper, and has made an offer. Cy is a stranger.
+data Cast { ann: Person, bo: Person, cy: Person, forza: Text }
+
+fn set_up() -> Cast {
+  (ann, bo, cy) = (sign_up("ann"), sign_up("bo"), sign_up("cy"))
+  ann.invite("bo")
+  (halo, forza) = (ann.upload(ann, "halo"), bo.upload(ann, "forza"))
+  _ = bo.offer(ann, halo, "bo's bytes")
+  Cast { ann, bo, cy, forza }
+}
+
+test "a helper can't tell that there's a download, a proposal or another helper" {
+  set_time_limit(10m)
+  two_worlds.run(with_server, worlds => {
+    Cast { ann, bo, cy, forza } = set_up()
+    _ = sign_up("di")
+    proposal = worlds.secretly(owner: ann.client, outsiders: [bo.client, cy.client], () => {
+      ann.invite("di")
+      ann.download(forza)
+      ann.client.post("{ann.home}/proposal", "")
+    })
+
+    expect proposal.status() == 201
+    _ = bo.offer(ann, bo.upload(ann, "doom"), "more bytes")
+  })
+}
+
+test "a stranger can't tell that a gamer has uploaded a file" {
+  set_time_limit(10m)
+  two_worlds.run(with_server, worlds => {
+    Cast { ann, cy, .. } = set_up()
+    _ = worlds.secretly(
+      owner: ann.client,
+      outsiders: [cy.client],
+      () => ann.try_upload(ann, "doom"),
+    )
+    _ = cy.upload(cy, "doom")
+  })
+}
