@@ -1,0 +1,210 @@
+// Runs generated actions on the server and on a plain model. The proofs stop at the records that
+// handlers return, so this checks the same rules on the JSON, and that each route does its own job.
+import json
+import server/scenarios { Reply, kill, start }
+import ./effort { Costs }
+import ./scenes { Person, sign_up, with_server }
+
+with scenarios
+
+// What the gamer should have. `selections` is how many choices they pass in each menu.
+data ModelFile {
+  id: Text,
+  contents: Text,
+  previous: Text? = none,
+  selections: List<Int>,
+  is_pinned: Bool = false,
+}
+
+data ModelOffer { path: Text, file: Text, contents: Text }
+
+fn ModelFile.replace_with(edit self, take contents: Text) {
+  @previous = @contents
+  @contents = contents
+}
+
+data Model {
+  ann: Person,
+  bo: Person,
+  files: List<ModelFile> = [],
+  offers: List<ModelOffer> = [],
+  history: List<Text> = [],
+  costs: Costs = Costs { switches: 1, wait: 10, press: 20 },
+  proposal: Text = "none",
+  names_used: Int = 0,
+}
+
+type Pick = Int where 0 <= it < 8
+type FileAction = download | pin | unpin | delete | overwrite | restore | offer
+
+type Action =
+  | upload
+  | on_file(FileAction, Pick)
+  | accept_offer
+  | set_costs(Costs)
+  | propose
+  | accept_proposal
+  | crash
+
+type Actions = List<Action> where it.size <= 12
+
+// Works the JSON menus by a file's `presses`, and returns the positions that were selected.
+fn Model.press_for(self, menus: json.Node, id: Str) -> List<Int> {
+  var menu = 0, lit = 0, selections = List<Int>(), picked: Text? = none
+  for step in json.parse(@ann.client.get("{@ann.home}/files/{id}").body).at("presses").items() {
+    expect picked is none
+    if step.text() != "select" {
+      expect step.text() == if @costs.switches == 1 { "wait" } else { "next" }
+      lit += 1
+      continue
+    }
+
+    selections.push(lit)
+    choice = menus.item(menu).at("choices").item(lit)
+    if choice.at("type").text() == "menu" {
+      (menu, lit) = (choice.at("opens").int(), 0)
+    } else {
+      picked = choice.at("id").text()
+    }
+  }
+
+  expect picked == id
+  selections
+}
+
+fn Model.selections_now(self) -> List<List<Int>> {
+  reply = json.parse(@ann.client.get("{@ann.home}/menus").body)
+  @files.map(file => @press_for(reply.at("menus"), file.id))
+}
+
+fn Model.total_effort(self) -> Int {
+  pass = if @costs.switches == 1 { @costs.wait } else { @costs.press }
+  @files.sum(file => {
+    @history.count(id => id == file.id)
+      * (file.selections.sum() * pass + file.selections.size * @costs.press)
+  })
+}
+
+fn Model.new_name(edit self) -> Text {
+  @names_used += 1
+  "game{@names_used}"
+}
+
+// Returns the gamer's reply, after the helper has been refused the same request.
+fn Model.send(self, method: Str, path: Str, body: Str = "") -> Reply {
+  expect @bo.client.call(method, path, body).status() == 403
+  @ann.client.call(method, path, body)
+}
+
+fn Model.upload(edit self) {
+  name = @new_name()
+  reply = @bo.try_upload(@ann, name)
+  selections = json.decode<List<Int>>(reply.json_at("route"))
+  @files.push(ModelFile { id: reply.text_at("id"), contents: "{name} bytes", selections })
+}
+
+fn Model.act_on_file(edit self, action: FileAction, at: Size) {
+  (id, contents) = (copy @files[at].id, "\"{@new_name()}\"")
+  path = "{@ann.home}/files/{id}"
+  match action {
+    :download => {
+      expect @send("POST", "{path}/download").body == @files[at].contents
+      @history.push(id)
+    }
+    :pin | :unpin => {
+      expect @send(if action is :pin { "PUT" } else { "DELETE" }, "{path}/pin").status() == 204
+      @files[at].is_pinned = action is :pin
+    }
+    :delete => {
+      expect @send("DELETE", path).status() == if @files[at].is_pinned { 409 } else { 204 }
+      if @files[at].is_pinned { return }
+      @files.remove(at)
+      @offers.retain(offer => offer.file != id)
+    }
+    :overwrite => {
+      expect @send("PUT", "{path}/content", contents).status() == 200
+      @files[at].replace_with(contents)
+    }
+    :restore => {
+      previous = copy @files[at].previous
+      expect @send("POST", "{path}/restore").status() == if previous is none { 409 } else { 200 }
+      @files[at].replace_with(previous else return)
+    }
+    :offer => @offers.push(ModelOffer { path: @bo.offer(@ann, id, contents), file: id, contents })
+  }
+}
+
+fn Model.accept_offer(edit self) {
+  offer = @offers.pop() else return
+  expect @send("POST", "{offer.path}/accept").status() == 200
+  for edit file in @files {
+    if file.id == offer.file { file.replace_with(offer.contents) }
+  }
+}
+
+fn Model.propose(edit self) {
+  reply = @send("POST", "{@ann.home}/proposal")
+  expect reply.body == @ann.client.get("{@ann.home}/proposal").body
+  @proposal = if reply.status() == 204 { "none" } else { reply.text_at("id") }
+}
+
+// Only a proposal that's being shown can be accepted, and it then does just what it showed.
+fn Model.accept_proposal(edit self) {
+  shown = @ann.client.get("{@ann.home}/proposal")
+  status = @send("POST", "{@ann.home}/proposal/{@proposal}/accept").status()
+  if shown.status() == 204 {
+    expect status == if @proposal == "none" { 404 } else { 409 }
+    return
+  }
+
+  expect status == 204 and shown.int_at("effort_before") == @total_effort()
+  for move in json.parse(shown.body).at("moves").items() {
+    edit file = @files.first_where(it => it.id == move.at("id").text()) else panic("it's a file")
+    expect not file.is_pinned
+    file.selections = move.at("to").decode<List<Int>>()
+  }
+
+  expect shown.int_at("effort_before") > shown.int_at("effort_after") == @total_effort()
+  @proposal = "none"
+}
+
+fn Model.act(edit self, action: Action) {
+  match action {
+    :upload => @upload()
+    :on_file(what, pick) => if @files.size > 0 { @act_on_file(what, pick % @files.size) }
+    :accept_offer => @accept_offer()
+    :set_costs(costs) => {
+      expect @send("PUT", "{@ann.home}/costs", json.encode(costs)).status() == 200
+      @costs = costs
+    }
+    :propose => @propose()
+    :accept_proposal => @accept_proposal()
+    :crash => {
+      kill()
+      start([])
+    }
+  }
+
+  expect @selections_now() == @files.map(file => file.selections)
+}
+
+test "whatever happens, each file's presses pick it, and it changes only as the gamer asks" (
+  actions: Actions,
+) {
+  set_time_limit(2m)
+  with_server(() => {
+    var model = Model { ann: sign_up("ann"), bo: sign_up("bo") }
+    model.ann.invite("bo")
+
+    // The last files are in submenus. An offer and a proposal are waiting.
+    for _ in 0..8 { model.upload() }
+    first: List<Action> = [:on_file(:pin, 0), :on_file(:offer, 1), :on_file(:download, 7), :propose]
+    last: List<Action> = [:accept_proposal, :propose, :accept_proposal]
+    for action in first + actions + last { model.act(action) }
+
+    expect model.ann.scan_menus().size == model.files.size
+    for file in model.files {
+      expect model.ann.client.get("{model.ann.home}/files/{file.id}/content").body == file.contents
+    }
+  })
+}
