@@ -57,21 +57,8 @@ pub data ProposalView {
 pub ProposalView is Json
 
 fn view(state: State, viewer: Viewer, id: Str, improvement: Improvement) -> ProposalView {
-  // The gamer is told of every move, and is shown the menus that they'd get.
-  spec gamer = viewer.gamer()
-  claim every file, from in state.layout_of(gamer).routes {
-    if state.files.has((gamer, file))
-        and improvement.layout.routes.get(file) is some(to)
-        and to != from {
-      any move in result.moves { move.id == file and move.from == from and move.to == to }
-    }
-  }
-
-  spec switches = state.costs_of(gamer).switches
-  claim every file, route in improvement.layout.routes {
-    menus.scan(result.menus, switches, effort.steps_for(route, switches)) is :picked(choice)
-      and choice.id == file
-  }
+  claim result.lists_moves_to(improvement.layout.routes, state, viewer.gamer())
+  claim result.shows_menus_of(improvement.layout.routes, state, viewer.gamer())
 
   (current, files) = (viewer.layout(state), viewer.files(state))
   moves = files.filter_map((file_id, file) => {
@@ -127,10 +114,13 @@ pub fn read_proposal(state: State, caller: SignedIn<Text>, gamer: Str) -> Propos
           < effort_in(state.layout_of(gamer), state, gamer))
   }
 
+  // The gamer is told what it saves and every move, and is shown the menus that they'd get.
   claim if succeeds and result is some(shown) {
     state.proposal_of(gamer) is some(waiting)
       and shown.id == waiting.id
       and shown.tells_savings_of(waiting.layout, state, gamer)
+      and shown.lists_moves_to(waiting.layout.routes, state, gamer)
+      and shown.shows_menus_of(waiting.layout.routes, state, gamer)
   }
 
   viewer = access.viewer_for(state, caller, gamer, :gamer_only)
@@ -148,6 +138,32 @@ spec fn ProposalView.tells_savings_of(self, planned: Layout, state: State, gamer
   @effort_before == effort_in(state.layout_of(gamer), state, gamer)
     and @effort_after == effort_in(planned, state, gamer)
     and @saving == @effort_before - @effort_after
+}
+
+spec fn ProposalView.lists_moves_to(
+  self,
+  routes: Map<FileId, Route>,
+  state: State,
+  gamer: Text,
+) -> Bool {
+  every file, from in state.layout_of(gamer).routes {
+    if state.files.row((gamer, file)) is not none and routes.get(file) is some(to) and to != from {
+      any move in @moves { move.id == file and move.from == from and move.to == to }
+    }
+  }
+}
+
+spec fn ProposalView.shows_menus_of(
+  self,
+  routes: Map<FileId, Route>,
+  state: State,
+  gamer: Text,
+) -> Bool {
+  switches = state.costs_of(gamer).switches
+  every file, route in routes {
+    menus.scan(@menus, switches, effort.steps_for(route, switches)) is :picked(choice)
+      and choice.id == file
+  }
 }
 
 // The gamer answers by id, so that they can't accept a newer proposal than the one they saw.
