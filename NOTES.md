@@ -8,6 +8,8 @@
   position in every menu, so each wait becomes a press of the second switch, or the reverse.
 - **How far back does the history go?** The spec doesn't say. It's the gamer's latest 1,000
   downloads, so that the menus follow what they play now.
+- **May a helper see who else has uploaded?** The spec doesn't say. A file or an offer shows its
+  uploader's id, though not their name, so a helper can tell that another has been at work.
 
 ## Rules that must always hold
 1. I can reach every one of my files through the menus.
@@ -16,6 +18,8 @@
 4. No choice moves unless I accept a rearrangement, whatever a helper does.
 5. No file of mine is replaced or deleted unless I do it or accept it.
 6. Only I and the helpers that I've invited can see my files or add to them.
+7. My helpers can't read my history, my proposal or my list of helpers.
+8. Only I or its author can remove an offer.
 
 ## Other rules
 - Menus have no "back" choice, and no limit on length or depth. The costs alone shape them, so a

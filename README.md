@@ -81,27 +81,57 @@ all, counting offers and earlier versions.
 
 ## What's proved and what's tested
 
-**Proved of every change that's saved** (`State.rules` in src/state.stet, and src/layout.stet):
+**Proved of every change that's saved** (`State.rules` in src/state.stet, and src/layout.stet). The
+server also runs `State.rules` at each change, and no change skips them.
 - Every file has a route, and no other file is in its way.
-- A pinned file keeps its route.
+- A pinned file keeps its route, and stays pinned until the gamer unpins it or deletes their account.
+  The costs, and so the number of switches, are only set to what the gamer sends.
+- A proposal is saved, and files move, only if that keeps the same files and lowers the total effort
+  of the gamer's stored history at their stored costs.
+- Files move only when the gamer accepts their waiting proposal by its id, and only as it says.
+- A file's contents change only when the gamer overwrites or restores that file, or accepts an offer
+  for it, and the last version is kept. A file goes only when they delete it or their account.
 - A helper can't move, remove, pin or unpin a file, or replace one. Nor can they change the gamer's
-  costs, history or proposal.
-- A file's route changes only in a request by the gamer, and only to what their waiting proposal says.
-- A waiting replacement can't be edited.
+  costs, history or proposal. A stranger can't add a file or an offer, and only the gamer's
+  invitation makes someone a helper.
+- An offer names its real author and can't be edited. Only the gamer or its author can remove it,
+  and it goes when its helper does.
 
-It's also proved that a request can read a gamer's stored files, layout, costs, history, offers and
-proposal only if it's from that gamer or a current helper. That trusts the library's sign-in and store.
+The rules can't see a request, so a handler tells them what the gamer asked for. It's proved that
+only the handlers that src/main.stet lists do that, and that each names its own action, with the id
+or the costs that it was given. For an invitation, finding the member by name is only tested.
+
+**Proved of the replies** (src/menus.stet, src/files.stet, src/effort.stet and src/proposals.stet):
+- Working the menus by a file's `presses`, a step at a time, picks that file. Only its route and the
+  number of switches decide those presses.
+- Each file in the menus is shown with its own name, kind, pin and effort, and that effort is what
+  its presses cost. A submenu opens a later menu in the list, so there are no loops.
+- `GET /proposal` shows the waiting proposal exactly while it has the same files, moves no pin and
+  saves effort. Its efforts and saving are right for the stored history and costs, it lists every
+  move, and its menus have each file on its new route.
+
+**Proved of who can read what** (src/access.stet and src/privacy.stet):
+- A request can look inside a gamer's stored files, layout, costs and offers only if it's from that
+  gamer or a current helper. The getters for the history, the proposal and the list of helpers can
+  only be called for the gamer.
+- No GET under `/gamers/ID` tells anyone else about the history, the proposal or who else is invited:
+  the reply or the refusal is the same whatever those hold. A stranger's depends on nothing that's
+  stored. This covers the ten routes that src/privacy.stet lists, and says nothing of timing.
+
+**Where the proofs stop.** They trust the library's sign-in and store. Those of replies end at the
+record that a handler returns, and are about requests that don't panic or run out of time or memory.
 
 **Checked on every call.** The search isn't proved. Its answer goes through `review` in
 src/planner.stet, which is proved to pass it exactly when it keeps the same files, moves no pin and
-lowers the total effort of the history that it's given. A route that's chosen for a file is checked
-to be free.
+lowers the total effort. A route that's chosen for a file is checked to be free.
 
 **Only tested:**
-- That the JSON menus and `presses` follow the routes.
-- That a proposal is reviewed against the gamer's real history and costs whenever it's made, shown
-  or accepted, and that an offer or a proposal takes effect only by its `accept`.
-- That helpers can't read the history, the proposal or the list of helpers.
+- That each path leads to its own handler, that a valid write is accepted, and that the records are
+  sent as the JSON above. src/model.tests runs generated actions against a plain model for those.
+- That a download is recorded, that the history keeps the latest 1,000, and that the bytes which come
+  back are those that were uploaded.
+- That `POST /proposal` replies with what `GET /proposal` then shows, and a submenu's label and count.
+- That writes and `GET /me` give away nothing private either (src/privacy.tests).
 - That the search is good. It matches an exhaustive search in 600 cases of up to six files, but it
-  can miss the best tree. With 1,000 files, a proposal takes under a second.
+  can miss the best tree. With 1,000 files, a proposal takes about a second at most.
 - Races, crashes during an upload, and the limits on how many files, offers and helpers there are.
