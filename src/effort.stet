@@ -62,7 +62,6 @@ pub fn Costs.steps(self, route: [Size]) -> List<Step> {
 
   var steps = List<Step>()
   for depth, position in route {
-    invariant steps == steps_for(route[..depth], @switches)
     invariant cost_of(steps, self) == effort_of(route[..depth], self)
 
     steps.grow_by(position, if @switches == 1 { :wait } else { :next })

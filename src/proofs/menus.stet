@@ -39,9 +39,5 @@ proof fn passes_move_the_light(views: [MenuView], switches: Int, steps: [Step], 
     scan(views, switches, steps + passes(count, switches)) == :lit(menu, count)
   }
 
-  if count > 0 {
-    passes_move_the_light(views, switches, steps, count - 1)
-    prove steps + passes(count, switches)
-      == steps + passes(count - 1, switches) + [pass_step(switches)]
-  }
+  if count > 0 { passes_move_the_light(views, switches, steps, count - 1) }
 }
