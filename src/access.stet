@@ -96,6 +96,8 @@ pub fn Viewer.files(self, state: State) -> Map<FileId, GameFile> {
     result.has(id) == (state.files.row((@gamer(), id)) is not none)
   }
 
+  claim every id, file in result { state.file_of(@gamer(), id) == file }
+
   rows = state.files.all().under(@gamer()).to_list()
   Map.of(rows, (((_, id), stored)) => (id, @open(stored)))
 }

@@ -42,6 +42,21 @@ pub fn read_menus(state: State, caller: SignedIn<Text>, gamer: Str) -> Menus {
     }
   }
 
+  claim if succeeds {
+    is_truthful(result.menus, state.layout_of(gamer), state.costs_of(gamer))
+      and has_no_loops(result.menus)
+  }
+
+  claim if succeeds {
+    every index: Int {
+      every position: Size {
+        if shown_at(result.menus, index, position) is :file(file) {
+          file.names(state.file_of(gamer, file.id))
+        }
+      }
+    }
+  }
+
   viewer = access.viewer_for(state, caller, gamer, :helpers_too)
   costs = viewer.costs(state)
   Menus { switches: costs.switches, menus: view(viewer.layout(state), viewer.files(state), costs) }
@@ -70,6 +85,33 @@ spec fn shown_at(menus: [MenuView], index: Int, position: Int) -> ChoiceView {
   menu.choices.get(position) else :blank
 }
 
+// Each file that's shown is on its own route, with its own pin and effort.
+spec fn is_truthful(menus: [MenuView], layout: Layout, costs: Costs) -> Bool {
+  every index: Int {
+    every position: Size {
+      if shown_at(menus, index, position) is :file(file) {
+        layout.routes.get(file.id) is some(route)
+          and route == menus[index].route + [position]
+          and file.pinned == layout.pinned.has(file.id)
+          and file.effort == effort_of(route, costs)
+      }
+    }
+  }
+}
+
+// The gamer can't go round in circles, or open a menu that isn't there.
+spec fn has_no_loops(menus: [MenuView]) -> Bool {
+  every index: Int {
+    every position: Size {
+      if shown_at(menus, index, position) is :menu(submenu) { index < submenu.opens < menus.size }
+    }
+  }
+}
+
+spec fn FileChoice.names(self, stored: GameFile?) -> Bool {
+  stored is some(file) and @label == file.name and @kind == file.kind
+}
+
 pub fn view(layout: Layout, files: Map<FileId, GameFile>, costs: Costs) -> List<MenuView> {
   // Every file can be picked.
   claim every id, route in layout.routes {
@@ -77,25 +119,10 @@ pub fn view(layout: Layout, files: Map<FileId, GameFile>, costs: Costs) -> List<
       and file.id == id
   }
 
-  // Each file that's shown is on its own route, with its own name, pin and effort.
+  claim is_truthful(result, layout, costs) and has_no_loops(result)
   claim every index: Int {
     every position: Size {
-      if shown_at(result, index, position) is :file(file) {
-        layout.routes.get(file.id) is some(route)
-          and route == result[index].route + [position]
-          and files.get(file.id) is some(stored)
-          and file.label == stored.name
-          and file.kind == stored.kind
-          and file.pinned == layout.pinned.has(file.id)
-          and file.effort == effort_of(route, costs)
-      }
-    }
-  }
-
-  // The gamer can't go round in circles, or open a menu that isn't there.
-  claim every index: Int {
-    every position: Size {
-      if shown_at(result, index, position) is :menu(submenu) { index < submenu.opens < result.size }
+      if shown_at(result, index, position) is :file(file) { file.names(files.get(file.id)) }
     }
   }
 

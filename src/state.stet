@@ -446,3 +446,7 @@ pub spec fn State.layout_of(self, gamer: Text) -> Layout { layout_in(@layouts.ro
 pub spec fn State.costs_of(self, gamer: Text) -> Costs { costs_in(@costs.row(gamer)) }
 pub spec fn State.history_of(self, gamer: Text) -> [FileId] { history_in(self, gamer) }
 pub spec fn State.proposal_of(self, gamer: Text) -> Proposal? { opened(try @proposals.row(gamer)) }
+
+pub spec fn State.file_of(self, gamer: Text, id: FileId) -> GameFile? {
+  opened(try @files.row((gamer, id)))
+}
