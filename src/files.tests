@@ -121,3 +121,25 @@ test "only the gamer can replace a file, and they can go back to its last versio
     expect ann.client.get("{path}/content").body == "halo bytes"
   })
 }
+
+test "a replacement that's sent twice can still be undone" {
+  is_offered = each(false, true)
+  with_server(() => {
+    ann = sign_up("ann")
+    halo = ann.upload(ann, "halo")
+    path = "{ann.home}/files/{halo}"
+    for _ in 0..2 {
+      reply = if is_offered {
+        ann.client.post("{ann.offer(ann, halo, "broken bytes")}/accept", "")
+      } else {
+        ann.client.put("{path}/content", "broken bytes", :text)
+      }
+
+      expect reply.status() == 200 and ann.client.get("{path}/content").body == "broken bytes"
+    }
+
+    expect ann.client.post("{path}/restore", "").status() == 200
+    expect ann.client.get("{path}/content").body == "halo bytes"
+    expect becomes_true(5m, () => count_files_containing("broken bytes") == 1)
+  })
+}
