@@ -364,6 +364,15 @@ pub State is saved_state.Stored {
       tx.keeps_rule("a file is replaced or deleted only as the gamer asks", losses_were_asked)
     proved require kept_losses_were_asked
 
+    repeats_lose_nothing = files.all_changes(before.files, (_, old_row, new_row) => {
+      (was, now) = (opened(old_row else return true), opened(new_row else return true))
+      now.previous == was.previous or now.current.content.sha256 != was.current.content.sha256
+    })
+
+    kept_repeats_lose_nothing =
+      tx.keeps_rule("the earlier version stays until the contents change", repeats_lose_nothing)
+    proved require kept_repeats_lose_nothing
+
     // The number of switches is among the costs, and changes a pinned file's presses.
     settings_were_asked = costs.all_changes(before.costs, (_, _, new_row) => {
       decision == some(if new_row is some(row) { :set_costs(opened(row)) } else { :leave })

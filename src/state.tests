@@ -299,6 +299,13 @@ test "a file is overwritten or restored only as the gamer asks, and its last ver
     == asked_for
 }
 
+test "the earlier version stays until the contents change" {
+  expect broken_rule_after(:overwrite("halo"), state => edit_file(edit state, "halo", file => {
+    file.previous = file.current
+    file.current = Version { ..file.current, uploaded_by: "ann" }
+  })) == "the earlier version stays until the contents change"
+}
+
 test "a file is deleted only if the gamer asks for that, or leaves" {
   for decision in sample_decisions() {
     expect broken_rule_after(decision, state => {
