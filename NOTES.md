@@ -37,6 +37,7 @@
 - A file's name has 1 to 100 characters, and is unique among the gamer's files of its kind, ignoring
   case. The service doesn't look inside a file.
 - Accepting an offer replaces whatever the file holds by then, and one earlier version is kept.
+- Replacing a file with the bytes that it already holds succeeds, and changes neither version.
 - An invitation takes effect at once. When a helper goes, their offers go too, and their files stay.
 - A stranger gets 404 for everything of a gamer's, and a helper gets 403 for what's only the gamer's.
 - Deleting an account needs the password, unless the session is under ten minutes old.

@@ -90,7 +90,8 @@ server also runs `State.rules` at each change, and no change skips them.
   of the gamer's stored history at their stored costs.
 - Files move only when the gamer accepts their waiting proposal by its id, and only as it says.
 - A file's contents change only when the gamer overwrites or restores that file, or accepts an offer
-  for it, and the last version is kept. A file goes only when they delete it or their account.
+  for it. The last version is kept, even if its replacement is sent twice. A file goes only when
+  they delete it or their account.
 - A helper can't move, remove, pin or unpin a file, or replace one. Nor can they change the gamer's
   costs, history or proposal. A stranger can't add a file or an offer, and only the gamer's
   invitation makes someone a helper.

@@ -26,12 +26,20 @@ pub fn Version.of(content: attachments.File, tx: Tx) -> Version {
   Version { content, uploaded_by: tx.user_id, uploaded_at: tx.now }
 }
 
+fn Version.repeats(self, other: Version) -> Bool { @content.sha256 == other.content.sha256 }
+
 pub data GameFile { name: FileName, kind: Kind, current: Version, previous: Version? = none }
 
 // The last version is kept, because a profile that doesn't work can lock its gamer out of a game.
+// A repeat changes nothing, so a switch that fires twice doesn't push that version out.
 pub fn GameFile.replace_with(edit self, version: Version) {
-  claim @current == version and @previous == old @current
+  claim if version.repeats(old @current) {
+    identical(self, old self)
+  } else {
+    @current == version and @previous == old @current
+  }
 
+  if version.repeats(@current) { return }
   @previous = @current
   @current = version
 }
