@@ -1,5 +1,5 @@
 import tasks
-import server/scenarios { becomes_true, stored_rows, wait }
+import server/scenarios { becomes_true, set_disk_fault, stored_rows, wait }
 import ./scenes { sign_up, with_server }
 
 with scenarios
@@ -93,6 +93,19 @@ test "deleting an account ends its invitations both ways, and keeps what it gave
     expect bo.client.delete("/me").status() == 204
     expect becomes_true(1m, () => stored_rows("helpers").is_empty())
     expect ann.client.get("{ann.home}/files/{halo}/content").body == "halo bytes"
+  })
+}
+
+test "a helper is shut out of a deleted account before its rows are removed" {
+  with_server(() => {
+    (ann, bo) = (sign_up("ann"), sign_up("bo"))
+    ann.invite("bo")
+    halo = ann.upload(ann, "halo")
+
+    expect ann.client.delete("/me").status() == 204
+    set_disk_fault(:slow(10s), optional: true)  // This holds up the removal.
+    expect bo.client.get("{ann.home}/files/{halo}/content").status() == 404
+    set_disk_fault(:ok)
   })
 }
 
