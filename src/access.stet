@@ -1,12 +1,13 @@
 // Who may do what. Handlers look inside rows only through a Viewer, and don't test the caller
 // themselves.
 import error
-import server/http { SignedIn }
+import server/http { Request, SignedIn }
+import server/members { Members }
 import server/private_rows { Private, Reader }
 import server/saved_state { Tx }
 import ./effort { Costs, default_costs }
 import ./layout { FileId, Layout }
-import ./state { Download, GameFile, Offer, Proposal, State }
+import ./state { database, Download, GameFile, Offer, Proposal, State }
 
 // The right to work with one gamer's rows.
 pub check Viewer { reader: Reader, pub readonly is_gamer: Bool }
@@ -14,14 +15,29 @@ pub check Viewer { reader: Reader, pub readonly is_gamer: Bool }
 // Who may make a request. `gamer_or` lets in the one helper that it names.
 pub type Allowed = gamer_only | gamer_or(Text) | helpers_too
 
+// Like `database.read`, but also passes the members, which `viewer_for` needs.
+pub fn read<T: Copy + Owned>(
+  request: Request,
+  reply: pure fn(State, Members) -> T fails error.Error,
+) -> T {
+  members = database.members()
+  database.read(request, state => reply(state, members.value))
+}
+
 // For a read.
-pub fn viewer_for(state: State, caller: SignedIn<Text>, gamer: Str, allowed: Allowed) -> Viewer {
+pub fn viewer_for(
+  state: State,
+  members: Members,
+  caller: SignedIn<Text>,
+  gamer: Str,
+  allowed: Allowed,
+) -> Viewer {
   claim if succeeds { caller.id == gamer or state.helpers.has((gamer, caller.id)) }
   claim if succeeds {
     result.reader.owner == gamer and result.is_gamer == (caller.id == gamer)
   }
 
-  claim succeeds == lets_in(state, caller.id, gamer, allowed)
+  claim succeeds == lets_in(state, members, caller.id, gamer, allowed)
 
   admit(state, caller.id, gamer, allowed)
 }
@@ -36,14 +52,15 @@ pub fn writer_for(state: State, tx: Tx, gamer: Str, allowed: Allowed) -> Viewer 
     result.reader.owner == gamer and result.is_gamer == (tx.user_id == gamer)
   }
 
-  claim succeeds == lets_in(state, tx.user_id, gamer, allowed)
+  claim succeeds == lets_in(state, tx.members, tx.user_id, gamer, allowed)
 
   admit(state, tx.user_id, gamer, allowed)
 }
 
-spec fn lets_in(state: State, user: Text, gamer: Text, allowed: Allowed) -> Bool {
+spec fn lets_in(state: State, members: Members, user: Text, gamer: Text, allowed: Allowed) -> Bool {
   user == gamer
     or (state.helpers.row((gamer, user)) is not none
+      and members.get(gamer) is not none
       and (allowed is :helpers_too or allowed == :gamer_or(user)))
 }
 

@@ -1,5 +1,6 @@
 // The routes for a gamer's switches, and their costs for waiting and pressing.
 import server/http { Request, Response, SignedIn }
+import server/members { Members }
 import server/private_rows { Private }
 import server/verbs { Verbs }
 import ./access
@@ -14,11 +15,11 @@ pub fn add_routes(edit router: http.Router<Text>) {
 }
 
 fn show(caller: SignedIn<Text>, request: Request, gamer: Str) -> Costs {
-  database.read(request, state => read_costs(state, caller, gamer))
+  access.read(request, (state, members) => read_costs(state, members, caller, gamer))
 }
 
-pub fn read_costs(state: State, caller: SignedIn<Text>, gamer: Str) -> Costs {
-  access.viewer_for(state, caller, gamer, :helpers_too).costs(state)
+pub fn read_costs(state: State, members: Members, caller: SignedIn<Text>, gamer: Str) -> Costs {
+  access.viewer_for(state, members, caller, gamer, :helpers_too).costs(state)
 }
 
 fn set(caller: SignedIn<Text>, request: Request, gamer: Str, costs: Costs) -> Response {

@@ -4,6 +4,7 @@ import format
 import json { Json }
 import server/attachments
 import server/http { Created, Reply, Request, Response, SignedIn }
+import server/members { Members }
 import server/private_rows { Private }
 import server/rules
 import server/saved_state { Tx }
@@ -77,11 +78,11 @@ pub data FileList { files: List<FileView> }
 pub FileList is Json
 
 fn list(caller: SignedIn<Text>, request: Request, gamer: Str) -> FileList {
-  database.read(request, state => read_files(state, caller, gamer))
+  access.read(request, (state, members) => read_files(state, members, caller, gamer))
 }
 
-pub fn read_files(state: State, caller: SignedIn<Text>, gamer: Str) -> FileList {
-  viewer = access.viewer_for(state, caller, gamer, :helpers_too)
+pub fn read_files(state: State, members: Members, caller: SignedIn<Text>, gamer: Str) -> FileList {
+  viewer = access.viewer_for(state, members, caller, gamer, :helpers_too)
   layout = viewer.layout(state)
   FileList { files: viewer.files(state).map((id, file) => view_file(id, file, layout)) }
 }
@@ -90,30 +91,43 @@ pub data FileDetails { file: format.Flat<FileView>, presses: List<Step> }
 pub FileDetails is Json
 
 fn show(caller: SignedIn<Text>, request: Request, gamer: Str, id: Str) -> FileDetails {
-  database.read(request, state => read_file(state, caller, gamer, id))
+  access.read(request, (state, members) => read_file(state, members, caller, gamer, id))
 }
 
-pub fn read_file(state: State, caller: SignedIn<Text>, gamer: Str, id: Str) -> FileDetails {
+pub fn read_file(
+  state: State,
+  members: Members,
+  caller: SignedIn<Text>,
+  gamer: Str,
+  id: Str,
+) -> FileDetails {
   // Only the file's route and the number of switches decide its presses.
   claim if succeeds {
     state.layout_of(gamer).routes.get(id) is some(route)
       and result.presses == steps_for(route, state.costs_of(gamer).switches)
   }
 
-  viewer = access.viewer_for(state, caller, gamer, :helpers_too)
+  viewer = access.viewer_for(state, members, caller, gamer, :helpers_too)
   file = view_file(id, viewer.file(state, id), viewer.layout(state))
   presses = viewer.costs(state).steps(file.route)
   FileDetails { file: format.Flat(file), presses }
 }
 
 fn fetch(caller: SignedIn<Text>, edit out: http.Stream, request: Request, gamer: Str, id: Str) {
-  (name, version) = database.read(request, state => read_content(state, caller, gamer, id))
+  (name, version) =
+    access.read(request, (state, members) => read_content(state, members, caller, gamer, id))
   send(request, name, version, edit out)
 }
 
 // Returns the file's name, and the version to send.
-pub fn read_content(state: State, caller: SignedIn<Text>, gamer: Str, id: Str) -> (Text, Version) {
-  file = access.viewer_for(state, caller, gamer, :helpers_too).file(state, id)
+pub fn read_content(
+  state: State,
+  members: Members,
+  caller: SignedIn<Text>,
+  gamer: Str,
+  id: Str,
+) -> (Text, Version) {
+  file = access.viewer_for(state, members, caller, gamer, :helpers_too).file(state, id)
   (file.name, file.current)
 }
 

@@ -35,12 +35,17 @@ fn show_me(caller: SignedIn<Text>, request: Request) -> Me {
 data HelperList is Json { helpers: List<Person> }
 
 fn list(caller: SignedIn<Text>, request: Request, gamer: Str) -> HelperList {
-  ids = database.read(request, state => read_helpers(state, caller, gamer))
+  ids = access.read(request, (state, members) => read_helpers(state, members, caller, gamer))
   HelperList { helpers: people(ids, database.members()) }
 }
 
-pub fn read_helpers(state: State, caller: SignedIn<Text>, gamer: Str) -> List<Text> {
-  access.viewer_for(state, caller, gamer, :gamer_only).helpers(state)
+pub fn read_helpers(
+  state: State,
+  members: Members,
+  caller: SignedIn<Text>,
+  gamer: Str,
+) -> List<Text> {
+  access.viewer_for(state, members, caller, gamer, :gamer_only).helpers(state)
 }
 
 data Invitation is Json { name: Text }

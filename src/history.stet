@@ -1,6 +1,7 @@
 // The routes for the downloads that the menus are arranged by.
 import json { Json }
 import server/http { Request, SignedIn }
+import server/members { Members }
 import server/private_rows { Private }
 import server/verbs { Verbs }
 import ./access
@@ -25,8 +26,8 @@ fn download(caller: SignedIn<Text>, edit out: http.Stream, request: Request, gam
     http.empty(204)
   })
 
-  file = database.read(request, state => {
-    access.viewer_for(state, caller, gamer, :gamer_only).file(state, id)
+  file = access.read(request, (state, members) => {
+    access.viewer_for(state, members, caller, gamer, :gamer_only).file(state, id)
   })
 
   files.send(request, file.name, file.current, edit out)
@@ -46,11 +47,11 @@ pub data History { downloads: List<DownloadView> }
 pub History is Json
 
 fn list(caller: SignedIn<Text>, request: Request, gamer: Str) -> History {
-  database.read(request, state => read_history(state, caller, gamer))
+  access.read(request, (state, members) => read_history(state, members, caller, gamer))
 }
 
-pub fn read_history(state: State, caller: SignedIn<Text>, gamer: Str) -> History {
-  downloads = access.viewer_for(state, caller, gamer, :gamer_only).downloads(state)
+pub fn read_history(state: State, members: Members, caller: SignedIn<Text>, gamer: Str) -> History {
+  downloads = access.viewer_for(state, members, caller, gamer, :gamer_only).downloads(state)
   History {
     downloads: downloads.map(download => DownloadView { file: download.file, at: download.at }),
   }

@@ -3,6 +3,7 @@ part proofs/menus
 
 import json { Json }
 import server/http { Request, SignedIn }
+import server/members { Members }
 import server/verbs { Verbs }
 import ./access
 import ./effort { Costs, Step, effort_of, pass_step, passes, steps_for }
@@ -28,10 +29,10 @@ pub data Menus { switches: Int, menus: List<MenuView> }
 pub Menus is Json
 
 fn show(caller: SignedIn<Text>, request: Request, gamer: Str) -> Menus {
-  database.read(request, state => read_menus(state, caller, gamer))
+  access.read(request, (state, members) => read_menus(state, members, caller, gamer))
 }
 
-pub fn read_menus(state: State, caller: SignedIn<Text>, gamer: Str) -> Menus {
+pub fn read_menus(state: State, members: Members, caller: SignedIn<Text>, gamer: Str) -> Menus {
   claim if succeeds { result.switches == state.costs_of(gamer).switches }
 
   // Every file is picked by the steps that `files.read_file` gives as its presses.
@@ -57,7 +58,7 @@ pub fn read_menus(state: State, caller: SignedIn<Text>, gamer: Str) -> Menus {
     }
   }
 
-  viewer = access.viewer_for(state, caller, gamer, :helpers_too)
+  viewer = access.viewer_for(state, members, caller, gamer, :helpers_too)
   costs = viewer.costs(state)
   Menus { switches: costs.switches, menus: view(viewer.layout(state), viewer.files(state), costs) }
 }

@@ -5,6 +5,7 @@ import error
 import json { Json }
 import server/attachments
 import server/http { Created, Reply, Request, Response, SignedIn }
+import server/members { Members }
 import server/private_rows { Private }
 import server/rules
 import server/verbs { Verbs }
@@ -63,11 +64,16 @@ pub data OfferList { offers: List<OfferView> }
 pub OfferList is Json
 
 fn list(caller: SignedIn<Text>, request: Request, gamer: Str) -> OfferList {
-  database.read(request, state => read_offers(state, caller, gamer))
+  access.read(request, (state, members) => read_offers(state, members, caller, gamer))
 }
 
-pub fn read_offers(state: State, caller: SignedIn<Text>, gamer: Str) -> OfferList {
-  viewer = access.viewer_for(state, caller, gamer, :helpers_too)
+pub fn read_offers(
+  state: State,
+  members: Members,
+  caller: SignedIn<Text>,
+  gamer: Str,
+) -> OfferList {
+  viewer = access.viewer_for(state, members, caller, gamer, :helpers_too)
   OfferList {
     offers: viewer.offers(state)
       .map((id, offer) => view_offer(id, offer, viewer.file(state, offer.file))),
@@ -75,13 +81,20 @@ pub fn read_offers(state: State, caller: SignedIn<Text>, gamer: Str) -> OfferLis
 }
 
 fn fetch(caller: SignedIn<Text>, edit out: http.Stream, request: Request, gamer: Str, id: Str) {
-  (name, version) = database.read(request, state => read_content(state, caller, gamer, id))
+  (name, version) =
+    access.read(request, (state, members) => read_content(state, members, caller, gamer, id))
   files.send(request, name, version, edit out)
 }
 
 // Returns the name of the offer's file, and the version to send.
-pub fn read_content(state: State, caller: SignedIn<Text>, gamer: Str, id: Str) -> (Text, Version) {
-  viewer = access.viewer_for(state, caller, gamer, :helpers_too)
+pub fn read_content(
+  state: State,
+  members: Members,
+  caller: SignedIn<Text>,
+  gamer: Str,
+  id: Str,
+) -> (Text, Version) {
+  viewer = access.viewer_for(state, members, caller, gamer, :helpers_too)
   offer = viewer.offer(state, id)
   (viewer.file(state, offer.file).name, offer.version)
 }

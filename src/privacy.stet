@@ -4,6 +4,7 @@
 // Each of those handlers only passes its inputs to a `read_` function, so put new logic there.
 import error
 import server/http { SignedIn }
+import server/members { Members }
 import ./costs
 import ./files
 import ./helpers
@@ -45,21 +46,24 @@ fn agree<T>(
 fn look_alike(
   first: State,
   second: State,
+  members: Members,
   caller: SignedIn<Text>,
   gamer: Str,
   get: Get,
 ) -> ProofOnly<Bool> {
   match get {
-    :costs => agree(first, second, it => costs.read_costs(it, caller, gamer))
-    :files => agree(first, second, it => files.read_files(it, caller, gamer))
-    :file(id) => agree(first, second, it => files.read_file(it, caller, gamer, id))
-    :file_content(id) => agree(first, second, it => files.read_content(it, caller, gamer, id))
-    :helpers => agree(first, second, it => helpers.read_helpers(it, caller, gamer))
-    :history => agree(first, second, it => history.read_history(it, caller, gamer))
-    :menus => agree(first, second, it => menus.read_menus(it, caller, gamer))
-    :offers => agree(first, second, it => offers.read_offers(it, caller, gamer))
-    :offer_content(id) => agree(first, second, it => offers.read_content(it, caller, gamer, id))
-    :proposal => agree(first, second, it => proposals.read_proposal(it, caller, gamer))
+    :costs => agree(first, second, it => costs.read_costs(it, members, caller, gamer))
+    :files => agree(first, second, it => files.read_files(it, members, caller, gamer))
+    :file(id) => agree(first, second, it => files.read_file(it, members, caller, gamer, id))
+    :file_content(id) =>
+      agree(first, second, it => files.read_content(it, members, caller, gamer, id))
+    :helpers => agree(first, second, it => helpers.read_helpers(it, members, caller, gamer))
+    :history => agree(first, second, it => history.read_history(it, members, caller, gamer))
+    :menus => agree(first, second, it => menus.read_menus(it, members, caller, gamer))
+    :offers => agree(first, second, it => offers.read_offers(it, members, caller, gamer))
+    :offer_content(id) =>
+      agree(first, second, it => offers.read_content(it, members, caller, gamer, id))
+    :proposal => agree(first, second, it => proposals.read_proposal(it, members, caller, gamer))
   }
 }
 
@@ -68,6 +72,7 @@ fn look_alike(
 pub fn helper_learns_nothing_private(
   real: State,
   other: State,
+  members: Members,
   caller: SignedIn<Text>,
   gamer: Str,
   get: Get,
@@ -85,13 +90,14 @@ pub fn helper_learns_nothing_private(
   changed.downloads = copy other.downloads
   changed.proposals = copy other.proposals
   changed.helpers = copy other.helpers
-  look_alike(real, changed, caller, gamer, get)
+  look_alike(real, changed, members, caller, gamer, get)
 }
 
 // To a stranger, everything that's stored could be anything else.
 pub fn stranger_learns_nothing(
   real: State,
   other: State,
+  members: Members,
   caller: SignedIn<Text>,
   gamer: Str,
   get: Get,
@@ -103,5 +109,5 @@ pub fn stranger_learns_nothing(
     return proof_only(true)
   }
 
-  look_alike(real, other, caller, gamer, get)
+  look_alike(real, other, members, caller, gamer, get)
 }

@@ -5,6 +5,7 @@
 import error
 import json { Json }
 import server/http { Created, Reply, Request, Response, SignedIn }
+import server/members { Members }
 import server/private_rows { Private }
 import server/verbs { Verbs }
 import ./access { Viewer }
@@ -79,8 +80,8 @@ fn view(state: State, viewer: Viewer, id: Str, improvement: Improvement) -> Prop
 
 fn propose(caller: SignedIn<Text>, request: Request, gamer: Str) -> Response {
   // The search runs in a read, so that other writers don't wait for it.
-  planned = database.read(request, state => {
-    viewer = access.viewer_for(state, caller, gamer, :gamer_only)
+  planned = access.read(request, (state, members) => {
+    viewer = access.viewer_for(state, members, caller, gamer, :gamer_only)
     Frozen.of(planner.plan(viewer.layout(state), history(state, viewer), viewer.costs(state)))
   })
 
@@ -99,12 +100,17 @@ fn propose(caller: SignedIn<Text>, request: Request, gamer: Str) -> Response {
 }
 
 fn show(caller: SignedIn<Text>, request: Request, gamer: Str) -> Response {
-  database.read(request, state => {
-    http.json_of(200, read_proposal(state, caller, gamer) else return http.empty(204))
+  access.read(request, (state, members) => {
+    http.json_of(200, read_proposal(state, members, caller, gamer) else return http.empty(204))
   })
 }
 
-pub fn read_proposal(state: State, caller: SignedIn<Text>, gamer: Str) -> ProposalView? {
+pub fn read_proposal(
+  state: State,
+  members: Members,
+  caller: SignedIn<Text>,
+  gamer: Str,
+) -> ProposalView? {
   // The proposal is shown exactly while it fits the files and pins, and saves effort.
   claim if succeeds {
     (result is not none)
@@ -123,7 +129,7 @@ pub fn read_proposal(state: State, caller: SignedIn<Text>, gamer: Str) -> Propos
       and shown.shows_menus_of(waiting.layout.routes, state, gamer)
   }
 
-  viewer = access.viewer_for(state, caller, gamer, :gamer_only)
+  viewer = access.viewer_for(state, members, caller, gamer, :gamer_only)
   proposal = try viewer.proposal(state)
   improvement = review(state, viewer, proposal.layout) catch Rejection(_) { return none }
   view(state, viewer, proposal.id, improvement)
