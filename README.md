@@ -113,8 +113,8 @@ or the costs that it was given. For an invitation, finding the member by name is
 
 **Proved of who can read what** (src/access.stet and src/privacy.stet):
 - A request can look inside a gamer's stored files, layout, costs and offers only if it's from that
-  gamer or a current helper. The getters for the history, the proposal and the list of helpers can
-  only be called for the gamer.
+  gamer or a current helper. Deleting the account shuts its helpers out at once.
+- Only the gamer's own requests can look up their history, their proposal or their list of helpers.
 - No GET under `/gamers/ID` tells anyone else about the history, the proposal or who else is invited:
   the reply or the refusal is the same whatever those hold. A stranger's depends on nothing that's
   stored. This covers the ten routes that src/privacy.stet lists, and says nothing of timing.

@@ -39,7 +39,7 @@ pub fn viewer_for(
 
   claim succeeds == lets_in(state, members, caller.id, gamer, allowed)
 
-  admit(state, caller.id, gamer, allowed)
+  admit(state, members, caller.id, gamer, allowed)
 }
 
 // For a change. A handler can't set who a change is for, and the rules see the same person.
@@ -54,7 +54,7 @@ pub fn writer_for(state: State, tx: Tx, gamer: Str, allowed: Allowed) -> Viewer 
 
   claim succeeds == lets_in(state, tx.members, tx.user_id, gamer, allowed)
 
-  admit(state, tx.user_id, gamer, allowed)
+  admit(state, tx.members, tx.user_id, gamer, allowed)
 }
 
 spec fn lets_in(state: State, members: Members, user: Text, gamer: Text, allowed: Allowed) -> Bool {
@@ -65,9 +65,10 @@ spec fn lets_in(state: State, members: Members, user: Text, gamer: Text, allowed
 }
 
 // A stranger gets 404, as if the gamer didn't exist.
-fn admit(state: State, user: Str, gamer: Str, allowed: Allowed) -> Viewer {
+fn admit(state: State, members: Members, user: Str, gamer: Str, allowed: Allowed) -> Viewer {
   if user != gamer {
-    if not state.helpers.has((gamer, user)) { fail error.not_found() }
+    // A deleted account's invitations stay until `State.remove_member` gets to them.
+    if not state.helpers.has((gamer, user)) or members.get(gamer) is none { fail error.not_found() }
 
     is_allowed = match allowed {
       :gamer_only => false
