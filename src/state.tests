@@ -357,3 +357,53 @@ test "a rearrangement is judged at the stored costs" {
   before.costs.put("ann", Private("ann", Costs { switches: 1, wait: 1, press: 6 }))
   expect broken_rule_in(before, "ann", state => propose(edit state, in_submenu)) == saves_effort
 }
+
+type RowCount = Int where 0 <= it <= 120
+
+fn count_rows(state: State) -> Int {
+  state.costs.size()
+    + state.files.size()
+    + state.layouts.size()
+    + state.proposals.size()
+    + state.offers.size()
+    + state.downloads.size()
+    + state.helpers.size()
+}
+
+// A server whose memory is full can only make small changes.
+test "an account of any shape goes a few rows at a time, and takes nobody else's" (
+  files: RowCount,
+  offers: RowCount,
+  downloads: RowCount,
+  invitations: RowCount,
+) {
+  var state = sample_state()
+  state.costs.put("ann", Private("ann", default_costs))
+  for number in 0..files { add_file_at(edit state, "game{number}", 7 + number) }
+  for number in 0..offers { put_offer(edit state, "{number}", "bytes") }
+  for number in 0..downloads { download(edit state, "{number}", "halo") }
+  for number in 0..invitations {
+    state.helpers.put(("ann", "helper{number}"), Moment.epoch())
+    state.helpers.put(("gamer{number}", "bo"), Moment.epoch())
+  }
+
+  leaver = each("ann", "bo")
+  rows_of_others = if leaver == "ann" {
+    invitations
+  } else {
+    count_rows(state) - (1 + offers) - (1 + invitations)
+  }
+
+  loop {
+    var after = copy state, tx = saved_state.fake_tx(leaver, Moment.epoch())
+    after.remove_member(edit tx, leaver)
+    saved_state.run_rules(state, after, edit tx)
+    removed = count_rows(state) - count_rows(after)
+    expect tx.broken_rule is none and removed <= 20
+
+    state = after
+    if removed == 0 { break }
+  }
+
+  expect count_rows(state) == rows_of_others
+}
