@@ -183,8 +183,13 @@ pub fn State.remove_file(edit self, gamer: Str, file: Str) {
   }
 }
 
-// Deletes a removed member's rows. The library calls it as that member.
-pub fn State.remove_member(edit self, edit tx: Tx, _member_id: Str) {
+// A change this small fits in what's left of a full server's memory.
+const rows_per_step = 10
+
+// Deletes a few of a removed member's rows. The library calls it as that member, until it returns
+// false.
+pub fn State.remove_member(edit self, edit tx: Tx, _member_id: Str) -> Bool {
+  claim result or @has_nothing_of(tx.user_id)
   claim every key: (Text, Text) {
     if (old @helpers).row(key) is not none and @helpers.row(key) is none {
       @offers.count_by(it => it.author, key) == 0
@@ -205,23 +210,16 @@ pub fn State.remove_member(edit self, edit tx: Tx, _member_id: Str) {
     decisions: _,
   } = self
 
+  member = tx.user_id
   @decide(:leave)
-  @costs.remove(tx.user_id)
-  _ = @files.remove_range(:under(tx.user_id))
-  @layouts.remove(tx.user_id)
-  @proposals.remove(tx.user_id)
-  _ = @offers.remove_range(:under(tx.user_id))
-  _ = @downloads.remove_range(:under(tx.user_id))
-  _ = @helpers.remove_range(:under(tx.user_id))
-  for gamer in @gamers_helped_by(tx.user_id) {
-    invariant every key: (Text, Text) {
-      if (old @helpers).row(key) is not none and @helpers.row(key) is none {
-        every id: Text { not is_by(@offers.row((key.0, id)), key.1) }
-      }
-    }
-
-    @remove_helper(gamer, tx.user_id)
-  }
+  @costs.remove(member)
+  @layouts.remove(member)
+  @proposals.remove(member)
+  found_rows = @files.remove_range(:under(member), rows_per_step).size > 0
+    or @offers.remove_range(:under(member), rows_per_step).size > 0
+    or @downloads.remove_range(:under(member), rows_per_step).size > 0
+    or @helpers.remove_range(:under(member), rows_per_step).size > 0
+    or @withdraw_some_help(member)
 
   prove every key: (Text, Text) {
     if (old @helpers).row(key) is not none and @helpers.row(key) is none {
@@ -230,6 +228,36 @@ pub fn State.remove_member(edit self, edit tx: Tx, _member_id: Str) {
   } by {
     index_finds_no_offers(self, key)
   }
+
+  found_rows
+}
+
+// Removes a few of a helper's offers to one gamer, and their invitation with the last of those.
+// Returns false if they help nobody.
+fn State.withdraw_some_help(edit self, helper: Str) -> Bool {
+  claim every key: (Text, Text) {
+    identical(@offers.row(key), (old @offers).row(key))
+      or (@offers.row(key) is none and is_by((old @offers).row(key), helper))
+  }
+
+  invitation = @helpers.all_with_key(it => it.helper, helper).keys().first() else return false
+  keys = @offers.all_with_key(it => it.author, invitation).limit(rows_per_step).keys()
+  prove every key in keys { is_by(@offers.row(key), helper) }
+  for key in keys { @offers.remove(key) }
+  if @offers.count_by(it => it.author, invitation) == 0 { @helpers.remove(invitation) }
+  true
+}
+
+spec fn State.has_nothing_of(self, gamer: Text) -> Bool {
+  @costs.row(gamer) is none
+    and @layouts.row(gamer) is none
+    and @proposals.row(gamer) is none
+    and every id: Text {
+      @files.row((gamer, id)) is none
+        and @offers.row((gamer, id)) is none
+        and @downloads.row((gamer, id)) is none
+        and @helpers.row((gamer, id)) is none
+    }
 }
 
 pub State is saved_state.Stored {
@@ -320,6 +348,9 @@ pub State is saved_state.Stored {
       layout_in(layouts.get(gamer)).has(id) == (file is not none)
     })
       and layouts.all_changes(before.layouts, (gamer, old_row, new_row) => {
+        // A deleted account's layout goes first, and its files follow a few at a time.
+        if new_row is none and decision is some(:leave) { return true }
+
         (was, now) = (layout_in(old_row), layout_in(new_row))
         was.routes.all((id, _) => now.has(id) or not files.has((gamer, id)))
           and now.routes.all((id, _) => was.has(id) or files.has((gamer, id)))

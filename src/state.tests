@@ -396,13 +396,14 @@ test "an account of any shape goes a few rows at a time, and takes nobody else's
 
   loop {
     var after = copy state, tx = saved_state.fake_tx(leaver, Moment.epoch())
-    after.remove_member(edit tx, leaver)
+    has_more = after.remove_member(edit tx, leaver)
     saved_state.run_rules(state, after, edit tx)
     removed = count_rows(state) - count_rows(after)
     expect tx.broken_rule is none and removed <= 20
 
     state = after
-    if removed == 0 { break }
+    if not has_more { break }
+    expect removed > 0
   }
 
   expect count_rows(state) == rows_of_others

@@ -2,7 +2,6 @@
 """Deletes a large account from a server whose memory is full, which is when room is most needed."""
 import contextlib
 import http.client
-import itertools
 import json
 import os
 import pathlib
@@ -35,14 +34,15 @@ class Gamer:
 
     def fill_memory(self, file):
         """Sends idempotency keys, which are kept for a day, until there's no room for an offer."""
-        for number in itertools.count():
+        for number in range(100_000):
             key = {"idempotency-key": str(number).rjust(200, "k")}
-            assert self.send("POST", f"{file}/download", headers=key)[0] == 200
+            self.send("POST", f"{file}/download", headers=key)  # The last few may find no room.
             if number % 200 == 0:
                 status, reply = self.send("POST", f"{file}/offers", "probe")
                 if status != 201:
                     assert (status, json.loads(reply)["error"]) == (507, "memory"), reply
                     return
+        raise AssertionError("memory never filled")
 
 
 def count_uploads_of_ann():
