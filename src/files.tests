@@ -143,3 +143,23 @@ test "a replacement that's sent twice can still be undone" {
     expect becomes_true(5m, () => count_files_containing("broken bytes") == 1)
   })
 }
+
+test "a helper can't add a file whose name reads as another's, or as nothing" {
+  with_server(() => {
+    (ann, bo) = (sign_up("ann"), sign_up("bo"))
+    ann.invite("bo")
+    _ = ann.upload(ann, "Halo%203")
+
+    // These have a zero-width space, a no-break space and two spaces.
+    for name in ["Halo%203%E2%80%8B", "Halo%C2%A03", "Halo%20%203"] {
+      expect bo.try_upload(ann, name).status() == 409
+    }
+
+    expect bo.try_upload(ann, "%E2%80%8B").status() == 400
+    expect bo.try_upload(ann, "Halo3").status() == 201
+
+    // Some emoji and Persian words need an invisible joiner.
+    pilot = "\u{1f469}\u{200d}\u{2708}\u{fe0f}"
+    expect bo.try_upload(ann, pilot.percent_encode()).text_at("name") == pilot
+  })
+}
