@@ -1,5 +1,6 @@
 // These tests break each rule in `State.rules` on purpose. The routes never do, so nothing else
 // would notice if a rule were weakened or removed.
+import random
 import ./effort { default_costs }
 
 fn version(contents: Str) -> Version {
@@ -407,4 +408,42 @@ test "an account of any shape goes a few rows at a time, and takes nobody else's
   }
 
   expect count_rows(state) == rows_of_others
+}
+
+// A soft hyphen, a zero-width space, joiners, a variation selector, a BOM, a filler and a tag.
+const unseen: List<Text> = [
+  "",
+  "\u{ad}",
+  "\u{200b}",
+  "\u{200c}",
+  "\u{200d}",
+  "\u{2060}",
+  "\u{fe0f}",
+  "\u{feff}",
+  "\u{3164}",
+  "\u{e0041}",
+]
+
+const gaps: List<Text> = [" ", "  ", "\u{a0}", "\u{2009}", "\u{3000}", " \u{200b} "]
+
+test "a name is taken however it's disguised, and no other is" (seed: Int) {
+  var rng = random.new(seed), state = State()
+  name = each("halo", "slot 2 of 3", "pok\u{e9}mon", "poke\u{301}mon", "ゼルダ")
+  add_file(edit state, name)
+
+  var disguised = copy unseen[rng.below(unseen.size)]
+  for c in name.chars {
+    disguised += if c == ' ' {
+      gaps[rng.below(gaps.size)]
+    } else {
+      "{[c, unicode.upper_char(c)][rng.below(2)]}"
+    }
+
+    disguised += unseen[rng.below(unseen.size)]
+  }
+
+  expect state.has_file_named("ann", :profile, disguised)
+  expect not state.has_file_named("ann", :profile, "{disguised}2")
+  expect not state.has_file_named("ann", :save, disguised)
+  expect not state.has_file_named("bo", :profile, disguised)
 }
