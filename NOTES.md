@@ -35,7 +35,8 @@
 - A waiting proposal is withheld, and accepting it gets 409, once a file has been added or deleted,
   a file that it would move is pinned, or it no longer saves effort.
 - A file's name has 1 to 100 characters, and is unique among the gamer's files of its kind, ignoring
-  case. The service doesn't look inside a file.
+  case, invisible characters and how its words are spaced. It can't be wholly invisible.
+- The service doesn't look inside a file.
 - Accepting an offer replaces whatever the file holds by then, and one earlier version is kept.
 - Replacing a file with the bytes that it already holds succeeds, and changes neither version.
 - An invitation takes effect at once. When a helper goes, their offers go too, and their files stay.

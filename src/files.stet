@@ -12,7 +12,7 @@ import server/verbs { Verbs }
 import ./access { Viewer }
 import ./effort { Step, steps_for }
 import ./layout { FileId, Layout, Route }
-import ./state { database, FileName, GameFile, Kind, State, Version }
+import ./state { database, FileName, GameFile, Kind, State, Version, visible_part }
 import ./tree
 
 pub const max_file_bytes = 256 << 20
@@ -136,7 +136,10 @@ pub fn send(request: Request, name: Str, version: Version, edit out: http.Stream
   attachments.send(request, database.upload_folder(), version.content, media_type, name, edit out)
 }
 
-data NewFile is http.Query { name: FileName, kind: Kind }
+// This isn't part of `FileName`, since a file that's already stored may not meet it.
+type NewName = FileName where not visible_part(it).is_empty(), "must have a visible character"
+
+data NewFile is http.Query { name: NewName, kind: Kind }
 
 fn upload(
   caller: SignedIn<Text>,

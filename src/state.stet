@@ -44,18 +44,29 @@ pub fn GameFile.replace_with(edit self, version: Version) {
   @current = version
 }
 
-// Names are unique, so that a new file can't be mistaken for one that the gamer relies on.
-pub data FileIndexes { name: store.Index<(Text, Text, Text)> }
+// Names are unique, so that a new file can't be mistaken for one that the gamer relies on. An
+// upload's `visible_name` has to be new too, but files that are already stored may share one.
+pub data FileIndexes {
+  name: store.Index<(Text, Text, Text)>,
+  visible_name: store.Index<(Text, Text, Text)>,
+}
 
 pub FileIndexes is store.Indexes<(Text, FileId), Private<GameFile>> {
   fn add_keys(edit self, key: (Text, FileId), stored: Private<GameFile>) {
     file = stored.read_for_index(@name)
     @name.add_unique(name_key(key.0, file.kind, file.name))
+    @visible_name.add(name_key(key.0, file.kind, visible_part(file.name)))
   }
 }
 
 fn name_key(gamer: Str, kind: Kind, name: Str) -> (Text, Text, Text) {
   (gamer, kind.name, unicode.name_key(name))
+}
+
+// A name as the gamer reads it, with no invisible characters and one space between its words.
+pub fn visible_part(name: Str) -> Text {
+  shown = unicode.split_where(name, c => unicode.is_default_ignorable(c)).join("")
+  unicode.words(shown).join(" ")
 }
 
 // A version that waits for the gamer to accept it.
@@ -148,7 +159,7 @@ fn State.decision_since(self, before: State) -> Decision? {
 }
 
 pub fn State.has_file_named(self, gamer: Str, kind: Kind, name: Str) -> Bool {
-  @files.count_by(it => it.name, name_key(gamer, kind, name)) > 0
+  @files.count_by(it => it.visible_name, name_key(gamer, kind, visible_part(name))) > 0
 }
 
 pub fn State.gamers_helped_by(self, helper: Str) -> List<Text> {
