@@ -69,6 +69,19 @@ test "an upload that's under way when its helper is dismissed isn't saved" {
   })
 }
 
+test "a stranger can't spoil a gamer's retry by inviting and dismissing them" {
+  with_server(() => {
+    (ann, cy) = (sign_up("ann"), sign_up("cy"))
+    path = "{ann.home}/files/{ann.upload(ann, "halo")}/download"
+    retrying = ann.client.with_header("idempotency-key", "k")
+    expect retrying.post(path, "").body == "halo bytes"
+
+    cy.invite("ann")
+    expect cy.client.delete("{cy.home}/helpers/{ann.id}").status() == 204
+    expect retrying.post(path, "").body == "halo bytes"
+  })
+}
+
 test "helpers who upload at the same time get different routes, and move nothing" {
   with_server(() => {
     (ann, bo, cy) = (sign_up("ann"), sign_up("bo"), sign_up("cy"))
