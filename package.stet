@@ -8,3 +8,5 @@ limits src/main.stet
   may edit ($DATA or data) including $MORE_DATA
   only src/accounts may use src/state.State.remove_member
   nobody may use saved_state.Tx.skip_proof, saved_state.Tx.act_for
+  // This reaches all of a member's retries, and anyone can make a member their helper.
+  nobody may use saved_state.Tx.withhold_stored_responses

@@ -82,6 +82,27 @@ test "a stranger can't spoil a gamer's retry by inviting and dismissing them" {
   })
 }
 
+test "a helper's retry is answered just while they help that gamer" {
+  is_offer = each(false, true)
+  is_dismissed = each(true, false)
+  with_server(() => {
+    (ann, bo, cy) = (sign_up("ann"), sign_up("bo"), sign_up("cy"))
+    uploads = [ann, cy].map(gamer => {
+      gamer.invite("bo")
+      halo = gamer.upload(gamer, "halo")
+      path = if is_offer { "files/{halo}/offers" } else { "files?name=doom&kind=save" }
+      retrying = bo.client.with_header("idempotency-key", gamer.id)
+      retrying.new_request("POST", "{gamer.home}/{path}", "bytes", :text)
+    })
+
+    ids = uploads.map(upload => upload.send().text_at("id"))
+    ending = if is_dismissed { "{ann.home}/helpers/{bo.id}" } else { "/me" }
+    expect ann.client.delete(ending).status() == 204
+    expect uploads[1].send().text_at("id") == ids[1]
+    expect uploads[0].send().status() == 404
+  })
+}
+
 test "helpers who upload at the same time get different routes, and move nothing" {
   with_server(() => {
     (ann, bo, cy) = (sign_up("ann"), sign_up("bo"), sign_up("cy"))
