@@ -57,6 +57,12 @@ pub fn writer_for(state: State, tx: Tx, gamer: Str, allowed: Allowed) -> Viewer 
   admit(state, tx.members, tx.user_id, gamer, allowed)
 }
 
+// A retry gets its stored response without running its change, so a write that sends a helper any
+// of the gamer's data calls this first.
+pub fn refuse_strangers(request: Request, caller: SignedIn<Text>, gamer: Str) {
+  read(request, (state, members) => { _ = viewer_for(state, members, caller, gamer, :helpers_too) })
+}
+
 spec fn lets_in(state: State, members: Members, user: Text, gamer: Text, allowed: Allowed) -> Bool {
   user == gamer
     or (state.helpers.row((gamer, user)) is not none

@@ -148,6 +148,7 @@ fn upload(
   gamer: Str,
   new: NewFile,
 ) {
+  access.refuse_strangers(request, caller, gamer)
   attachments.receive(
     request,
     rules.caller(caller),

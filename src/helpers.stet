@@ -84,7 +84,6 @@ fn dismiss(caller: SignedIn<Text>, request: Request, gamer: Str, id: Str) -> Res
     if not state.helpers.has((gamer, id)) { fail error.not_found() }
 
     state.remove_helper(gamer, id)
-    tx.withhold_stored_responses(id)
     tx.allow_when_full()
     http.empty(204)
   })

@@ -35,6 +35,7 @@ fn view_offer(id: Str, offer: Offer, file: GameFile) -> OfferView {
 }
 
 fn create(caller: SignedIn<Text>, edit out: http.Stream, request: Request, gamer: Str, id: Str) {
+  access.refuse_strangers(request, caller, gamer)
   attachments.receive(
     request,
     rules.caller(caller),
