@@ -9,7 +9,20 @@
 - **How far back does the history go?** The spec doesn't say. It's the gamer's latest 1,000
   downloads, so that the menus follow what they play now.
 - **May a helper see who else has uploaded?** The spec doesn't say. A file or an offer shows its
-  uploader's id, though not their name, so a helper can tell that another has been at work.
+  uploader's id, so a helper can tell that another has been at work. They can also confirm a guess
+  at who, since inviting a name returns its id. The id could be shown to the gamer alone.
+- **Should a helper have a quota of their own?** They share the gamer's, so one helper's offers or
+  unfinished uploads can stop the gamer from saving a game. A share would refuse some large uploads.
+- **Should an invitation need accepting?** It doesn't, so any member can put themselves in another's
+  `helping` list, and do it again after that person leaves.
+- **Should letters that look alike count as the same in a name?** They don't, so a helper can add a
+  "Halo" with a Cyrillic "a" beside the gamer's. Having the gamer accept new files would stop that.
+- **Should menus have a greatest depth?** With 1,000 files, and a wait that costs 1,000 presses, a
+  proposal goes 999 menus deep. Each pin then holds up other writers for a tenth of a second, and a
+  small server whose memory is full can't remove that account's files until it has more.
+- **Should downloads go on once the server's memory is full?** They do, so that gamers can play. But
+  that uses the room that's kept for signing in, and anyone can join and fill it by downloading with
+  idempotency keys. Refusing them would leave `GET /files/:id/content`.
 
 ## Rules that must always hold
 1. I can reach every one of my files through the menus.
@@ -41,4 +54,6 @@
 - Replacing a file with the bytes that it already holds succeeds, and changes neither version.
 - An invitation takes effect at once. When a helper goes, their offers go too, and their files stay.
 - A stranger gets 404 for everything of a gamer's, and a helper gets 403 for what's only the gamer's.
-- Deleting an account needs the password, unless the session is under ten minutes old.
+- Deleting an account needs the password, unless the session is under ten minutes old. Its files
+  are removed in the background.
+- A download can get 500 or 503 if its version is dropped just as it starts. Asking again is safe.

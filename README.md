@@ -83,7 +83,7 @@ all, counting offers and earlier versions.
 
 **Proved of every change that's saved** (`State.rules` in src/state.stet, and src/layout.stet). The
 server also runs `State.rules` at each change, and no change skips them.
-- Every file has a route, and no other file is in its way.
+- Every file has a route, and no other file is in its way, until the gamer deletes their account.
 - A pinned file keeps its route, and stays pinned until the gamer unpins it or deletes their account.
   The costs, and so the number of switches, are only set to what the gamer sends.
 - A proposal is saved, and files move, only if that keeps the same files and lowers the total effort
@@ -118,6 +118,8 @@ or the costs that it was given. For an invitation, finding the member by name is
 - No GET under `/gamers/ID` tells anyone else about the history, the proposal or who else is invited:
   the reply or the refusal is the same whatever those hold. A stranger's depends on nothing that's
   stored. This covers the ten routes that src/privacy.stet lists, and says nothing of timing.
+  A helper does see each uploader's id, and the menus, which put frequent files first once the gamer
+  accepts a proposal.
 
 **Where the proofs stop.** They trust the library's sign-in and store. Those of replies end at the
 record that a handler returns, and are about requests that don't panic or run out of time or memory.
@@ -135,4 +137,8 @@ lowers the total effort. A route that's chosen for a file is checked to be free.
 - That writes and `GET /me` give away nothing private either (src/privacy.tests).
 - That the search is good. It matches an exhaustive search in 600 cases of up to six files, but it
   can miss the best tree. With 1,000 files, a proposal takes about a second at most.
+- That a new file's name can't differ from another's just by case, spacing or invisible characters.
+- That a former helper's retry is refused, and that their other retries still work.
+- That a deleted account's removal finishes, even when memory is full (NOTES.md has an exception).
+  It's proved that none of the gamer's rows is left once it does.
 - Races, crashes during an upload, and the limits on how many files, offers and helpers there are.
