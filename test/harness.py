@@ -1,0 +1,101 @@
+"""What the scripts share: a server to run, and members to call it as."""
+import concurrent.futures
+import contextlib
+import http.client
+import json
+import os
+import pathlib
+import subprocess
+import time
+import urllib.parse
+
+
+@contextlib.contextmanager
+def server(memory=None):
+    environment = os.environ | {"DATA": "data"} | ({"STET_MEMORY": memory} if memory else {})
+    process = subprocess.Popen([os.environ["PROGRAM"]], stdout=subprocess.PIPE, env=environment)
+    try:
+        assert process.stdout.readline(), "the server didn't start"
+        yield
+    finally:
+        process.kill()
+        process.wait()
+
+
+def connect():
+    return http.client.HTTPConnection("127.0.0.1", os.environ["PORT"], timeout=60)
+
+
+def at_once(work, items):
+    with concurrent.futures.ThreadPoolExecutor(len(items)) as pool:
+        return list(pool.map(work, items))
+
+
+def key(number):
+    return {"idempotency-key": str(number).rjust(200, "k")}
+
+
+class Gamer:
+    def __init__(self, name, way_in="/join"):
+        self.connection = connect()
+        self.headers = {"Content-Type": "application/json"}
+        me = self.create(way_in, json.dumps({"name": name, "password": "a long password"}))
+        self.headers["Authorization"] = f"Bearer {me['token']}"
+        self.home = f"/gamers/{me['id']}"
+
+    def send(self, method, path, body=None, headers={}):
+        self.connection.request(method, path, body, self.headers | headers)
+        response = self.connection.getresponse()
+        return response.status, response.read()
+
+    def create(self, path, body=None):
+        status, reply = self.send("POST", path, body)
+        assert status in (200, 201), (path, status, reply)
+        self.connection.close()  # The server would drop it if it sat idle.
+        return json.loads(reply)
+
+    def upload(self, name, contents):
+        file = self.create(f"{self.home}/files?kind=save&name={name}", contents)
+        return f"{self.home}/files/{file['id']}"
+
+
+def fill_memory():
+    """Has other members store long responses under keys, until there's no room for an offer."""
+
+    def fill(member):
+        gamer, file = member
+        for number in range(1000):
+            status, reply = gamer.send("POST", f"{file}/restore", headers=key(number))
+            if status != 200:
+                assert status == 507, reply
+                status, reply = gamer.send("POST", f"{file}/offers", "probe")
+                if status != 201:
+                    assert (status, json.loads(reply)["error"]) == (507, "memory"), reply
+                    return True
+
+    # They all join first, since hashing a password takes memory.
+    members = []
+    for number in range(60):
+        gamer = Gamer(f"member{number}")
+        file = gamer.upload(urllib.parse.quote("\U0001f3ae" * 100), "first")
+        assert gamer.send("PUT", f"{file}/content", "second")[0] == 200
+        gamer.connection.close()
+        members.append((gamer, file))
+
+    groups = [members[at : at + 4] for at in range(0, len(members), 4)]
+    assert any(any(at_once(fill, group)) for group in groups), "memory never filled"
+
+
+def count_uploads(contents):
+    count = 0
+    for path in pathlib.Path("data/blobs").rglob("*"):
+        with contextlib.suppress(FileNotFoundError, IsADirectoryError):
+            count += contents in path.read_bytes()
+    return count
+
+
+def wait_for_removal(contents):
+    deadline = time.monotonic() + 60
+    while (left := count_uploads(contents)) > 0:
+        assert time.monotonic() < deadline, f"{left} uploads are left"
+        time.sleep(0.5)
