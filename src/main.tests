@@ -1,8 +1,8 @@
 // Tests of the server as a whole. The first two find each route by themselves.
 import server/access_test { Customer }
 import server/request_search
-import server/scenarios { day, wait }
-import ./scenes { log_in, sign_up, with_server }
+import server/scenarios { day, hour, stored_rows, wait }
+import ./scenes { Person, log_in, sign_up, with_server }
 
 with scenarios
 
@@ -53,4 +53,48 @@ test "an old session needs the password to delete the account" {
     expect ann.delete("/me").status() == 403
     expect ann.call("DELETE", "/me", `{"password":"ann password"}`).status() == 204
   })
+}
+
+type KeyedWrite = download | overwrite | offer | pin | set_costs
+
+// Keys are kept in memory, which everyone shares.
+test "whatever a member sends, at most 1,000 of their keys are kept, and nobody else is refused" {
+  set_time_limit(2m)
+  with_server(() => {
+    (ann, eve) = (sign_up("ann"), sign_up("eve"))
+    (halo, doom) = (ann.upload(ann, "halo"), eve.upload(eve, "doom"))
+    for key in 0..1_000 {
+      write = KeyedWrite.all.get(key % 50) else KeyedWrite.download
+      expect send_with_key(eve, write, doom, key) is 200 | 201 | 204
+    }
+
+    for write in KeyedWrite.all { expect send_with_key(eve, write, doom, 1_000) == 429 }
+    expect stored_rows("kit_keys_used").size == 1_000
+    for key, write in KeyedWrite.all {
+      expect send_with_key(ann, write, halo, key) is 200 | 201 | 204
+    }
+
+    // Eve can still retry, or do without a key.
+    history = eve.client.get("{eve.home}/history").body
+    expect send_with_key(eve, :download, doom, 0) == 200
+    expect eve.client.get("{eve.home}/history").body == history
+    eve.download(doom)
+
+    wait(day + hour)
+    expect send_with_key(eve, :download, doom, 1_000) == 200
+  })
+}
+
+fn send_with_key(gamer: Person, write: KeyedWrite, file: Str, key: Int) -> Int {
+  client = gamer.client.with_header("idempotency-key", "{key}")
+  path = "{gamer.home}/files/{file}"
+  reply = match write {
+    :download => client.post("{path}/download", "")
+    :overwrite => client.put("{path}/content", "version {key}", :text)
+    :offer => client.post("{path}/offers", "version {key}", :text)
+    :pin => client.put("{path}/pin", "")
+    :set_costs => client.put("{gamer.home}/costs", `{"switches":1,"wait":7,"press":9}`)
+  }
+
+  reply.status()
 }
