@@ -20,9 +20,6 @@
 - **Should menus have a greatest depth?** With 1,000 files, and a wait that costs 1,000 presses, a
   proposal goes 999 menus deep. Each pin then holds up other writers for a tenth of a second, and a
   small server whose memory is full can't remove that account's files until it has more.
-- **Should downloads go on once the server's memory is full?** They do, so that gamers can play. But
-  that uses the room that's kept for signing in, and anyone can join and fill it by downloading with
-  idempotency keys. Refusing them would leave `GET /files/:id/content`.
 
 ## Rules that must always hold
 1. I can reach every one of my files through the menus.
@@ -33,6 +30,7 @@
 6. Only I and the helpers that I've invited can see my files or add to them.
 7. My helpers can't read my history, my proposal or my list of helpers.
 8. Only I or its author can remove an offer.
+9. No other member's downloads stop me logging in or saving.
 
 ## Other rules
 - Menus have no "back" choice, and no limit on length or depth. The costs alone shape them, so a
@@ -43,6 +41,7 @@
 - Deleting a file moves no other. It also deletes the file's offers, and its downloads in the history.
 - A download counts once it's asked for, even if the transfer breaks. If it can't be recorded, as on
   a failed disk, it's refused, and `GET /files/:id/content` still works.
+- Downloads go on when memory is full, with a key or without, for as long as its reserve lasts.
 - A file that isn't in the history moves only if a proposal needs its route.
 - Proposals are made on request, and a new one takes the place of the last.
 - A waiting proposal is withheld, and accepting it gets 409, once a file has been added or deleted,

@@ -76,8 +76,15 @@ that's retried with the same `idempotency-key` header is done once.
 | `GET /helpers`, `POST /helpers` | Lists helpers, or invites the member `{"name": "bo"}` | |
 | `DELETE /helpers/:id` | Dismisses a helper | themselves |
 
+## Limits
+
 A gamer may have 1,000 files of up to 256 MiB, 1,000 waiting offers and 100 helpers, and 4 GiB in
 all, counting offers and earlier versions.
+
+A member may use 1,000 idempotency keys in a day. After that, a write with a new key gets 429, while
+retries and writes with no key still work. So one member's downloads take about 0.4 MB of memory at
+most. But anyone can join, and many accounts together can still fill the memory (`STET_MEMORY`). With
+32 MB, about 30 can stop everyone logging in, 35 saving and 50 downloading, until their keys expire.
 
 ## What's proved and what's tested
 
@@ -138,6 +145,7 @@ lowers the total effort. A route that's chosen for a file is checked to be free.
 - That the search is good. It matches an exhaustive search in 600 cases of up to six files, but it
   can miss the best tree. With 1,000 files, a proposal takes about a second at most.
 - That a new file's name can't differ from another's just by case, spacing or invisible characters.
+- That a member has at most 1,000 keys, and that 90,000 downloads by one lock nobody out.
 - That a former helper's retry is refused, and that their other retries still work.
 - That a deleted account's removal finishes, even when memory is full (NOTES.md has an exception).
   It's proved that none of the gamer's rows is left once it does.

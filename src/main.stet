@@ -60,9 +60,12 @@ fn sign_in(request: http.SignInRequest) -> auth.SignIn<Text> {
   members.identify_caller(request, database.members())
 }
 
-// Helpers are invited by name, and an unconfirmed email address would only look trustworthy.
 const store_options: saved_state.Options = saved_state.Options {
+  // Helpers are invited by name, and an unconfirmed email address would only look trustworthy.
   members: members.Options { names: :words },
+
+  // Keys stay in memory for a day, and a download can add one even when memory is full.
+  max_idempotency_keys_per_caller: 1_000,
   files: attachments.Options { max_bytes_per_owner: 4 << 30 },
 }
 
