@@ -79,3 +79,32 @@ test "if an offer is accepted as it's withdrawn, just one of those happens" {
       or (statuses == (404, 204) and team.contents() == "halo bytes")
   })
 }
+
+// Sends the first byte of an upload that's as large as one may be.
+fn begin_upload(person: Person, path: Str, connection: Str) {
+  headers = person.client.headers.map(((name, value)) => "{name}: {value}\r\n").join("")
+  head = "POST {path} HTTP/1.1\r\nhost: localhost\r\n{headers}content-length: {256 << 20}\r\n"
+  expect scenarios.write(connection, "{head}\r\nx", 100ms) is [reply] and reply.end is :gave_up
+}
+
+test "helpers' unfinished uploads are limited, and hold up none of the gamer's" {
+  offers = each(0, 8, 16)
+  helper_count = each(1, 2)
+  with_team(team => {
+    Team { ann, bo, cy, file } = team
+    path = "{ann.home}/files/{file}"
+    for number in 0..16 {
+      target = if number < offers { "{path}/offers" } else { "{ann.home}/files?kind=save&name=a" }
+      begin_upload([bo, cy][number % helper_count], target, "upload {number}")
+    }
+
+    expect bo.try_upload(ann, "doom").status() == 503
+    expect ann.try_upload(ann, "doom").status() == 201
+    expect ann.client.post("{path}/offers", "an idea", :text).status() == 201
+    expect ann.client.put("{path}/content", "my progress", :text).status() == 200
+    expect team.contents() == "my progress"
+
+    // Nor do they hold up a helper's own.
+    expect cy.try_upload(cy, "doom").status() == 201
+  })
+}

@@ -26,6 +26,8 @@ pub fn Version.of(content: attachments.File, tx: Tx) -> Version {
   Version { content, uploaded_by: tx.user_id, uploaded_at: tx.now }
 }
 
+fn Version.size(self) -> Size { @content.blob.size }
+
 fn Version.repeats(self, other: Version) -> Bool { @content.sha256 == other.content.sha256 }
 
 pub data GameFile { name: FileName, kind: Kind, current: Version, previous: Version? = none }
@@ -49,6 +51,7 @@ pub fn GameFile.replace_with(edit self, version: Version) {
 pub data FileIndexes {
   name: store.Index<(Text, Text, Text)>,
   visible_name: store.Index<(Text, Text, Text)>,
+  bytes: store.Index<Text>,
 }
 
 pub FileIndexes is store.Indexes<(Text, FileId), Private<GameFile>> {
@@ -56,6 +59,8 @@ pub FileIndexes is store.Indexes<(Text, FileId), Private<GameFile>> {
     file = stored.read_for_index(@name)
     @name.add_unique(name_key(key.0, file.kind, file.name))
     @visible_name.add(name_key(key.0, file.kind, visible_part(file.name)))
+    @bytes.add_amount(key.0, file.current.size())
+    if file.previous is some(previous) { @bytes.add_amount(key.0, previous.size()) }
   }
 }
 
@@ -72,14 +77,19 @@ pub fn visible_part(name: Str) -> Text {
 // A version that waits for the gamer to accept it.
 pub data Offer { file: FileId, version: Version }
 
-// Both keys begin with the gamer's id.
-pub data OfferIndexes { file: store.Index<(Text, FileId)>, author: store.Index<(Text, Text)> }
+// Each key begins with the gamer's id.
+pub data OfferIndexes {
+  file: store.Index<(Text, FileId)>,
+  author: store.Index<(Text, Text)>,
+  bytes: store.Index<Text>,
+}
 
 pub OfferIndexes is store.Indexes<(Text, Text), Private<Offer>> {
   fn add_keys(edit self, key: (Text, Text), stored: Private<Offer>) {
     offer = stored.read_for_index(@file)
     @file.add((key.0, offer.file))
     @author.add((key.0, offer.version.uploaded_by))
+    @bytes.add_amount(key.0, offer.version.size())
   }
 }
 
@@ -160,6 +170,16 @@ fn State.decision_since(self, before: State) -> Decision? {
 
 pub fn State.has_file_named(self, gamer: Str, kind: Kind, name: Str) -> Bool {
   @files.count_by(it => it.visible_name, name_key(gamer, kind, visible_part(name))) > 0
+}
+
+pub const quota = 4 << 30
+
+// Helpers can't take a gamer's total above this, so that the gamer has room to save.
+pub const quota_for_helpers = quota - (512 << 20)
+
+// The total of a gamer's files, earlier versions and offers, whoever uploaded them.
+pub fn State.bytes_of(self, gamer: Str) -> Int {
+  @files.sum_by(it => it.bytes, gamer) + @offers.sum_by(it => it.bytes, gamer)
 }
 
 pub fn State.gamers_helped_by(self, helper: Str) -> List<Text> {
@@ -342,6 +362,16 @@ pub State is saved_state.Stored {
 
     kept_no_offers_left = tx.keeps_rule("a helper's offers go with them", no_offers_left)
     proved require kept_no_offers_left
+
+    room_is_left = files.all_changes(before.files, ((gamer, _), _, row) => {
+      gamer == user or row is none or after.bytes_of(gamer) <= quota_for_helpers
+    })
+      and offers.all_changes(before.offers, ((gamer, _), _, row) => {
+        gamer == user or row is none or after.bytes_of(gamer) <= quota_for_helpers
+      })
+
+    kept_room_is_left = tx.keeps_rule("a helper leaves the gamer's last 512 MiB", room_is_left)
+    proved require kept_room_is_left
 
     // A row with another owner would be shown to that person, and would break its gamer's menus.
     rows_are_owned = costs.all_changes(before.costs, (gamer, _, row) => belongs_to(row, gamer))

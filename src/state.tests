@@ -184,6 +184,28 @@ test "a helper's offers go with them" {
     == "a helper's offers go with them"
 }
 
+test "a helper leaves the gamer's last 512 MiB" {
+  rule = "a helper leaves the gamer's last 512 MiB"
+  var before = sample_state()
+  expect before.bytes_of("ann") == 41 and before.bytes_of("bo") == 0
+
+  // This makes one byte less than 3.5 GiB.
+  mebibyte = Offer { file: "halo", version: version("a".repeat(1 << 20)) }
+  for number in 0..3_583 {
+    before.offers.put(("ann", "{number}"), Private("ann", mebibyte))
+  }
+
+  put_offer(edit before, "rest", "a".repeat((1 << 20) - 42))
+
+  expect broken_rule_in(before, "bo", state => put_offer(edit state, "last", "1")) == ""
+  expect broken_rule_in(before, "bo", state => put_offer(edit state, "last", "12")) == rule
+  expect broken_rule_in(before, "bo", state => add_file_at(edit state, "doom", 2)) == rule
+  expect broken_rule_in(before, "ann", state => add_file_at(edit state, "doom", 2)) == ""
+
+  put_offer(edit before, "over", "a".repeat(100))
+  expect broken_rule_in(before, "bo", state => state.offers.remove(("ann", "first"))) == ""
+}
+
 // Saves one of Ann's rows again, with Bo as its owner.
 fn give_away<T: Copy>(row: Private<T>?) -> Private<T> {
   Private("bo", opened(row else panic("Ann has that row")))
