@@ -11,8 +11,6 @@
 - **May a helper see who else has uploaded?** The spec doesn't say. A file or an offer shows its
   uploader's id, so a helper can tell that another has been at work. They can also confirm a guess
   at who, since inviting a name returns its id. The id could be shown to the gamer alone.
-- **Should a helper have a quota of their own?** They share the gamer's, so one helper's offers or
-  unfinished uploads can stop the gamer from saving a game. A share would refuse some large uploads.
 - **Should an invitation need accepting?** It doesn't, so any member can put themselves in another's
   `helping` list, and do it again after that person leaves.
 - **Should letters that look alike count as the same in a name?** They don't, so a helper can add a
@@ -30,7 +28,8 @@
 6. Only I and the helpers that I've invited can see my files or add to them.
 7. My helpers can't read my history, my proposal or my list of helpers.
 8. Only I or its author can remove an offer.
-9. No other member's downloads stop me logging in or saving.
+9. No helper's uploads take my last 512 MiB, and no other member's downloads stop me logging in or
+   saving.
 
 ## Other rules
 - Menus have no "back" choice, and no limit on length or depth. The costs alone shape them, so a
@@ -51,6 +50,7 @@
 - The service doesn't look inside a file.
 - Accepting an offer replaces whatever the file holds by then, and one earlier version is kept.
 - Replacing a file with the bytes that it already holds succeeds, and changes neither version.
+- While a gamer's total is above 3.5 GiB, even a helper's empty upload is refused.
 - An invitation takes effect at once. When a helper goes, their offers go too, and their files stay.
 - A stranger gets 404 for everything of a gamer's, and a helper gets 403 for what's only the gamer's.
 - Deleting an account needs the password, unless the session is under ten minutes old. Its files

@@ -79,7 +79,10 @@ that's retried with the same `idempotency-key` header is done once.
 ## Limits
 
 A gamer may have 1,000 files of up to 256 MiB, 1,000 waiting offers and 100 helpers, and 4 GiB in
-all, counting offers and earlier versions.
+all, counting offers and earlier versions, whoever uploaded them. The last 512 MiB is kept for the
+gamer, so a helper's upload can't take that total above 3.5 GiB. Past either size, an upload gets 403
+`over_quota`. A gamer's unfinished uploads may add up to 4 GiB, and their helpers' to another 4 GiB
+between them. Past that, one gets 503.
 
 A member may use 1,000 idempotency keys in a day. After that, a write with a new key gets 429, while
 retries and writes with no key still work. So one member's downloads take about 0.4 MB of memory at
@@ -104,6 +107,7 @@ server also runs `State.rules` at each change, and no change skips them.
   invitation makes someone a helper.
 - An offer names its real author and can't be edited. Only the gamer or its author can remove it,
   and it goes when its helper does.
+- No upload takes a gamer's total above 4 GiB, and no helper's takes it above 3.5 GiB.
 
 The rules can't see a request, so a handler tells them what the gamer asked for. It's proved that
 only the handlers that src/main.stet lists do that, and that each names its own action, with the id
@@ -146,6 +150,7 @@ lowers the total effort. A route that's chosen for a file is checked to be free.
   can miss the best tree. With 1,000 files, a proposal takes about a second at most.
 - That a new file's name can't differ from another's just by case, spacing or invisible characters.
 - That a member has at most 1,000 keys, and that 90,000 downloads by one lock nobody out.
+- That an upload which just fits is accepted, and that helpers' unfinished ones don't stop the gamer's.
 - That a former helper's retry is refused, and that their other retries still work.
 - That a deleted account's removal finishes, even when memory is full (NOTES.md has an exception).
   It's proved that none of the gamer's rows is left once it does.

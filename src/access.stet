@@ -7,7 +7,7 @@ import server/private_rows { Private, Reader }
 import server/saved_state { Tx }
 import ./effort { Costs, default_costs }
 import ./layout { FileId, Layout }
-import ./state { database, Download, GameFile, Offer, Proposal, State }
+import ./state { database, Download, GameFile, Offer, Proposal, State, quota, quota_for_helpers }
 
 // The right to work with one gamer's rows.
 pub check Viewer { reader: Reader, pub readonly is_gamer: Bool }
@@ -91,6 +91,18 @@ fn admit(state: State, members: Members, user: Str, gamer: Str, allowed: Allowed
 }
 
 pub fn Viewer.gamer(self) -> Str { @reader.owner }
+
+// The library limits each owner's unfinished uploads, so a gamer's helpers get an owner apart. That
+// hides the gamer's total from the library, so `check_quota` limits what's stored.
+pub fn Viewer.upload_owner(self) -> Text {
+  if @is_gamer { @gamer() } else { "{@gamer()}-helpers" }
+}
+
+// Call this once an upload is in its row, so that any version that it pushed out isn't counted.
+pub fn Viewer.check_quota(self, state: State) {
+  limit = if @is_gamer { quota } else { quota_for_helpers }
+  if state.bytes_of(@gamer()) > limit { fail error.new(403, code: "over_quota") }
+}
 
 fn Viewer.open<T: Copy>(self, stored: Private<T>) -> T {
   stored.read(@reader) else panic("a row under a gamer's key belongs to that gamer")

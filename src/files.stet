@@ -157,8 +157,9 @@ fn upload(
     edit out,
     database,
     (state, tx) => {
-      check_room_for(state, access.writer_for(state, tx, gamer, :helpers_too), new)
-      gamer
+      viewer = access.writer_for(state, tx, gamer, :helpers_too)
+      check_room_for(state, viewer, new)
+      viewer.upload_owner()
     },
     (state, tx, content) => {
       viewer = access.writer_for(state, tx, gamer, :helpers_too)
@@ -172,6 +173,7 @@ fn upload(
 
       state.files.insert((gamer, id), Private(gamer, file))
       state.layouts.put(gamer, Private(gamer, layout))
+      viewer.check_quota(state)
       Created(view_file(id, file, layout)).respond()
     },
   )
@@ -198,8 +200,9 @@ fn overwrite(caller: SignedIn<Text>, edit out: http.Stream, request: Request, ga
     edit out,
     database,
     (state, tx) => {
-      _ = access.writer_for(state, tx, gamer, :gamer_only).file(state, id)
-      gamer
+      viewer = access.writer_for(state, tx, gamer, :gamer_only)
+      _ = viewer.file(state, id)
+      viewer.upload_owner()
     },
     (state, tx, content) => {
       state.decide(:overwrite(id))
@@ -231,6 +234,7 @@ pub fn replace_version(
   var file = viewer.file(state, id)
   file.replace_with(version)
   state.files.put((gamer, id), Private(gamer, file))
+  viewer.check_quota(state)
   http.json_of(200, view_file(id, file, viewer.layout(state)))
 }
 

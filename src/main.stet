@@ -66,7 +66,7 @@ const store_options: saved_state.Options = saved_state.Options {
 
   // Keys stay in memory for a day, and a download can add one even when memory is full.
   max_idempotency_keys_per_caller: 1_000,
-  files: attachments.Options { max_bytes_per_owner: 4 << 30 },
+  files: attachments.Options { max_bytes_per_owner: state.quota },
 }
 
 // HOSTS lists the names that the server answers to, and DATA is the folder for its data.

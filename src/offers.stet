@@ -44,18 +44,20 @@ fn create(caller: SignedIn<Text>, edit out: http.Stream, request: Request, gamer
     edit out,
     database,
     (state, tx) => {
-      _ = access.writer_for(state, tx, gamer, :helpers_too).file(state, id)
+      viewer = access.writer_for(state, tx, gamer, :helpers_too)
+      _ = viewer.file(state, id)
       if state.offers.count_under(gamer) >= max_offers {
         fail error.conflict("At most {max_offers} offers can wait.", code: "too_many_offers")
       }
 
-      gamer
+      viewer.upload_owner()
     },
     (state, tx, content) => {
       viewer = access.writer_for(state, tx, gamer, :helpers_too)
       offer_id = tx.new_id()
       offer = Offer { file: id, version: Version.of(content, tx) }
       state.offers.insert((gamer, offer_id), Private(gamer, offer))
+      viewer.check_quota(state)
       Created(view_offer(offer_id, offer, viewer.file(state, id))).respond()
     },
   )

@@ -206,6 +206,10 @@ pub fn State.remove_helper(edit self, gamer: Str, helper: Str) {
 pub fn State.remove_file(edit self, gamer: Str, file: Str) {
   @files.remove((gamer, file))
   for (_, id) in @offers.all_with_key(it => it.file, (gamer, file)).keys() {
+    invariant every key: (Text, Text) {
+      @offers.row(key) is none or identical(@offers.row(key), (old @offers).row(key))
+    }
+
     @offers.remove((gamer, id))
   }
 
@@ -364,13 +368,14 @@ pub State is saved_state.Stored {
     proved require kept_no_offers_left
 
     room_is_left = files.all_changes(before.files, ((gamer, _), _, row) => {
-      gamer == user or row is none or after.bytes_of(gamer) <= quota_for_helpers
+      row is none or after.is_within_quota(gamer, user)
     })
       and offers.all_changes(before.offers, ((gamer, _), _, row) => {
-        gamer == user or row is none or after.bytes_of(gamer) <= quota_for_helpers
+        row is none or after.is_within_quota(gamer, user)
       })
 
-    kept_room_is_left = tx.keeps_rule("a helper leaves the gamer's last 512 MiB", room_is_left)
+    kept_room_is_left =
+      tx.keeps_rule("a gamer has 4 GiB, and helpers leave the last 512 MiB", room_is_left)
     proved require kept_room_is_left
 
     // A row with another owner would be shown to that person, and would break its gamer's menus.
@@ -480,6 +485,10 @@ pub State is saved_state.Stored {
       tx.keeps_rule("a rearrangement lowers the history's total effort", effort_is_saved)
     proved require kept_effort_is_saved
   }
+}
+
+fn State.is_within_quota(self, gamer: Str, user: Str) -> Bool {
+  @bytes_of(gamer) <= if user == gamer { quota } else { quota_for_helpers }
 }
 
 // Whether the decision is to put `version` in place of the file that's stored under `key`.

@@ -184,8 +184,8 @@ test "a helper's offers go with them" {
     == "a helper's offers go with them"
 }
 
-test "a helper leaves the gamer's last 512 MiB" {
-  rule = "a helper leaves the gamer's last 512 MiB"
+test "a gamer has 4 GiB, and helpers leave the last 512 MiB" {
+  rule = "a gamer has 4 GiB, and helpers leave the last 512 MiB"
   var before = sample_state()
   expect before.bytes_of("ann") == 41 and before.bytes_of("bo") == 0
 
@@ -202,7 +202,12 @@ test "a helper leaves the gamer's last 512 MiB" {
   expect broken_rule_in(before, "bo", state => add_file_at(edit state, "doom", 2)) == rule
   expect broken_rule_in(before, "ann", state => add_file_at(edit state, "doom", 2)) == ""
 
-  put_offer(edit before, "over", "a".repeat(100))
+  // And this makes one byte less than 4 GiB.
+  for number in 3_583..4_095 {
+    before.offers.put(("ann", "{number}"), Private("ann", mebibyte))
+  }
+
+  expect broken_rule_in(before, "ann", state => add_file_at(edit state, "doom", 2)) == rule
   expect broken_rule_in(before, "bo", state => state.offers.remove(("ann", "first"))) == ""
 }
 
