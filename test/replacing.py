@@ -1,0 +1,36 @@
+#!/usr/bin/env python3
+"""For 30 seconds, three clients replace a file, three download it and one reads its content."""
+import os
+import time
+
+from harness import Gamer, at_once, server
+
+uploads = {b"first"}
+
+
+def replace(ann):
+    contents = os.urandom(16) * 20
+    uploads.add(contents)
+    assert ann.send("PUT", f"{halo}/content", contents)[0] == 200
+
+
+def download(ann):
+    status, contents = ann.send("POST", f"{halo}/download")
+    assert status == 200 and contents in uploads, (status, contents)
+
+
+def read(ann):
+    status, contents = ann.send("GET", f"{halo}/content")
+    assert status == 200 and contents in uploads, (status, contents)
+
+
+def repeat(action):
+    ann = Gamer("ann", "/login")
+    deadline = time.monotonic() + 30
+    while time.monotonic() < deadline:
+        action(ann)
+
+
+with server():
+    halo = Gamer("ann").upload("Halo", b"first")
+    at_once(repeat, [replace] * 3 + [download] * 3 + [read])
