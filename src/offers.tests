@@ -108,3 +108,55 @@ test "helpers' unfinished uploads are limited, and hold up none of the gamer's" 
     expect cy.try_upload(cy, "doom").status() == 201
   })
 }
+
+type Reading = download | content | offer
+
+// Each of these frees a version that may be being read.
+type Freeing = overwrite_twice | accept_and_overwrite | delete_file | decline | dismiss
+
+fn Team.free(self, freeing: Freeing, offer: Str) {
+  (ann, path) = (@ann.client, "{@ann.home}/files/{@file}")
+  match freeing {
+    :overwrite_twice => for contents in ["second", "third"] {
+      expect ann.put("{path}/content", contents, :text).status() == 200
+    }
+    :accept_and_overwrite => {
+      expect ann.post("{offer}/accept", "").status() == 200
+      expect ann.put("{path}/content", "third", :text).status() == 200
+    }
+    :delete_file => expect ann.delete(path).status() == 204
+    :decline => expect ann.delete(offer).status() == 204
+    :dismiss => expect ann.delete("{@ann.home}/helpers/{@bo.id}").status() == 204
+  }
+}
+
+test "whatever frees a version as it's read, a whole one arrives, or 404 if there's none left" {
+  set_time_limit(5m)
+  reading = each(Reading.all)
+  freeing = each(Freeing.all)
+  with_team(team => {
+    Team { ann, bo, file, .. } = team
+    (path, offer) = ("{ann.home}/files/{file}", bo.offer(ann, file, "second"))
+    request = match reading {
+      :download => ann.client.new_request("POST", "{path}/download", "")
+      :content => ann.client.new_request("GET", "{path}/content", "")
+      :offer => ann.client.new_request("GET", "{offer}/content", "")
+    }
+
+    (reply, _) =
+      simulate(only: [], () => tasks.all(() => request.send(), () => team.free(freeing, offer)))
+
+    if reply.status() == 404 {
+      expect ann.client.get("{if reading is :offer { offer } else { path }}/content").status()
+        == 404
+      return
+    }
+
+    expect reply.status() == 200
+    expect reply.body == "second"
+      or (reading is not :offer and reply.body is "halo bytes" | "third")
+    is_recorded = reading is :download and freeing is not :delete_file
+    expect ann.client.get("{ann.home}/history").int_at("downloads.size")
+      == if is_recorded { 1 } else { 0 }
+  })
+}
