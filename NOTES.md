@@ -30,6 +30,7 @@
 8. Only I or its author can remove an offer.
 9. No helper's uploads take my last 512 MiB, and no other member's downloads stop me logging in or
    saving.
+10. A file that I download while it's being replaced arrives whole.
 
 ## Other rules
 - Menus have no "back" choice, and no limit on length or depth. The costs alone shape them, so a
@@ -40,6 +41,8 @@
 - Deleting a file moves no other. It also deletes the file's offers, and its downloads in the history.
 - A download counts once it's asked for, even if the transfer breaks. If it can't be recorded, as on
   a failed disk, it's refused, and `GET /files/:id/content` still works.
+- A download or a read that races with a replacement gets the version from before it or after it.
+  If the file or the offer goes just then, the answer is its whole contents or 404.
 - Downloads go on when memory is full, with a key or without, for as long as its reserve lasts.
 - A file that isn't in the history moves only if a proposal needs its route.
 - Proposals are made on request, and a new one takes the place of the last.
@@ -55,4 +58,3 @@
 - A stranger gets 404 for everything of a gamer's, and a helper gets 403 for what's only the gamer's.
 - Deleting an account needs the password, unless the session is under ten minutes old. Its files
   are removed in the background.
-- A download can get 500 or 503 if its version is dropped just as it starts. Asking again is safe.

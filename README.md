@@ -144,6 +144,8 @@ lowers the total effort. A route that's chosen for a file is checked to be free.
   sent as the JSON above. src/model.tests runs generated actions against a plain model for those.
 - That a download is recorded, that the history keeps the latest 1,000, and that the bytes which come
   back are those that were uploaded.
+- That a file or an offer which is replaced or removed as it's read arrives whole, or gets 404 if
+  it's gone, and that such a download is recorded once.
 - That `POST /proposal` replies with what `GET /proposal` then shows, and a submenu's label and count.
 - That writes and `GET /me` give away nothing private either (src/privacy.tests).
 - That the search is good. It matches an exhaustive search in 600 cases of up to six files, but it

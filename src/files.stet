@@ -114,9 +114,7 @@ pub fn read_file(
 }
 
 fn fetch(caller: SignedIn<Text>, edit out: http.Stream, request: Request, gamer: Str, id: Str) {
-  (name, version) =
-    access.read(request, (state, members) => read_content(state, members, caller, gamer, id))
-  send(request, name, version, edit out)
+  send(request, edit out, (state, members) => read_content(state, members, caller, gamer, id))
 }
 
 // Returns the file's name, and the version to send.
@@ -131,9 +129,24 @@ pub fn read_content(
   (file.name, file.current)
 }
 
-pub fn send(request: Request, name: Str, version: Version, edit out: http.Stream) {
-  media_type = "application/octet-stream"
-  attachments.send(request, database.upload_folder(), version.content, media_type, name, edit out)
+// Sends the version that `find` returns. A change can free that before it's opened, and then `find`
+// is asked again. Once it's open, it arrives whole.
+pub fn send(
+  request: Request,
+  edit out: http.Stream,
+  find: pure fn(State, Members) -> (Text, Version) fails error.Error,
+) {
+  (folder, media_type) = (database.upload_folder(), "application/octet-stream")
+  loop {
+    (name, version) = access.read(request, find)
+    attachments.send(request, folder, version.content, media_type, name, edit out) catch failure {
+      has_begun = out.status() != 0
+      if has_begun or access.read(request, find).1 == version { fail failure }
+      continue
+    }
+
+    return
+  }
 }
 
 // This isn't part of `FileName`, since a file that's already stored may not meet it.

@@ -26,11 +26,10 @@ fn download(caller: SignedIn<Text>, edit out: http.Stream, request: Request, gam
     http.empty(204)
   })
 
-  file = access.read(request, (state, members) => {
-    access.viewer_for(state, members, caller, gamer, :gamer_only).file(state, id)
+  files.send(request, edit out, (state, members) => {
+    file = access.viewer_for(state, members, caller, gamer, :gamer_only).file(state, id)
+    (file.name, file.current)
   })
-
-  files.send(request, file.name, file.current, edit out)
 }
 
 // Ids are made in order, so a gamer's first row is their oldest.

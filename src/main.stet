@@ -44,6 +44,9 @@ claim never uses state.State.decide except [
   state.State.remove_member,
 ]
 
+// Only `files.send` allows for a version that's freed just as it's about to be sent.
+claim never uses attachments.send except [files.send]
+
 fn add_routes(edit router: http.Router<Text>) {
   accounts.add_routes(edit router)
   costs.add_routes(edit router)

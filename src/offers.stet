@@ -84,9 +84,7 @@ pub fn read_offers(
 }
 
 fn fetch(caller: SignedIn<Text>, edit out: http.Stream, request: Request, gamer: Str, id: Str) {
-  (name, version) =
-    access.read(request, (state, members) => read_content(state, members, caller, gamer, id))
-  files.send(request, name, version, edit out)
+  files.send(request, edit out, (state, members) => read_content(state, members, caller, gamer, id))
 }
 
 // Returns the name of the offer's file, and the version to send.

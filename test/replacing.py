@@ -1,6 +1,7 @@
 #!/usr/bin/env python3
 """For 30 seconds, three clients replace a file, three download it and one reads its content."""
 import os
+import pathlib
 import time
 
 from harness import Gamer, at_once, server
@@ -34,3 +35,20 @@ def repeat(action):
 with server():
     halo = Gamer("ann").upload("Halo", b"first")
     at_once(repeat, [replace] * 3 + [download] * 3 + [read])
+
+    # A slow download outlasts its version.
+    ann, slow = Gamer("ann", "/login"), Gamer("ann", "/login")
+    largest = os.urandom(1 << 20) * 256
+    assert ann.send("PUT", f"{halo}/content", largest)[0] == 200
+    slow.connection.request("POST", f"{halo}/download", headers=slow.headers)
+    response = slow.connection.getresponse()
+    for _ in range(2):
+        replace(ann)
+    time.sleep(1)
+    assert response.read() == largest
+
+    # A version that the disk has lost isn't looked for forever.
+    for path in list(pathlib.Path("data/blobs").rglob("*")):
+        if path.is_file():
+            path.unlink(missing_ok=True)
+    assert ann.send("GET", f"{halo}/content")[0] == 503
