@@ -429,6 +429,10 @@ test "an account of any shape goes a few rows at a time, and takes nobody else's
     removed = count_rows(state) - count_rows(after)
     expect tx.broken_rule is none and removed <= 20
 
+    // There may be no room to read a layout or a proposal, so no other row waits for those.
+    large_rows = after.layouts.size() + after.proposals.size()
+    if large_rows < 2 { expect count_rows(after) == rows_of_others + large_rows }
+
     state = after
     if not has_more { break }
     expect removed > 0
