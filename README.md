@@ -154,6 +154,6 @@ lowers the total effort. A route that's chosen for a file is checked to be free.
 - That a member has at most 1,000 keys, and that 90,000 downloads by one lock nobody out.
 - That an upload which just fits is accepted, and that helpers' unfinished ones don't stop the gamer's.
 - That a former helper's retry is refused, and that their other retries still work.
-- That a deleted account's removal finishes, even when memory is full (NOTES.md has an exception).
-  It's proved that none of the gamer's rows is left once it does.
+- That a deleted account's files go even when memory is full, and that its removal finishes. It's
+  proved that none of the gamer's rows is left once it does.
 - Races, crashes during an upload, and the limits on how many files, offers and helpers there are.

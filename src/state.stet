@@ -248,13 +248,17 @@ pub fn State.remove_member(edit self, edit tx: Tx, _member_id: Str) -> Bool {
   member = tx.user_id
   @decide(:leave)
   @costs.remove(member)
-  @layouts.remove(member)
-  @proposals.remove(member)
   found_rows = @files.remove_range(:under(member), rows_per_step).size > 0
     or @offers.remove_range(:under(member), rows_per_step).size > 0
     or @downloads.remove_range(:under(member), rows_per_step).size > 0
     or @helpers.remove_range(:under(member), rows_per_step).size > 0
     or @withdraw_some_help(member)
+
+  // These go last, since a full server may have no room to read them if the menus are deep.
+  if not found_rows {
+    @layouts.remove(member)
+    @proposals.remove(member)
+  }
 
   prove every key: (Text, Text) {
     if (old @helpers).row(key) is not none and @helpers.row(key) is none {
@@ -391,12 +395,12 @@ pub State is saved_state.Stored {
 
     // This takes two tests, since it can be broken from either table.
     is_in_menus = files.all_changes(before.files, ((gamer, id), _, file) => {
+      // A deleted account's files go a few at a time, and its layout follows.
+      if file is none and decision is some(:leave) { return true }
+
       layout_in(layouts.get(gamer)).has(id) == (file is not none)
     })
       and layouts.all_changes(before.layouts, (gamer, old_row, new_row) => {
-        // A deleted account's layout goes first, and its files follow a few at a time.
-        if new_row is none and decision is some(:leave) { return true }
-
         (was, now) = (layout_in(old_row), layout_in(new_row))
         was.routes.all((id, _) => now.has(id) or not files.has((gamer, id)))
           and now.routes.all((id, _) => was.has(id) or files.has((gamer, id)))

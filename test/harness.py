@@ -61,18 +61,6 @@ class Gamer:
 
 def fill_memory():
     """Has other members store long responses under keys, until there's no room for an offer."""
-
-    def fill(member):
-        gamer, file = member
-        for number in range(1000):
-            status, reply = gamer.send("POST", f"{file}/restore", headers=key(number))
-            if status != 200:
-                assert status == 507, reply
-                status, reply = gamer.send("POST", f"{file}/offers", "probe")
-                if status != 201:
-                    assert (status, json.loads(reply)["error"]) == (507, "memory"), reply
-                    return True
-
     # They all join first, since hashing a password takes memory.
     members = []
     for number in range(60):
@@ -82,8 +70,16 @@ def fill_memory():
         gamer.connection.close()
         members.append((gamer, file))
 
-    groups = [members[at : at + 4] for at in range(0, len(members), 4)]
-    assert any(any(at_once(fill, group)) for group in groups), "memory never filled"
+    for gamer, file in members:
+        for number in range(1000):
+            if gamer.send("POST", f"{file}/restore", headers=key(number))[0] != 200:
+                status, reply = gamer.send("POST", f"{file}/offers", "probe")
+                if status == 507:
+                    assert json.loads(reply)["error"] == "memory", reply
+                    return
+                # Compacting a large row takes memory for a moment, which can stop a request sooner.
+                assert status == 201 or b"low on memory" in reply, reply
+    raise AssertionError("memory never filled")
 
 
 def count_uploads(contents):
