@@ -111,3 +111,18 @@ test "an upload that races with an acceptance is still in the menus" {
     expect (status == 204 and routes[doom] == [0]) or (status == 409 and routes[doom] == [2])
   })
 }
+
+test "however dear a wait is, a proposal has every file within 40 selections" {
+  with_server(() => {
+    ann = sign_up("ann")
+    _ = ann.client.put("{ann.home}/costs", `{"switches":1,"wait":1000,"press":1}`)
+    for number in 0..45 { ann.download(ann.upload(ann, "game{number}")) }
+
+    proposal = ask_for_proposal(ann)
+    expect proposal.status() == 201 and accept_as(ann, ann, proposal) == 204
+    expect ann.client.get("{ann.home}/menus").json_at("menus") == proposal.json_at("menus")
+    _ = ann.upload(ann, "newest")
+    depths = ann.scan_menus().map((_, route) => route.size)
+    expect depths.size == 46 and depths.max() == 40
+  })
+}
