@@ -10,6 +10,9 @@ pub type FileId = Text
 // choice of the menu that the top menu's third choice opens.
 pub type Route = List<Size> where not it.is_empty()
 
+// The most positions in a new route. It isn't part of `Route`, since a stored one may have more.
+pub const max_depth = 40
+
 pub type Layout {
   pub readonly routes: Map<FileId, Route> = Map(),
   pub readonly pinned: Set<FileId> = Set(),
@@ -47,6 +50,11 @@ pub fn Layout.only_adds_to(self, earlier: Layout) -> Bool {
 // Whether every file of `earlier` that's still here is where it was.
 pub fn Layout.moves_nothing_of(self, earlier: Layout) -> Bool {
   earlier.routes.all((file, route) => not @has(file) or @routes.get(file) == route)
+}
+
+// Whether every route that's too deep is one that its file had in `earlier`.
+pub fn Layout.adds_no_deep_route_to(self, earlier: Layout) -> Bool {
+  @routes.all((file, route) => route.size <= max_depth or earlier.routes.get(file) == route)
 }
 
 // Returns false, and changes nothing, if the file is already here or the route isn't free.

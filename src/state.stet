@@ -409,6 +409,20 @@ pub State is saved_state.Stored {
     kept_is_in_menus = tx.keeps_rule("the menus hold exactly the gamer's files", is_in_menus)
     proved require kept_is_in_menus
 
+    // A proposal that was stored before there was a limit can still be accepted.
+    routes_are_short = proposals.all_changes(before.proposals, (gamer, _, new_row) => {
+      planned = opened(new_row else return true).layout
+      planned.adds_no_deep_route_to(layout_in(before.layouts.get(gamer)))
+    })
+      and layouts.all_changes(before.layouts, (gamer, old_row, new_row) => {
+        now = layout_in(new_row)
+        now.adds_no_deep_route_to(layout_in(old_row))
+          or (before.proposals.get(gamer) is some(row) and opened(row).layout.routes == now.routes)
+      })
+
+    kept_routes_are_short = tx.keeps_rule("a new route has at most 40 positions", routes_are_short)
+    proved require kept_routes_are_short
+
     // The rules above let only the gamer do what follows. These say that they have to ask for it.
     pins_hold = layouts.all_changes(before.layouts, (_, old_row, new_row) => {
       (was, now) = (layout_in(old_row), layout_in(new_row))

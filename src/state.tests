@@ -386,6 +386,38 @@ test "a rearrangement is judged at the stored costs" {
   expect broken_rule_in(before, "ann", state => propose(edit state, in_submenu)) == saves_effort
 }
 
+// `halo` and `doom` are how many positions those files' routes have.
+fn layout_of_depths(halo: Size, doom: Size? = none) -> Layout {
+  var layout = layout_in(sample_state().layouts.get("ann"))
+  expect layout.remove("halo") and layout.add("halo", List.filled(halo, Size(0)))
+  if doom is some(depth) { expect layout.add("doom", List.filled(depth, Size(2))) }
+  layout
+}
+
+test "a new route has at most 40 positions" {
+  depth = each(40, 41)
+  rule = if depth == 40 { "" } else { "a new route has at most 40 positions" }
+  var before = sample_state()
+  before.costs.put("ann", Private("ann", Costs { switches: 1, wait: 1_000, press: 1 }))
+  expect broken_rule_in(before, "ann", state => propose(edit state, layout_of_depths(depth)))
+    == rule
+
+  // A deeper proposal that's already stored can be accepted, and its routes can then stay.
+  propose(edit before, layout_of_depths(50))
+  expect broken_rule_in(before, "ann", state => {
+    state.decide(:accept_proposal("1"))
+    state.layouts.put("ann", Private("ann", layout_of_depths(50)))
+  }) == ""
+
+  before.layouts.put("ann", Private("ann", layout_of_depths(50)))
+  expect broken_rule_in(before, "ann", state => propose(edit state, layout_of_depths(depth)))
+    == rule
+  expect broken_rule_in(before, each("ann", "bo"), state => {
+    add_file(edit state, "doom")
+    state.layouts.put("ann", Private("ann", layout_of_depths(50, doom: depth)))
+  }) == rule
+}
+
 type RowCount = Int where 0 <= it <= 120
 
 fn count_rows(state: State) -> Int {
