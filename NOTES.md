@@ -15,9 +15,6 @@
   `helping` list, and do it again after that person leaves.
 - **Should letters that look alike count as the same in a name?** They don't, so a helper can add a
   "Halo" with a Cyrillic "a" beside the gamer's. Having the gamer accept new files would stop that.
-- **Should menus have a greatest depth?** With 1,000 files, and a wait that costs 1,000 presses, a
-  proposal goes 999 menus deep. Each pin then holds up other writers for a tenth of a second, and a
-  small server whose memory is full can't remove that account's files until it has more.
 
 ## Rules that must always hold
 1. I can reach every one of my files through the menus.
@@ -31,13 +28,17 @@
 9. No helper's uploads take my last 512 MiB, and no other member's downloads stop me logging in or
    saving.
 10. A file that I download while it's being replaced arrives whole.
+11. No upload or new proposal gives a file of mine a new route of more than 40 selections.
 
 ## Other rules
-- Menus have no "back" choice, and no limit on length or depth. The costs alone shape them, so a
-  client decides what happens when the light passes the last choice.
+- Menus have no "back" choice, and no limit on length. The costs shape them, so a client decides
+  what happens when the light passes the last choice.
+- A stored route of more than 40 positions still works, and a stored proposal that has some can be
+  accepted. A new proposal leaves a file on one only if it's pinned or isn't in the history. If
+  bringing the others within 40 would use up the saving, nothing is proposed.
 - A new file takes the cheapest free route, which may be the blank that a deleted file left. From a
   menu's seventh position on, it starts a submenu if passing the earlier choices costs more than a
-  press.
+  press, unless that would take it past 40 positions.
 - Deleting a file moves no other. It also deletes the file's offers, and its downloads in the history.
 - A download counts once it's asked for, even if the transfer breaks. If it can't be recorded, as on
   a failed disk, it's refused, and `GET /files/:id/content` still works.

@@ -99,6 +99,7 @@ server also runs `State.rules` at each change, and no change skips them.
 - A proposal is saved, and files move, only if that keeps the same files and lowers the total effort
   of the gamer's stored history at their stored costs.
 - Files move only when the gamer accepts their waiting proposal by its id, and only as it says.
+- No upload or new proposal gives a file a new route of more than 40 positions.
 - A file's contents change only when the gamer overwrites or restores that file, or accepts an offer
   for it. The last version is kept, even if its replacement is sent twice. A file goes only when
   they delete it or their account.

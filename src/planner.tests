@@ -85,3 +85,22 @@ test "every plan keeps the files and pins, and once it's accepted the next saves
     }
   }
 }
+
+type Depth = Int where 0 <= it < 50
+
+test "a plan for menus that are already too deep gives no file a new route that is" (
+  pins: List<Depth>,
+  wanted: List<Depth>,
+  wait: effort.Cost,
+) {
+  var current = Layout()
+  for depth in 0..50 {
+    expect current.add("{depth}", List.filled(depth, Size(0)) + [1])
+  }
+
+  for depth in pins { current.set_pinned("{depth}", true) }
+
+  planned = plan(current, wanted.map(depth => "{depth}"), Costs { switches: 1, wait, press: 1 })
+  expect current.can_become(planned)
+  for file, route in planned.routes { expect route.size <= 40 or route == current.route_of(file) }
+}

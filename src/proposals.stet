@@ -93,6 +93,11 @@ fn propose(caller: SignedIn<Text>, request: Request, gamer: Str) -> Response {
       return http.empty(204)
     }
 
+    // The plan may have left a file on a deep route that it has since been moved from.
+    if not improvement.layout.adds_no_deep_route_to(viewer.layout(state)) {
+      fail refusal(:outdated)
+    }
+
     id = tx.new_id()
     state.proposals.put(gamer, Private(gamer, Proposal { id, layout: improvement.layout }))
     Created(view(state, viewer, id, improvement)).respond()

@@ -5,11 +5,17 @@
 // the most wanted file that's left or a submenu. A beam search makes those decisions, so the answer
 // is good, but isn't always the best.
 import ./effort { Costs }
-import ./layout { Layout, Route }
+import ./layout { Layout, Route, max_depth }
 import ./tree
 
 // A free position, and the effort of selecting it. Using a menu's end makes a new end after it.
-data Spot { effort: Int, menu: Size, position: Size, is_end: Bool }
+// `depth` is the size of its route, and is a byte because copying spots is most of the work.
+data Spot { effort: Int, menu: Size, position: Size, depth: u8, is_end: Bool }
+
+fn Spot.can_hold_menu(self) -> Bool { @depth < max_depth }
+
+// Of spots that tie, those that can only hold a file are used first.
+fn Spot.order(self) -> (Int, Bool) { (@effort, @can_hold_menu()) }
 
 // A tree that's partly built. `free` has the cheapest spots first. `menus` has the spot that opens
 // each new menu, and they're numbered from `first_new_menu`.
@@ -36,10 +42,11 @@ pub fn routes_for(layout: Layout, weights: [Int], costs: Costs) -> List<Route> {
     effort: costs.effort(menus[opening.menu].route) + costs.effort([opening.position]),
     menu: opening.menu,
     position: opening.position,
+    depth: u8(menus[opening.menu].route.size + 1),
     is_end: opening.is_end,
   })
 
-  start = Draft { free: free.sorted_by(spot => spot.effort), first_new_menu: menus.size }
+  start = Draft { free: free.sorted_by(spot => spot.order()), first_new_menu: menus.size }
   drafts = thrifts.map(thrift => best_draft(start, weights, costs, thrift))
   best = drafts.min_by(draft => draft.spent) else panic("there's a draft for each thrift")
 
@@ -90,7 +97,7 @@ fn ways_to_place(
 
     is_rising = ways.last() is some(last) and way.estimate > last.estimate
     ways.push(way)
-    if is_rising { break }
+    if is_rising or not spot.can_hold_menu() { break }
     draft.open_cheapest(costs)
   }
 
@@ -113,12 +120,18 @@ fn Draft.open_cheapest(edit self, costs: Costs) {
     menu = @first_new_menu + @menus.size
     spot = @take_cheapest(costs)
     @menus.push(spot)
-    @add_free(Spot { effort: effort + costs.press, menu, position: 0, is_end: true })
+    @add_free(Spot {
+      effort: effort + costs.press,
+      menu,
+      position: 0,
+      depth: spot.depth + 1,
+      is_end: true,
+    })
   }
 }
 
 fn Draft.add_free(edit self, spot: Spot) {
-  @free.insert(@free.partition_point(other => other.effort <= spot.effort), spot)
+  @free.insert(@free.partition_point(other => other.order() <= spot.order()), spot)
 }
 
 // The extra effort that each later download pays for the room that's been used up. By Kraft's

@@ -137,3 +137,27 @@ test "200 files with two switches are within 5% of the entropy" {
   expect F64(effort_found(Layout(), weights, Costs { switches: 2, wait: 9, press: 1 }))
     <= bits * 1.05
 }
+
+// The least effort for equally wanted files within 40 selections, found a level at a time.
+fn least_within_40(count: Size, costs: Costs) -> Int {
+  var in_menu = List.filled(count + 1, impossible)
+  for _ in 0..40 {
+    in_submenu = copy in_menu
+    in_menu[0] = 0
+    for files in 1..=count {
+      for first in 1..=files {
+        inside = if first == 1 { 0 } else { in_submenu[first] }
+        later = (files - first) * costs.wait + in_menu[files - first]
+        in_menu[files] = min(in_menu[files], first * costs.press + inside + later)
+      }
+    }
+  }
+
+  in_menu[count]
+}
+
+test "where the greatest depth matters, it's within 0.1% of the best tree" {
+  (count, costs) = (each(45, 200), Costs { switches: 1, wait: each(30, 100, 1_000), press: 1 })
+  least = least_within_40(count, costs)
+  expect least <= effort_found(Layout(), List.filled(count, 1), costs) <= least + least / 1_000
+}

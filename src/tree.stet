@@ -1,6 +1,6 @@
 // A layout as the gamer meets it: menus of choices that light up in turn.
 import ./effort { Costs }
-import ./layout { FileId, Layout, Route }
+import ./layout { FileId, Layout, Route, max_depth }
 
 // `submenu` holds an index into the list of menus.
 pub type Choice = blank | file(FileId) | submenu(Size)
@@ -143,9 +143,16 @@ proof fn routes_still_lead(before: [Menu], after: [Menu], route: [Size]) {
 // A position that nothing uses: a blank, or the one after a menu's last choice, which `is_end`.
 pub data Opening { menu: Size, position: Size, is_end: Bool }
 
+// Leaves out those that are too deep for a new route.
 pub fn openings(menus: [Menu]) -> List<Opening> {
+  claim every opening in result {
+    opening.menu < menus.size and menus[opening.menu].route.size < max_depth
+  }
+
   var openings = List<Opening>()
   for index, menu in menus {
+    if menu.route.size >= max_depth { continue }
+
     for position, choice in menu.choices {
       if choice is :blank {
         openings.push(Opening { menu: index, position, is_end: false })
@@ -165,12 +172,14 @@ const short_menu_size = 6
 // Nothing can be put under a file later, so a library that only grew by files would be one long
 // menu. Once a menu isn't short, and scanning it costs more than a press, new files start submenus.
 pub fn route_for_new_file(layout: Layout, costs: Costs) -> Route {
+  claim result.size <= 40
+
   all_menus = menus(layout)
   routes = openings(all_menus).map(opening => {
     var route = copy all_menus[opening.menu].route
     route.push(opening.position)
     is_far = opening.position >= short_menu_size and opening.position * costs.pass() > costs.press
-    if is_far { route.push(0) }
+    if is_far and route.size < max_depth { route.push(0) }
     route
   })
 

@@ -38,6 +38,19 @@ test "a few files share the top menu, and many don't make it long" {
   expect layout.routes.all((_, route) => default_costs.effort(route) <= 250)
 }
 
+test "a new file gets at most 40 positions, even where a deeper route would be cheaper" {
+  // Each menu has a submenu and then files. The deepest are the shortest.
+  var layout = Layout()
+  for depth in 0..45 {
+    for position in 1..if depth < 39 { 8 } else if depth == 39 { 7 } else { 2 } {
+      expect layout.add("{depth} {position}", List.filled(depth, Size(0)) + [position])
+    }
+  }
+
+  expect route_for_new_file(layout, Costs { switches: 1, wait: 1_000, press: 1 })
+    == List.filled(39, Size(0)) + [7]
+}
+
 type Number = Int where 0 <= it < 30
 type Edit = add(Number) | add_many | remove(Number)
 

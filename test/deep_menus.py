@@ -10,6 +10,7 @@ with server(memory="64M"):
         file = ann.upload(number, "ann's")
         assert ann.send("POST", f"{file}/download")[0] == 200
     proposal = ann.create(f"{ann.home}/proposal")
+    assert max(len(move["to"]) for move in proposal["moves"]) == 40
     assert ann.send("POST", f"{ann.home}/proposal/{proposal['id']}/accept")[0] == 204
     ann.connection.close()
     assert count_uploads(b"ann's") == 1000
