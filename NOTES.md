@@ -1,27 +1,21 @@
 # Notes
 
 ## Open questions
-- **May a helper replace a saved game without asking?** The spec protects only "a working profile".
-  An overwritten save is lost progress, and the service can't tell which profiles work, so every
-  replacement by a helper waits for the gamer.
-- **What becomes of a pin when the gamer changes between one switch and two?** The file keeps its
-  position in every menu, so each wait becomes a press of the second switch, or the reverse.
-- **How far back does the history go?** The spec doesn't say. It's the gamer's latest 1,000
-  downloads, so that the menus follow what they play now.
-- **May a helper see who else has uploaded?** The spec doesn't say. A file or an offer shows its
-  uploader's id, so a helper can tell that another has been at work. They can also confirm a guess
-  at who, since inviting a name returns its id. The id could be shown to the gamer alone.
-- **Should an invitation need accepting?** It doesn't, so any member can put themselves in another's
-  `helping` list, and do it again after that person leaves.
-- **Should letters that look alike count as the same in a name?** They don't, so a helper can add a
-  "Halo" with a Cyrillic "a" beside the gamer's. Having the gamer accept new files would stop that.
+- **Should a retried `POST /proposal` always get its first reply?** It does, so long replies are kept
+  with their keys until memory is half full. On a 32 MB server, one member's keyed proposals can then
+  leave no room to check a password, though saving still works. Keeping only short replies would
+  stop that, and the retry of a long one would get 409.
+- **Should some of the 1,000 files be kept for the gamer?** Only bytes are, so a helper can add files
+  until the gamer has to delete one to add their own. The gamer can still replace any of them.
 
 ## Rules that must always hold
 1. I can reach every one of my files through the menus.
-2. A file that I pinned keeps its exact presses until I unpin it.
+2. A file that I pinned keeps its exact presses until I unpin it. If I change the number of switches,
+   it keeps its positions, so each wait becomes a press of the second switch, or the reverse.
 3. I'm offered a rearrangement only if it lowers my total effort, by my history and my costs.
 4. No choice moves unless I accept a rearrangement, whatever a helper does.
-5. No file of mine is replaced or deleted unless I do it or accept it.
+5. No file of mine is replaced or deleted unless I do it or accept it. So a helper's replacement of a
+   save waits for me, as that of a profile does.
 6. Only I and the helpers that I've invited can see my files or add to them.
 7. My helpers can't read my history, my proposal or my list of helpers.
 8. Only I or its author can remove an offer.
@@ -40,6 +34,7 @@
   menu's seventh position on, it starts a submenu if passing the earlier choices costs more than a
   press, unless that would take it past 40 positions.
 - Deleting a file moves no other. It also deletes the file's offers, and its downloads in the history.
+- The history is the gamer's latest 1,000 downloads.
 - A download counts once it's asked for, even if the transfer breaks. If it can't be recorded, as on
   a failed disk, it's refused, and `GET /files/:id/content` still works.
 - A download or a read that races with a replacement gets the version from before it or after it.
@@ -51,11 +46,13 @@
   a file that it would move is pinned, or it no longer saves effort.
 - A file's name has 1 to 100 characters, and is unique among the gamer's files of its kind, ignoring
   case, invisible characters and how its words are spaced. It can't be wholly invisible.
+- Letters that look alike make different names.
+- Helpers may see the id of whoever uploaded a file or an offer.
 - The service doesn't look inside a file.
 - Accepting an offer replaces whatever the file holds by then, and one earlier version is kept.
 - Replacing a file with the bytes that it already holds succeeds, and changes neither version.
 - While a gamer's total is above 3.5 GiB, even a helper's empty upload is refused.
-- An invitation takes effect at once. When a helper goes, their offers go too, and their files stay.
+- An invitation needs no accepting. When a helper goes, their offers go too, and their files stay.
 - A stranger gets 404 for everything of a gamer's, and a helper gets 403 for what's only the gamer's.
 - Deleting an account needs the password, unless the session is under ten minutes old. Its files
   are removed in the background.

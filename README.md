@@ -86,8 +86,17 @@ between them. Past that, one gets 503.
 
 A member may use 1,000 idempotency keys in a day. After that, a write with a new key gets 429, while
 retries and writes with no key still work. So one member's downloads take about 0.4 MB of memory at
-most. But anyone can join, and many accounts together can still fill the memory (`STET_MEMORY`). With
-32 MB, about 30 can stop everyone logging in, 35 saving and 50 downloading, until their keys expire.
+most. But anyone can join, and many accounts together can still fill the memory (`STET_MEMORY`).
+With 32 MB, the downloads of about 30 stop everyone logging in, 35 stop saves, and 50 stop downloads.
+Their keys expire after a day, but their histories stay. NOTES.md has a question about proposals.
+
+A new route has at most 40 positions. Deeper menus and proposals that are already stored still work.
+If such an account is deleted, its files go even when memory is full. Its menus and its proposal,
+which hold only ids and routes, may stay until there's room to read them, which takes several MB at
+999 deep. The replies that are kept for its keys wait for that too, or until they expire.
+
+Letters that look alike make different names, so a helper can add a "Halo" with a Cyrillic "a"
+beside the gamer's.
 
 ## What's proved and what's tested
 
@@ -108,7 +117,8 @@ server also runs `State.rules` at each change, and no change skips them.
   invitation makes someone a helper.
 - An offer names its real author and can't be edited. Only the gamer or its author can remove it,
   and it goes when its helper does.
-- No upload takes a gamer's total above 4 GiB, and no helper's takes it above 3.5 GiB.
+- No upload takes a gamer's total above 4 GiB, and no helper's takes it above 3.5 GiB. That the total
+  counts each version and offer at its size is only tested.
 
 The rules can't see a request, so a handler tells them what the gamer asked for. It's proved that
 only the handlers that src/main.stet lists do that, and that each names its own action, with the id
