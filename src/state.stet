@@ -395,7 +395,8 @@ pub State is saved_state.Stored {
 
     // This takes two tests, since it can be broken from either table.
     is_in_menus = files.all_changes(before.files, ((gamer, id), _, file) => {
-      // A deleted account's files go a few at a time, and its layout follows.
+      // A deleted account's files go a few at a time, and its layout follows. This comes first,
+      // since a full server may have no room to read that layout.
       if file is none and decision is some(:leave) { return true }
 
       layout_in(layouts.get(gamer)).has(id) == (file is not none)
