@@ -1,35 +1,33 @@
 # Notes
 
 ## Open questions
-- **Should a retried `POST /proposal` always get its first reply?** It does, so long replies are kept
-  with their keys until memory is half full. On a 32 MB server, one member's keyed proposals can then
-  leave no room to check a password, though saving still works. Keeping only short replies would
-  stop that, and the retry of a long one would get 409.
-- **Should some of the 1,000 files be kept for the gamer?** Only bytes are, so a helper can add files
-  until the gamer has to delete one to add their own. The gamer can still replace any of them.
+None.
 
 ## Rules that must always hold
 1. I can reach every one of my files through the menus.
 2. A file that I pinned keeps its exact presses until I unpin it. If I change the number of switches,
    it keeps its positions, so each wait becomes a press of the second switch, or the reverse.
 3. I'm offered a rearrangement only if it lowers my total effort, by my history and my costs.
-4. No choice moves unless I accept a rearrangement, whatever a helper does.
+4. No choice moves unless I accept a proposal or move it by hand, whatever a helper does. A move by
+   hand shifts only that file and the one it swaps with.
 5. No file of mine is replaced or deleted unless I do it or accept it. So a helper's replacement of a
    save waits for me, as that of a profile does.
 6. Only I and the helpers that I've invited can see my files or add to them.
 7. My helpers can't read my history, my proposal or my list of helpers.
 8. Only I or its author can remove an offer.
 9. No helper's uploads take my last 512 MiB, and no other member's downloads stop me logging in or
-   saving.
+   saving. Nor do one member's keyed proposals stop me logging in.
 10. A file that I download while it's being replaced arrives whole.
-11. No upload or new proposal gives a file of mine a new route of more than 40 selections.
+11. No upload, new proposal or move by hand gives a file of mine a new route of more than 40
+    selections.
+12. No proposal that I'm shown or accept moves more files than my pace allows, or saves no more than
+    its relearning costs me. Only I set that pace.
 
 ## Other rules
 - Menus have no "back" choice, and no limit on length. The costs shape them, so a client decides
   what happens when the light passes the last choice.
 - A stored route of more than 40 positions still works, and a stored proposal that has some can be
-  accepted. A new proposal leaves a file on one only if it's pinned or isn't in the history. If
-  bringing the others within 40 would use up the saving, nothing is proposed.
+  accepted. A new proposal may leave any file on its own such route, but gives it to no other.
 - A new file takes the cheapest free route, which may be the blank that a deleted file left. From a
   menu's seventh position on, it starts a submenu if passing the earlier choices costs more than a
   press, unless that would take it past 40 positions.
@@ -41,9 +39,19 @@
   If the file or the offer goes just then, the answer is its whole contents or 404.
 - Downloads go on when memory is full, with a key or without, for as long as its reserve lasts.
 - A file that isn't in the history moves only if a proposal needs its route.
+- Every file whose route changes is a move, even an unused one that only makes way.
+- Of two proposals, the better has the higher net saving, and then the fewer moves. No one move to a
+  free route, or swap of two files, does better within the pace than what's proposed, whether it's
+  made to the current menus or the proposed ones. So 204 means that none gains.
 - Proposals are made on request, and a new one takes the place of the last.
-- A waiting proposal is withheld, and accepting it gets 409, once a file has been added or deleted,
-  a file that it would move is pinned, or it no longer saves effort.
+- Asking for a proposal gets 409 `outdated` if a file moves or the pace changes during the search.
+- A waiting proposal is withheld while it doesn't fit, and accepting it gets 409. That's `outdated`
+  if a file has been added or deleted, or one that it would move is pinned, or else `too_many_moves`
+  by the current pace, or else `no_saving` if its net saving isn't above 0.
+- A retried `POST /proposal` whose first reply was long gets 409, and changes nothing.
+- A move by hand may raise the effort, and ignores the pace. If anything moved, the waiting proposal
+  is discarded. A later proposal may move the file again unless it's pinned.
+- The 1,000 files are shared with helpers, so the gamer may have to delete one to add their own.
 - A file's name has 1 to 100 characters, and is unique among the gamer's files of its kind, ignoring
   case, invisible characters and how its words are spaced. It can't be wholly invisible.
 - Letters that look alike make different names.
