@@ -5,7 +5,7 @@ import server/http { Request, SignedIn }
 import server/members { Members }
 import server/private_rows { Private, Reader }
 import server/saved_state { Tx }
-import ./effort { Costs, default_costs }
+import ./effort { Costs, Pace, default_costs, default_pace }
 import ./layout { FileId, Layout }
 import ./state { database, Download, GameFile, Offer, Proposal, State, quota, quota_for_helpers }
 
@@ -110,6 +110,10 @@ fn Viewer.open<T: Copy>(self, stored: Private<T>) -> T {
 
 pub fn Viewer.costs(self, state: State) -> Costs {
   @open(state.costs.get(@gamer()) else return default_costs)
+}
+
+pub fn Viewer.pace(self, state: State) -> Pace {
+  @open(state.paces.get(@gamer()) else return default_pace)
 }
 
 pub fn Viewer.layout(self, state: State) -> Layout {

@@ -1,4 +1,4 @@
-// What it costs a gamer to work a scanning menu.
+// What it costs a gamer to work a scanning menu, and to relearn one.
 import json { Json }
 
 // Costs are relative, so they can be in any unit.
@@ -10,6 +10,15 @@ pub data Costs { switches: SwitchCount, wait: Cost, press: Cost }
 pub Costs is Json
 
 pub const default_costs: Costs = Costs { switches: 1, wait: 10, press: 20 }
+
+pub type MoveLimit = Int where 1 <= it <= 1_000
+pub type RelearnCost = Int where 0 <= it <= 1_000_000
+
+// How much one proposal may change. `relearn` is what each move costs, in the unit of the costs.
+pub data Pace { max_moves: MoveLimit, relearn: RelearnCost }
+pub Pace is Json
+
+pub const default_pace: Pace = Pace { max_moves: 1_000, relearn: 0 }
 
 // The cost of passing over one choice. With one switch the gamer waits for the light to move on,
 // and with two they move it by pressing the second switch.

@@ -20,6 +20,7 @@ import ./helpers
 import ./history
 import ./menus
 import ./offers
+import ./pace
 import ./privacy
 import ./proposals
 import ./state { database }
@@ -40,6 +41,7 @@ claim never uses state.State.decide except [
   files.unpin,
   helpers.invite,
   offers.accept,
+  pace.set,
   proposals.accept,
   state.State.remove_member,
 ]
@@ -55,6 +57,7 @@ fn add_routes(edit router: http.Router<Text>) {
   history.add_routes(edit router)
   menus.add_routes(edit router)
   offers.add_routes(edit router)
+  pace.add_routes(edit router)
   proposals.add_routes(edit router)
   router.health("/healthz", () => true)
 }

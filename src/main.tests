@@ -13,6 +13,7 @@ fn set_up_customer(name: Str) -> Customer {
   gamer.invite("{name}-helper")
   gamer.invite("{name}-dismissed")
   _ = gamer.client.put("{gamer.home}/costs", `{"switches":1,"wait":7,"press":9}`)
+  gamer.set_pace(5, 1)
   halo = "{gamer.home}/files/{gamer.upload(gamer, "{name}-halo")}"
   _ = gamer.client.put("{halo}/content", "{name} replacement", :text)
   forza = dismissed.upload(gamer, "{name}-forza")

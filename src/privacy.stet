@@ -11,6 +11,7 @@ import ./helpers
 import ./history
 import ./menus
 import ./offers
+import ./pace
 import ./proposals
 import ./state { State }
 
@@ -25,6 +26,7 @@ pub type Get =
   | menus
   | offers
   | offer_content(id: Text)
+  | pace
   | proposal
 
 type Outcome<T> = replied(T) | refused(error.Error)
@@ -63,6 +65,7 @@ fn look_alike(
     :offers => agree(first, second, it => offers.read_offers(it, members, caller, gamer))
     :offer_content(id) =>
       agree(first, second, it => offers.read_content(it, members, caller, gamer, id))
+    :pace => agree(first, second, it => pace.read_pace(it, members, caller, gamer))
     :proposal => agree(first, second, it => proposals.read_proposal(it, members, caller, gamer))
   }
 }

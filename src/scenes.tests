@@ -42,6 +42,12 @@ pub fn Person.invite(self, name: Str) {
   expect @client.post("{@home}/helpers", json.object().put("name", name).finish()).status() == 201
 }
 
+pub fn Person.set_pace(self, max_moves: Int, relearn: Int) {
+  pace = json.object().put("max_moves", max_moves).put("relearn", relearn).finish()
+  reply = @client.put("{@home}/pace", pace)
+  expect reply.status() == 200 and reply.body == pace
+}
+
 // Tries every choice of this person's menus as a client would, and returns the positions that led
 // to each file.
 pub fn Person.scan_menus(self) -> Map<Text, List<Int>> {

@@ -8,7 +8,7 @@ import server/attachments
 import server/private_rows { Private }
 import server/saved_state { Tx }
 import server/store
-import ./effort { Costs, default_costs }
+import ./effort { Costs, Pace, default_costs }
 import ./layout { FileId, Layout }
 import ./planner
 
@@ -122,6 +122,7 @@ pub type Decision =
   | delete(FileId)
   | unpin(FileId)
   | set_costs(Costs)
+  | set_pace(Pace)
   | invite(helper: Text)
   | leave
 
@@ -134,6 +135,7 @@ const latest = "latest"
 // access.stet and the rules can look inside them.
 pub type State {
   pub costs: store.Table<Text, Private<Costs>> = store.Table(),
+  pub paces: store.Table<Text, Private<Pace>> = store.Table(),
   pub files: store.Table<(Text, FileId), Private<GameFile>, store.InMemory, FileIndexes> =
     store.Table(),
   pub layouts: store.Table<Text, Private<Layout>> = store.Table(),
@@ -236,6 +238,7 @@ pub fn State.remove_member(edit self, edit tx: Tx, _member_id: Str) -> Bool {
   // A new table won't compile until it's listed here.
   State {
     costs: _,
+    paces: _,
     files: _,
     layouts: _,
     proposals: _,
@@ -248,6 +251,7 @@ pub fn State.remove_member(edit self, edit tx: Tx, _member_id: Str) -> Bool {
   member = tx.user_id
   @decide(:leave)
   @costs.remove(member)
+  @paces.remove(member)
   found_rows = @files.remove_range(:under(member), rows_per_step).size > 0
     or @offers.remove_range(:under(member), rows_per_step).size > 0
     or @downloads.remove_range(:under(member), rows_per_step).size > 0
@@ -289,6 +293,7 @@ fn State.withdraw_some_help(edit self, helper: Str) -> Bool {
 
 spec fn State.has_nothing_of(self, gamer: Text) -> Bool {
   @costs.row(gamer) is none
+    and @paces.row(gamer) is none
     and @layouts.row(gamer) is none
     and @proposals.row(gamer) is none
     and every id: Text {
@@ -306,7 +311,8 @@ pub State is saved_state.Stored {
   // This runs after every change, whichever route made it. If a rule is broken, nothing is saved.
   fn rules(before: State, after: State, edit tx: Tx) {
     // A new table won't compile until it's listed here.
-    State { costs, files, layouts, proposals, offers, downloads, helpers, decisions: _ } = after
+    State { costs, paces, files, layouts, proposals, offers, downloads, helpers, decisions: _ } =
+      after
     user = tx.user_id
     decision = after.decision_since(before)
 
@@ -317,6 +323,10 @@ pub State is saved_state.Stored {
 
     kept_own_settings = tx.keeps_rule("only the gamer sets their costs and helpers", own_settings)
     proved require kept_own_settings
+
+    own_pace = paces.all_changes(before.paces, (gamer, _, _) => gamer == user)
+    kept_own_pace = tx.keeps_rule("only the gamer sets their pace", own_pace)
+    proved require kept_own_pace
 
     own_history = downloads.all_changes(before.downloads, ((gamer, _), _, _) => gamer == user)
     kept_own_history = tx.keeps_rule("only the gamer changes their history", own_history)
@@ -384,6 +394,7 @@ pub State is saved_state.Stored {
 
     // A row with another owner would be shown to that person, and would break its gamer's menus.
     rows_are_owned = costs.all_changes(before.costs, (gamer, _, row) => belongs_to(row, gamer))
+      and paces.all_changes(before.paces, (gamer, _, row) => belongs_to(row, gamer))
       and files.all_changes(before.files, ((gamer, _), _, row) => belongs_to(row, gamer))
       and layouts.all_changes(before.layouts, (gamer, _, row) => belongs_to(row, gamer))
       and proposals.all_changes(before.proposals, (gamer, _, row) => belongs_to(row, gamer))
@@ -490,6 +501,13 @@ pub State is saved_state.Stored {
       settings_were_asked,
     )
     proved require kept_settings_were_asked
+
+    pace_was_asked = paces.all_changes(before.paces, (_, _, new_row) => {
+      decision == some(if new_row is some(row) { :set_pace(opened(row)) } else { :leave })
+    })
+
+    kept_pace_was_asked = tx.keeps_rule("the pace is set only as the gamer asks", pace_was_asked)
+    proved require kept_pace_was_asked
 
     // The history and the costs can change while a proposal waits, so this takes two tests.
     effort_is_saved = proposals.all_changes(before.proposals, (gamer, _, new_row) => {

@@ -1,7 +1,7 @@
 // These tests break each rule in `State.rules` on purpose. The routes never do, so nothing else
 // would notice if a rule were weakened or removed.
 import random
-import ./effort { default_costs }
+import ./effort { default_costs, default_pace }
 
 fn version(contents: Str) -> Version {
   Version {
@@ -47,6 +47,8 @@ fn propose(edit state: State, layout: Layout) {
   state.proposals.put("ann", Private("ann", Proposal { id: "1", layout }))
 }
 
+fn set_pace(edit state: State, pace: Pace) { state.paces.put("ann", Private("ann", pace)) }
+
 fn download(edit state: State, id: Str, file: Str) {
   state.downloads.put(("ann", id), Private("ann", Download { file, at: Moment.epoch() }))
 }
@@ -89,7 +91,13 @@ fn broken_rule_after(decision: Decision, make_edit: fn(edit State)) -> Text {
 
 // A decision of each kind about "halo", "forza" or what's waiting, and one about something else.
 fn sample_decisions() -> List<Decision> {
-  var decisions: List<Decision> = [:leave, :set_costs(default_costs), :set_costs(two_switches)]
+  var decisions: List<Decision> = [
+    :leave,
+    :set_costs(default_costs),
+    :set_costs(two_switches),
+    :set_pace(default_pace),
+    :set_pace(slow_pace),
+  ]
   for id in ["halo", "forza", "1", "first", "cy", "other"] {
     decisions.extend([
       :accept_proposal(id),
@@ -106,6 +114,7 @@ fn sample_decisions() -> List<Decision> {
 }
 
 const two_switches: Costs = Costs { ..default_costs, switches: 2 }
+const slow_pace: Pace = Pace { max_moves: 1, relearn: 9 }
 
 // Ann may make this edit after that one decision. Without it, the edit breaks the rule.
 fn expect_needs(needed: Decision, rule: Str, make_edit: fn(edit State)) {
@@ -126,6 +135,17 @@ test "only the gamer sets their costs and helpers" {
   expect broken_rule("cy", state => state.helpers.put(("ann", "cy"), Moment.epoch())) == rule
   expect broken_rule("cy", state => state.helpers.remove(("ann", "bo"))) == rule
   expect broken_rule("bo", state => state.remove_helper("ann", "bo")) == ""
+}
+
+test "only the gamer sets their pace, and only as they ask" {
+  expect broken_rule("bo", state => {
+    state.decide(:set_pace(slow_pace))
+    set_pace(edit state, slow_pace)
+  }) == "only the gamer sets their pace"
+
+  expect_needs(:set_pace(slow_pace), "the pace is set only as the gamer asks", state => {
+    set_pace(edit state, slow_pace)
+  })
 }
 
 test "only the gamer changes their history" {
@@ -220,6 +240,7 @@ test "a row belongs to the gamer in its key" {
   rule = "a row belongs to the gamer in its key"
   row = Download { file: "halo", at: Moment.epoch() }
   expect broken_rule("ann", state => state.costs.put("ann", Private("bo", default_costs))) == rule
+  expect broken_rule("ann", state => state.paces.put("ann", Private("bo", slow_pace))) == rule
   expect broken_rule("ann", state => state.downloads.put(("ann", "9"), Private("bo", row))) == rule
   expect broken_rule("ann", state => state.layouts.put("ann", give_away(state.layouts.get("ann"))))
     == rule
@@ -422,6 +443,7 @@ type RowCount = Int where 0 <= it <= 120
 
 fn count_rows(state: State) -> Int {
   state.costs.size()
+    + state.paces.size()
     + state.files.size()
     + state.layouts.size()
     + state.proposals.size()
@@ -439,6 +461,7 @@ test "an account of any shape goes a few rows at a time, and takes nobody else's
 ) {
   var state = sample_state()
   state.costs.put("ann", Private("ann", default_costs))
+  set_pace(edit state, slow_pace)
   for number in 0..files { add_file_at(edit state, "game{number}", 7 + number) }
   for number in 0..offers { put_offer(edit state, "{number}", "bytes") }
   for number in 0..downloads { download(edit state, "{number}", "halo") }
