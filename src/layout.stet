@@ -52,6 +52,13 @@ pub fn Layout.moves_nothing_of(self, earlier: Layout) -> Bool {
   earlier.routes.all((file, route) => not @has(file) or @routes.get(file) == route)
 }
 
+// How many of these files have a different route in `other`.
+pub fn Layout.moves_to(self, other: Layout) -> Int {
+  claim result == @routes.count((file, route) => other.routes.get(file) != route)
+
+  @routes.count((file, route) => other.routes.get(file) != route)
+}
+
 // Whether every route that's too deep is one that its file had in `earlier`.
 pub fn Layout.adds_no_deep_route_to(self, earlier: Layout) -> Bool {
   @routes.all((file, route) => route.size <= max_depth or earlier.routes.get(file) == route)

@@ -1,6 +1,7 @@
 // Works out rearrangements. `plan` suggests a layout, and `review` decides whether it may be
-// proposed, so a flaw in the search can't cost the gamer a file, a pin or any effort.
-import ./effort { Costs, effort_of }
+// proposed, so a flaw in the search can't cost the gamer a file, a pin or any effort, or outrun
+// their pace.
+import ./effort { Costs, Pace, effort_of }
 import ./layout { FileId, Layout, Route }
 import ./search
 
@@ -20,22 +21,32 @@ pub type Improvement {
   pub readonly layout: Layout,
   pub readonly effort_before: Int,
   pub readonly effort_after: Int,
+  pub readonly relearning: Int,
 }
   claim @effort_after < @effort_before
+  claim @relearning < @effort_before - @effort_after
 
 // `outdated` means that a file has been added, deleted or pinned since the plan was made.
-pub type Rejection = outdated | no_saving
+pub type Rejection = outdated | too_many_moves | no_saving
 
-pub fn review(current: Layout, planned: Layout, history: [FileId], costs: Costs) -> Improvement {
+pub fn review(
+  current: Layout,
+  planned: Layout,
+  history: [FileId],
+  costs: Costs,
+  pace: Pace,
+) -> Improvement {
   claim succeeds
     == (current.can_become(planned)
-      and history_effort(planned.routes, history, costs)
+      and current.moves_to(planned) <= pace.max_moves
+      and history_effort(planned.routes, history, costs) + pace.relearn * current.moves_to(planned)
         < history_effort(current.routes, history, costs))
   claim if succeeds {
     identical(result.layout.routes, planned.routes)
       and identical(result.layout.pinned, current.pinned)
       and result.effort_before == history_effort(current.routes, history, costs)
       and result.effort_after == history_effort(result.layout.routes, history, costs)
+      and result.relearning == pace.relearn * current.moves_to(planned)
   }
 
   // The gamer loses no file and no pin, and isn't asked to relearn the menus with no history.
@@ -51,11 +62,15 @@ pub fn review(current: Layout, planned: Layout, history: [FileId], costs: Costs)
 
   if not current.can_become(planned) { fail Rejection.outdated }
 
+  moves = current.moves_to(planned)
+  if moves > pace.max_moves { fail Rejection.too_many_moves }
+
+  relearning = pace.relearn * moves
   effort_before = total_effort(current.routes, history, costs)
   effort_after = total_effort(planned.routes, history, costs)
-  if effort_after >= effort_before { fail Rejection.no_saving }
+  if effort_after + relearning >= effort_before { fail Rejection.no_saving }
 
-  Improvement { layout: current.with_routes_of(planned), effort_before, effort_after }
+  Improvement { layout: current.with_routes_of(planned), effort_before, effort_after, relearning }
 }
 
 // Pinned files stay put, and the downloaded ones get the best of the other routes. The rest stay

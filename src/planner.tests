@@ -1,4 +1,4 @@
-import ./effort { default_costs }
+import ./effort { default_costs, default_pace }
 import ./tree
 
 // One menu, with a file for each letter.
@@ -16,6 +16,7 @@ fn propose(current: Layout, history: Str) -> Improvement {
     plan(current, downloads(history), default_costs),
     downloads(history),
     default_costs,
+    default_pace,
   )
 }
 
@@ -39,7 +40,13 @@ test "nothing is proposed with no files, no history, a tie or the best layout" {
   expect propose(one_menu("abc"), "") fails :no_saving
   expect propose(one_menu("abc"), "cba") fails :no_saving
   expect propose(one_menu("abc"), "aab") fails :no_saving
-  expect review(one_menu("ab"), one_menu("ba"), downloads("ab"), default_costs) fails :no_saving
+  expect review(
+    one_menu("ab"),
+    one_menu("ba"),
+    downloads("ab"),
+    default_costs,
+    default_pace,
+  ) fails :no_saving
 }
 
 test "a file keeps its route if it ties with one that moves" {
@@ -52,12 +59,19 @@ test "a file keeps its route if it ties with one that moves" {
 test "a plan is rejected if it drops a file, adds one or moves a pin" {
   var current = one_menu("abc")
   history = downloads("c")
-  expect review(current, one_menu("cb"), history, default_costs) fails :outdated
-  expect review(current, one_menu("cbad"), history, default_costs) fails :outdated
+  expect review(current, one_menu("cb"), history, default_costs, default_pace) fails :outdated
+  expect review(current, one_menu("cbad"), history, default_costs, default_pace) fails :outdated
 
   current.set_pinned("a", true)
-  expect review(current, one_menu("cba"), history, default_costs) fails :outdated
-  expect review(current, one_menu("acb"), history, default_costs).effort_after == 30
+  expect review(current, one_menu("cba"), history, default_costs, default_pace) fails :outdated
+  expect review(current, one_menu("acb"), history, default_costs, default_pace).effort_after == 30
+}
+
+test "a plan is outdated before it has too many moves, and that comes before its saving" {
+  (current, history) = (one_menu("abc"), downloads("c"))
+  pace = Pace { max_moves: 1, relearn: 1_000_000 }
+  expect review(current, one_menu("cbad"), history, default_costs, pace) fails :outdated
+  expect review(current, one_menu("cba"), history, default_costs, pace) fails :too_many_moves
 }
 
 type Number = Int where 0 <= it < 16
@@ -79,8 +93,17 @@ test "every plan keeps the files and pins, and once it's accepted the next saves
         planned = plan(current, history, costs)
         expect current.can_become(planned)
 
-        current = review(current, planned, history, costs).layout catch :no_saving { continue }
-        expect review(current, plan(current, history, costs), history, costs) fails :no_saving
+        current = review(current, planned, history, costs, default_pace).layout catch :no_saving {
+          continue
+        }
+
+        expect review(
+          current,
+          plan(current, history, costs),
+          history,
+          costs,
+          default_pace,
+        ) fails :no_saving
       }
     }
   }

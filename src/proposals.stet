@@ -1,7 +1,7 @@
 // The routes for proposing a rearrangement, and for the gamer's answer.
 //
-// A gamer has at most one proposal waiting. Files, pins, costs and history may all change while it
-// waits, so it's reviewed again whenever it's shown or accepted.
+// A gamer has at most one proposal waiting. Files, pins, costs, pace and history may all change
+// while it waits, so it's reviewed again whenever it's shown or accepted.
 import error
 import json { Json }
 import server/http { Created, Reply, Request, Response, SignedIn }
@@ -32,12 +32,22 @@ fn history(state: State, viewer: Viewer) -> List<FileId> {
 fn review(state: State, viewer: Viewer, planned: Layout) -> Improvement {
   proved require viewer.is_gamer
 
-  planner.review(viewer.layout(state), planned, history(state, viewer), viewer.costs(state))
+  planner.review(
+    viewer.layout(state),
+    planned,
+    history(state, viewer),
+    viewer.costs(state),
+    viewer.pace(state),
+  )
 }
 
 fn refusal(rejection: Rejection) -> error.Error {
   match rejection {
     :outdated => error.conflict("The files or pins have changed. Ask again.", code: "outdated")
+    :too_many_moves => error.conflict(
+      "It moves more files than your pace allows. Ask again.",
+      code: "too_many_moves",
+    )
     :no_saving => error.conflict("It would no longer save effort. Ask again.", code: "no_saving")
   }
 }
@@ -51,6 +61,8 @@ pub data ProposalView {
   effort_before: Int,
   effort_after: Int,
   saving: Int,
+  relearning: Int,
+  net_saving: Int,
   moves: List<Move>,
   menus: List<MenuView>,
 }
@@ -67,12 +79,15 @@ fn view(state: State, viewer: Viewer, id: Str, improvement: Improvement) -> Prop
     if from != to { Move { id: file_id, name: file.name, from, to } } else { none }
   })
 
+  saving = improvement.effort_before - improvement.effort_after
   ProposalView {
     id,
     downloads: state.downloads.count_under(viewer.gamer()),
     effort_before: improvement.effort_before,
     effort_after: improvement.effort_after,
-    saving: improvement.effort_before - improvement.effort_after,
+    saving,
+    relearning: improvement.relearning,
+    net_saving: saving - improvement.relearning,
     moves,
     menus: menus.view(improvement.layout, files, viewer.costs(state)),
   }
@@ -116,12 +131,14 @@ pub fn read_proposal(
   caller: SignedIn<Text>,
   gamer: Str,
 ) -> ProposalView? {
-  // The proposal is shown exactly while it fits the files and pins, and saves effort.
+  // The proposal is shown exactly while it fits the files, the pins and the pace, and saves more
+  // effort than it costs to relearn.
   claim if succeeds {
     (result is not none)
       == (state.proposal_of(gamer) is some(waiting)
         and state.layout_of(gamer).can_become(waiting.layout)
-        and effort_in(waiting.layout, state, gamer)
+        and state.layout_of(gamer).moves_to(waiting.layout) <= state.pace_of(gamer).max_moves
+        and effort_in(waiting.layout, state, gamer) + relearning_of(waiting.layout, state, gamer)
           < effort_in(state.layout_of(gamer), state, gamer))
   }
 
@@ -134,6 +151,9 @@ pub fn read_proposal(
       and shown.shows_menus_of(waiting.layout.routes, state, gamer)
   }
 
+  // The gamer is never offered a change that leaves them no better off.
+  claim if succeeds and result is some(shown) { 0 < shown.net_saving <= shown.saving }
+
   viewer = access.viewer_for(state, members, caller, gamer, :gamer_only)
   proposal = try viewer.proposal(state)
   improvement = review(state, viewer, proposal.layout) catch Rejection(_) { return none }
@@ -145,10 +165,16 @@ spec fn effort_in(layout: Layout, state: State, gamer: Text) -> Int {
   planner.history_effort(layout.routes, state.history_of(gamer), state.costs_of(gamer))
 }
 
+spec fn relearning_of(planned: Layout, state: State, gamer: Text) -> Int {
+  state.pace_of(gamer).relearn * state.layout_of(gamer).moves_to(planned)
+}
+
 spec fn ProposalView.tells_savings_of(self, planned: Layout, state: State, gamer: Text) -> Bool {
   @effort_before == effort_in(state.layout_of(gamer), state, gamer)
     and @effort_after == effort_in(planned, state, gamer)
     and @saving == @effort_before - @effort_after
+    and @relearning == relearning_of(planned, state, gamer)
+    and @net_saving == @saving - @relearning
 }
 
 spec fn ProposalView.lists_moves_to(

@@ -126,3 +126,30 @@ test "however dear a wait is, a proposal has every file within 40 selections" {
     expect depths.size == 46 and depths.max() == 40
   })
 }
+
+// The saving, the relearning and the net saving.
+fn savings(proposal: scenarios.Reply) -> (Int, Int, Int) {
+  (proposal.int_at("saving"), proposal.int_at("relearning"), proposal.int_at("net_saving"))
+}
+
+fn expect_withheld(gamer: Person, proposal: scenarios.Reply, code: Str) {
+  expect waiting(gamer).status() == 204
+  reply = gamer.client.post("{path_of(gamer, proposal)}/accept", "")
+  expect reply.status() == 409 and reply.text_at("error") == code
+}
+
+test "a waiting proposal is judged by the current pace" {
+  with_server(() => {
+    ann = sign_up("ann")
+    _ = ann.upload_six()
+    proposal = ask_for_proposal(ann)
+    expect proposal.int_at("moves.size") == 4 and savings(proposal) == (540, 0, 540)
+
+    ann.set_pace(3, 0)
+    expect_withheld(ann, proposal, "too_many_moves")
+    ann.set_pace(4, 135)
+    expect_withheld(ann, proposal, "no_saving")
+    ann.set_pace(4, 134)
+    expect savings(waiting(ann)) == (540, 536, 4) and accept_as(ann, ann, proposal) == 204
+  })
+}

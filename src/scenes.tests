@@ -32,6 +32,13 @@ pub fn Person.download(self, file: Str, times: Int = 1) {
   }
 }
 
+// Uploads A to F, which get the routes [0] to [5], and downloads them for a total effort of 1,080.
+pub fn Person.upload_six(self) -> List<Text> {
+  ids = ["A", "B", "C", "D", "E", "F"].map(name => @upload(self, name))
+  for at, times in [1, 1, 1, 1, 4, 10] { @download(ids[at], times) }
+  ids
+}
+
 // Returns the new offer's path.
 pub fn Person.offer(self, gamer: Person, file: Str, contents: Str) -> Text {
   reply = @client.post("{gamer.home}/files/{file}/offers", contents, :text)

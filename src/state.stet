@@ -8,7 +8,7 @@ import server/attachments
 import server/private_rows { Private }
 import server/saved_state { Tx }
 import server/store
-import ./effort { Costs, Pace, default_costs }
+import ./effort { Costs, Pace, default_costs, default_pace }
 import ./layout { FileId, Layout }
 import ./planner
 
@@ -521,6 +521,17 @@ pub State is saved_state.Stored {
     kept_effort_is_saved =
       tx.keeps_rule("a rearrangement lowers the history's total effort", effort_is_saved)
     proved require kept_effort_is_saved
+
+    pace_is_kept = proposals.all_changes(before.proposals, (gamer, _, new_row) => {
+      if new_row is some(row) { before.fits_pace(gamer, opened(row).layout) } else { true }
+    })
+      and layouts.all_changes(before.layouts, (gamer, old_row, new_row) => {
+        now = layout_in(new_row)
+        now.moves_nothing_of(layout_in(old_row)) or before.fits_pace(gamer, now)
+      })
+
+    kept_pace_is_kept = tx.keeps_rule("a rearrangement keeps to the gamer's pace", pace_is_kept)
+    proved require kept_pace_is_kept
   }
 }
 
@@ -557,6 +568,16 @@ fn State.gains_from(self, gamer: Str, planned: Layout) -> Bool {
       < planner.total_effort(current.routes, history, costs)
 }
 
+// Whether the gamer's stored pace allows this many moves, and they save more than they cost.
+fn State.fits_pace(self, gamer: Str, planned: Layout) -> Bool {
+  (current, pace) = (layout_in(@layouts.get(gamer)), pace_in(@paces.get(gamer)))
+  (history, costs) = (history_in(self, gamer), costs_in(@costs.get(gamer)))
+  moves = current.moves_to(planned)
+  moves <= pace.max_moves
+    and planner.total_effort(planned.routes, history, costs) + pace.relearn * moves
+      < planner.total_effort(current.routes, history, costs)
+}
+
 fn history_in(state: State, gamer: Str) -> List<FileId> {
   state.downloads.all().under(gamer).values().map(row => opened(row).file)
 }
@@ -576,9 +597,12 @@ fn layout_in(row: Private<Layout>?) -> Layout { opened(row else return Layout())
 
 fn costs_in(row: Private<Costs>?) -> Costs { opened(row else return default_costs) }
 
+fn pace_in(row: Private<Pace>?) -> Pace { opened(row else return default_pace) }
+
 // What's stored for a gamer, as the rules see it. Only claims can call these.
 pub spec fn State.layout_of(self, gamer: Text) -> Layout { layout_in(@layouts.row(gamer)) }
 pub spec fn State.costs_of(self, gamer: Text) -> Costs { costs_in(@costs.row(gamer)) }
+pub spec fn State.pace_of(self, gamer: Text) -> Pace { pace_in(@paces.row(gamer)) }
 pub spec fn State.history_of(self, gamer: Text) -> [FileId] { history_in(self, gamer) }
 pub spec fn State.proposal_of(self, gamer: Text) -> Proposal? { opened(try @proposals.row(gamer)) }
 

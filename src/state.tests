@@ -407,6 +407,30 @@ test "a rearrangement is judged at the stored costs" {
   expect broken_rule_in(before, "ann", state => propose(edit state, in_submenu)) == saves_effort
 }
 
+test "a proposal is saved or takes effect only if it keeps to the stored pace" {
+  // This saves 60, and "doom" counts as a move though it's unused.
+  var before = sample_state(), swapped = layout_with_halo_at(0)
+  add_file_at(edit before, "doom", 0)
+  expect swapped.add("doom", [6])
+  swapped.set_pinned("forza", true)
+
+  (max_moves, relearn) = (each(1, 2), each(29, 30))
+  set_pace(edit before, Pace { max_moves, relearn })
+  rule = if (max_moves, relearn) == (2, 29) {
+    ""
+  } else {
+    "a rearrangement keeps to the gamer's pace"
+  }
+
+  expect broken_rule_in(before, "ann", state => propose(edit state, swapped)) == rule
+
+  propose(edit before, swapped)
+  expect broken_rule_in(before, "ann", state => {
+    state.decide(:accept_proposal("1"))
+    state.layouts.put("ann", Private("ann", swapped))
+  }) == rule
+}
+
 // `halo` and `doom` are how many positions those files' routes have.
 fn layout_of_depths(halo: Size, doom: Size? = none) -> Layout {
   var layout = layout_in(sample_state().layouts.get("ann"))
