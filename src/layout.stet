@@ -89,6 +89,10 @@ pub fn Layout.add(edit self, file: Str, take route: Route) -> Bool {
   true
 }
 
+pub fn Layout.add_free(edit self, file: Str, route: Route) {
+  if not @add(file, route) { panic("each file is placed once, on a route that's free") }
+}
+
 // Returns false, and changes nothing, if the file is pinned.
 pub fn Layout.remove(edit self, file: Str) -> Bool {
   claim result == not (old @pinned).has(file)

@@ -22,7 +22,11 @@ pub fn Places.new(costs: Costs) -> Places {
 pub fn Places.inside(edit self, menu: Place, position: Size) -> Place {
   id = copy @ids.get_or_insert((menu.id, position), @nodes.size)
   if id == @nodes.size { @nodes.push(Node { parent: menu.id, position }) }
-  Place { id, depth: menu.depth + 1, effort: menu.effort + @costs.effort([position]) }
+  Place { id, depth: menu.depth + 1, effort: @effort_inside(menu, position) }
+}
+
+pub fn Places.effort_inside(self, menu: Place, position: Size) -> Int {
+  menu.effort + @costs.effort([position])
 }
 
 pub fn Places.at(edit self, route: Route) -> Place {

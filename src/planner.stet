@@ -4,6 +4,7 @@
 import ./effort { Costs, Pace, effort_of }
 import ./layout { FileId, Layout, Route }
 import ./search
+import ./tweaks
 
 // `history` has a file's id for each time that it was downloaded.
 pub spec fn history_effort(routes: Map<FileId, Route>, history: [FileId], costs: Costs) -> Int {
@@ -73,16 +74,27 @@ pub fn review(
   Improvement { layout: current.with_routes_of(planned), effort_before, effort_after, relearning }
 }
 
-// Pinned files stay put, and the downloaded ones get the best of the other routes. The rest stay
-// where they are if they can, since the history shows no gain from moving them.
-pub fn plan(current: Layout, history: [FileId], costs: Costs) -> Layout {
+// A slow pace is best served by tweaking the current menus, and a fast one by rebuilding them and
+// taking back the moves that don't pay. This tries both.
+pub fn plan(current: Layout, history: [FileId], costs: Costs, pace: Pace) -> Layout {
   var downloads = Map<FileId, Int>()
   for file in history { downloads.increment(file) }
 
+  (best, _) = [rebuild(current, downloads, costs), current]
+      .map(start => tweaks.improve(current, start, downloads, costs, pace))
+      .filter(((_, gain)) => gain.moves <= pace.max_moves)
+      .max_by(((_, gain)) => gain.rank())
+    else panic("tweaks to the current layout keep to the pace")
+  best
+}
+
+// Pinned files stay put, and the downloaded ones get the best of the other routes. The rest stay
+// where they are if they can, since the history shows no gain from moving them.
+fn rebuild(current: Layout, downloads: Map<FileId, Int>, costs: Costs) -> Layout {
   var planned = Layout(), wanted = List<Wanted>(), unused = List<FileId>()
   for file, route in current.routes {
     if current.pinned.has(file) {
-      add_free(edit planned, file, route)
+      planned.add_free(file, route)
     } else if downloads.get(file) is some(weight) {
       wanted.push(Wanted { file, weight, route })
     } else {
@@ -117,9 +129,5 @@ fn place(edit planned: Layout, take files: List<Wanted>, costs: Costs) {
     }
   }
 
-  for i, wanted in files { add_free(edit planned, wanted.file, routes[i]) }
-}
-
-fn add_free(edit planned: Layout, file: Str, route: Route) {
-  if not planned.add(file, route) { panic("each file is placed once, on a route that's free") }
+  for i, wanted in files { planned.add_free(wanted.file, routes[i]) }
 }

@@ -13,7 +13,7 @@ fn downloads(letters: Str) -> List<FileId> { letters.char_list().map(letter => "
 fn propose(current: Layout, history: Str) -> Improvement {
   review(
     current,
-    plan(current, downloads(history), default_costs),
+    plan(current, downloads(history), default_costs, default_pace),
     downloads(history),
     default_costs,
     default_pace,
@@ -90,7 +90,7 @@ test "every plan keeps the files and pins, and once it's accepted the next saves
       :pin(number) => if current.has("{number}") { current.set_pinned("{number}", true) }
       :download(number) => history.push("{number}")
       :rearrange(costs) => {
-        planned = plan(current, history, costs)
+        planned = plan(current, history, costs, default_pace)
         expect current.can_become(planned)
 
         current = review(current, planned, history, costs, default_pace).layout catch :no_saving {
@@ -99,7 +99,7 @@ test "every plan keeps the files and pins, and once it's accepted the next saves
 
         expect review(
           current,
-          plan(current, history, costs),
+          plan(current, history, costs, default_pace),
           history,
           costs,
           default_pace,
@@ -123,7 +123,12 @@ test "a plan for menus that are already too deep gives no file a new route that 
 
   for depth in pins { current.set_pinned("{depth}", true) }
 
-  planned = plan(current, wanted.map(depth => "{depth}"), Costs { switches: 1, wait, press: 1 })
+  planned = plan(
+    current,
+    wanted.map(depth => "{depth}"),
+    Costs { switches: 1, wait, press: 1 },
+    default_pace,
+  )
   expect current.can_become(planned)
   for file, route in planned.routes { expect route.size <= 40 or route == current.route_of(file) }
 }

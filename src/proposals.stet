@@ -97,7 +97,14 @@ fn propose(caller: SignedIn<Text>, request: Request, gamer: Str) -> Response {
   // The search runs in a read, so that other writers don't wait for it.
   planned = access.read(request, (state, members) => {
     viewer = access.viewer_for(state, members, caller, gamer, :gamer_only)
-    Frozen.of(planner.plan(viewer.layout(state), history(state, viewer), viewer.costs(state)))
+    Frozen.of(
+      planner.plan(
+        viewer.layout(state),
+        history(state, viewer),
+        viewer.costs(state),
+        viewer.pace(state),
+      )
+    )
   })
 
   database.write(request, caller, (state, tx) => {

@@ -1,6 +1,6 @@
 import tasks
 import server/scenarios { kill, start }
-import ./scenes { Person, sign_up, with_server }
+import ./scenes { Person, moves_in, sign_up, with_server }
 
 with scenarios
 
@@ -136,6 +136,66 @@ fn expect_withheld(gamer: Person, proposal: scenarios.Reply, code: Str) {
   expect waiting(gamer).status() == 204
   reply = gamer.client.post("{path_of(gamer, proposal)}/accept", "")
   expect reply.status() == 409 and reply.text_at("error") == code
+}
+
+fn has_moves(proposal: scenarios.Reply, moves: Str) -> Bool {
+  proposal.status() == 201 and moves_in(proposal) == moves
+}
+
+test "a proposal has no more moves than the pace allows" {
+  with_server(() => {
+    ann = sign_up("ann")
+    ids = ann.upload_six()
+    ann.set_pace(1, 0)
+    expect ask_for_proposal(ann).status() == 204
+    for max_moves in [2, 3] {
+      ann.set_pace(max_moves, 0)
+      proposal = ask_for_proposal(ann)
+      expect has_moves(proposal, "A [0] to [5], F [5] to [0]")
+      expect proposal.int_at("effort_after") == 630
+    }
+
+    expect ann.client.put("{ann.home}/files/{ids[0]}/pin", "").status() == 204
+    ann.set_pace(2, 0)
+    proposal = ask_for_proposal(ann)
+    expect has_moves(proposal, "B [1] to [5], F [5] to [1]") and proposal.int_at("saving") == 360
+  })
+}
+
+test "a proposal has only the moves that are worth relearning" {
+  with_server(() => {
+    ann = sign_up("ann")
+    _ = ann.upload_six()
+    ann.set_pace(4, 40)
+    two_swaps = ask_for_proposal(ann)
+    expect two_swaps.int_at("moves.size") == 4 and savings(two_swaps) == (540, 160, 380)
+
+    ann.set_pace(4, 100)
+    one_swap = ask_for_proposal(ann)
+    expect has_moves(one_swap, "A [0] to [5], F [5] to [0]")
+      and savings(one_swap) == (450, 200, 250)
+
+    ann.set_pace(4, 224)
+    expect savings(ask_for_proposal(ann)) == (450, 448, 2)
+    ann.set_pace(4, 225)
+    expect ask_for_proposal(ann).status() == 204
+  })
+}
+
+test "a swap that the pace has withheld is shown again once it fits" {
+  with_server(() => {
+    ann = sign_up("ann")
+    _ = ann.upload_six()
+    ann.set_pace(2, 0)
+    proposal = ask_for_proposal(ann)
+
+    ann.set_pace(1, 0)
+    expect_withheld(ann, proposal, "too_many_moves")
+    ann.set_pace(2, 225)
+    expect_withheld(ann, proposal, "no_saving")
+    ann.set_pace(2, 100)
+    expect savings(waiting(ann)) == (450, 200, 250) and accept_as(ann, ann, proposal) == 204
+  })
 }
 
 test "a waiting proposal is judged by the current pace" {

@@ -55,6 +55,16 @@ pub fn Person.set_pace(self, max_moves: Int, relearn: Int) {
   expect reply.status() == 200 and reply.body == pace
 }
 
+// A reply's moves, as in "A [0] to [5], F [5] to [0]".
+pub fn moves_in(reply: Reply) -> Text {
+  List
+    .filled_by(reply.int_at("moves.size"), at => {
+      (from, to) = (reply.json_at("moves.{at}.from"), reply.json_at("moves.{at}.to"))
+      "{reply.text_at("moves.{at}.name")} {from} to {to}"
+    })
+    .join(", ")
+}
+
 // Tries every choice of this person's menus as a client would, and returns the positions that led
 // to each file.
 pub fn Person.scan_menus(self) -> Map<Text, List<Int>> {
