@@ -52,6 +52,15 @@ pub fn Layout.moves_nothing_of(self, earlier: Layout) -> Bool {
   earlier.routes.all((file, route) => not @has(file) or @routes.get(file) == route)
 }
 
+// Whether `file` is on the route `to`, any file that was there has the one that `file` left, and
+// every other file of `earlier` is where it was.
+pub fn Layout.only_moves(self, earlier: Layout, file: Str, to: Route) -> Bool {
+  @routes.get(file) == to and earlier.routes.all((other, route) => {
+    other == file
+      or @routes.get(other) == earlier.routes.get(if route == to { file } else { other })
+  })
+}
+
 // How many of these files have a different route in `other`.
 pub fn Layout.moves_to(self, other: Layout) -> Int {
   claim result == @routes.count((file, route) => other.routes.get(file) != route)
@@ -108,6 +117,33 @@ pub fn Layout.remove(edit self, file: Str) -> Bool {
   if @pinned.has(file) { return false }
   @routes.swap_remove(file)
   true
+}
+
+pub type Obstacle = pinned | blocked
+
+// Puts a file on another route. If a file has exactly that one, they swap.
+pub fn Layout.move(edit self, file: Str, to: Route) {
+  require @has(file) and @route_of(file) != to
+  claim if succeeds { @only_moves(old self, file, to) } else { identical(self, old self) }
+  claim every other: Text { @routes.has(other) == (old @routes).has(other) }
+  claim every pin in old @pinned { @routes.get(pin) == (old @routes).get(pin) }
+  claim identical(@pinned, old @pinned)
+  claim if to.size <= max_depth { @adds_no_deep_route_to(old self) }
+
+  if @pinned.has(file) { fail Obstacle.pinned }
+
+  if @routes.keys().first_where(other => @routes.get(other) == to) is some(occupant) {
+    from = copy @routes[file]
+    if @pinned.has(occupant) { fail Obstacle.pinned }
+    if from.size > max_depth { fail Obstacle.blocked }
+    @routes[occupant] = from
+  } else if @routes.any(
+    (other, taken) => other != file and (taken.starts_with(to) or to.starts_with(taken))
+  ) {
+    fail Obstacle.blocked
+  }
+
+  @routes[file] = to
 }
 
 pub fn Layout.set_pinned(edit self, file: Str, is_pinned: Bool) {

@@ -27,3 +27,32 @@ test "a pinned file can't be removed until it's unpinned" {
   layout.set_pinned("halo", false)
   expect layout.remove("halo")
 }
+
+test "a file can move to a route that only it is in the way of, or swap with the file that's there" {
+  var layout = Layout()
+  expect layout.add("halo", [0]) and layout.add("forza", [1, 2])
+
+  expect layout.move("halo", [1]) fails :blocked
+  expect layout.move("halo", [1, 2, 0]) fails :blocked
+  layout.move("halo", [0, 3])
+  layout.move("forza", [1])
+  layout.move("halo", [1])
+  expect layout.route_of("halo") == [1] and layout.route_of("forza") == [0, 3]
+}
+
+test "a file can leave a route that's too deep, but can't swap another onto it" {
+  var layout = Layout()
+  expect layout.add("deep", List.filled(40, Size(0)))
+    and layout.add("deeper", List.filled(41, Size(1)))
+  expect layout.add("halo", [2])
+
+  expect layout.move("deeper", [2]) fails :blocked
+  layout.move("deep", [2])
+  expect layout.route_of("halo").size == 40
+
+  layout.set_pinned("deep", true)
+  expect layout.move("deeper", [2]) fails :pinned
+  expect layout.move("deeper", [2, 0]) fails :blocked
+  expect layout.move("deep", [0]) fails :pinned
+  layout.move("deeper", [3])
+}
