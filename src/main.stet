@@ -19,6 +19,7 @@ import ./files
 import ./helpers
 import ./history
 import ./menus
+import ./moves
 import ./offers
 import ./pace
 import ./privacy
@@ -40,6 +41,7 @@ claim never uses state.State.decide except [
   files.delete,
   files.unpin,
   helpers.invite,
+  moves.move_by_hand,
   offers.accept,
   pace.set,
   proposals.accept,
@@ -56,6 +58,7 @@ fn add_routes(edit router: http.Router<Text>) {
   helpers.add_routes(edit router)
   history.add_routes(edit router)
   menus.add_routes(edit router)
+  moves.add_routes(edit router)
   offers.add_routes(edit router)
   pace.add_routes(edit router)
   proposals.add_routes(edit router)

@@ -18,6 +18,7 @@ fn set_up_customer(name: Str) -> Customer {
   _ = gamer.client.put("{halo}/content", "{name} replacement", :text)
   forza = dismissed.upload(gamer, "{name}-forza")
   for author in [helper, dismissed] { _ = author.offer(gamer, forza, "{name} offer") }
+  _ = gamer.try_move(gamer, forza, "[2]")
   gamer.download(forza)
   _ = gamer.client.post("{gamer.home}/proposal", "")
 

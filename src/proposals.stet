@@ -13,7 +13,7 @@ import ./effort
 import ./layout { FileId, Layout, Route }
 import ./menus { MenuView }
 import ./planner { Improvement, Rejection }
-import ./state { database, Proposal, State }
+import ./state { database, GameFile, Proposal, State }
 
 pub fn add_routes(edit router: http.Router<Text>) {
   router.write("POST /gamers/:gamer/proposal", propose)
@@ -22,7 +22,7 @@ pub fn add_routes(edit router: http.Router<Text>) {
   router.write("DELETE /gamers/:gamer/proposal/:id", decline)
 }
 
-fn history(state: State, viewer: Viewer) -> List<FileId> {
+pub fn history(state: State, viewer: Viewer) -> List<FileId> {
   proved require viewer.is_gamer
   claim result == state.history_of(viewer.gamer())
 
@@ -54,6 +54,13 @@ fn refusal(rejection: Rejection) -> error.Error {
 
 pub data Move { id: FileId, name: Text, from: Route, to: Route }
 
+pub fn list_moves(current: Layout, planned: Layout, files: Map<FileId, GameFile>) -> List<Move> {
+  files.filter_map((id, file) => {
+    (from, to) = (current.route_of(id), planned.route_of(id))
+    if from != to { Move { id, name: file.name, from, to } } else { none }
+  })
+}
+
 // The efforts are totals over the `downloads` in the history.
 pub data ProposalView {
   id: Text,
@@ -74,11 +81,6 @@ fn view(state: State, viewer: Viewer, id: Str, improvement: Improvement) -> Prop
   claim result.shows_menus_of(improvement.layout.routes, state, viewer.gamer())
 
   (current, files) = (viewer.layout(state), viewer.files(state))
-  moves = files.filter_map((file_id, file) => {
-    (from, to) = (current.route_of(file_id), improvement.layout.route_of(file_id))
-    if from != to { Move { id: file_id, name: file.name, from, to } } else { none }
-  })
-
   saving = improvement.effort_before - improvement.effort_after
   ProposalView {
     id,
@@ -88,7 +90,7 @@ fn view(state: State, viewer: Viewer, id: Str, improvement: Improvement) -> Prop
     saving,
     relearning: improvement.relearning,
     net_saving: saving - improvement.relearning,
-    moves,
+    moves: list_moves(current, improvement.layout, files),
     menus: menus.view(improvement.layout, files, viewer.costs(state)),
   }
 }

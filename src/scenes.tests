@@ -55,6 +55,10 @@ pub fn Person.set_pace(self, max_moves: Int, relearn: Int) {
   expect reply.status() == 200 and reply.body == pace
 }
 
+pub fn Person.try_move(self, gamer: Person, file: Str, route: Str) -> Reply {
+  @client.put("{gamer.home}/files/{file}/route", "\{\"route\":{route}}")
+}
+
 // A reply's moves, as in "A [0] to [5], F [5] to [0]".
 pub fn moves_in(reply: Reply) -> Text {
   List

@@ -9,7 +9,7 @@ import server/private_rows { Private }
 import server/saved_state { Tx }
 import server/store
 import ./effort { Costs, Pace, default_costs, default_pace }
-import ./layout { FileId, Layout }
+import ./layout { FileId, Layout, Route }
 import ./planner
 
 pub type FileName = Text
@@ -121,6 +121,7 @@ pub type Decision =
   | restore(FileId)
   | delete(FileId)
   | unpin(FileId)
+  | move(FileId, Route)
   | set_costs(Costs)
   | set_pace(Pace)
   | invite(helper: Text)
@@ -457,13 +458,14 @@ pub State is saved_state.Stored {
     moves_were_accepted = layouts.all_changes(before.layouts, (gamer, old_row, new_row) => {
       (was, now) = (layout_in(old_row), layout_in(new_row))
       now.moves_nothing_of(was)
+        or is_move_by_hand(decision, was, now)
         or (before.proposals.get(gamer) is some(row)
           and decision == some(:accept_proposal(opened(row).id))
           and opened(row).layout.routes == now.routes)
     })
 
     kept_moves_were_accepted = tx.keeps_rule(
-      "files move only as the proposal that the gamer accepts says",
+      "files move only by hand, or as the proposal that the gamer accepts says",
       moves_were_accepted,
     )
     proved require kept_moves_were_accepted
@@ -514,8 +516,10 @@ pub State is saved_state.Stored {
       if new_row is some(row) { before.gains_from(gamer, opened(row).layout) } else { true }
     })
       and layouts.all_changes(before.layouts, (gamer, old_row, new_row) => {
-        now = layout_in(new_row)
-        now.moves_nothing_of(layout_in(old_row)) or before.gains_from(gamer, now)
+        (was, now) = (layout_in(old_row), layout_in(new_row))
+        now.moves_nothing_of(was)
+          or is_move_by_hand(decision, was, now)
+          or before.gains_from(gamer, now)
       })
 
     kept_effort_is_saved =
@@ -526,8 +530,10 @@ pub State is saved_state.Stored {
       if new_row is some(row) { before.fits_pace(gamer, opened(row).layout) } else { true }
     })
       and layouts.all_changes(before.layouts, (gamer, old_row, new_row) => {
-        now = layout_in(new_row)
-        now.moves_nothing_of(layout_in(old_row)) or before.fits_pace(gamer, now)
+        (was, now) = (layout_in(old_row), layout_in(new_row))
+        now.moves_nothing_of(was)
+          or is_move_by_hand(decision, was, now)
+          or before.fits_pace(gamer, now)
       })
 
     kept_pace_is_kept = tx.keeps_rule("a rearrangement keeps to the gamer's pace", pace_is_kept)
@@ -537,6 +543,10 @@ pub State is saved_state.Stored {
 
 fn State.is_within_quota(self, gamer: Str, user: Str) -> Bool {
   @bytes_of(gamer) <= if user == gamer { quota } else { quota_for_helpers }
+}
+
+fn is_move_by_hand(decision: Decision?, was: Layout, now: Layout) -> Bool {
+  decision is some(:move(file, route)) and now.only_moves(was, file, route)
 }
 
 // Whether the decision is to put `version` in place of the file that's stored under `key`.

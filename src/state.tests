@@ -106,6 +106,7 @@ fn sample_decisions() -> List<Decision> {
       :restore(id),
       :delete(id),
       :unpin(id),
+      :move(id, [9]),
       :invite(id),
     ])
   }
@@ -301,8 +302,25 @@ test "only the gamer asks for or answers a proposal" {
     == "only the gamer asks for or answers a proposal"
 }
 
+test "a move by hand shifts only its file and the one that it swaps with, at any effort and pace" {
+  rule = "files move only by hand, or as the proposal that the gamer accepts says"
+  expect_needs(:move("halo", [7]), rule, state => move_file(edit state, "halo", 7))
+
+  var before = sample_state()
+  add_file_at(edit before, "doom", 7)
+  set_pace(edit before, slow_pace)
+  (halo, doom) = each((7, 6), (7, 5), (8, 6), (8, 7))
+  expect broken_rule_in(before, "ann", state => {
+    state.decide(:move("halo", [Size(halo)]))
+    edit_layout(edit state, layout => {
+      expect layout.remove("halo") and layout.remove("doom")
+      expect layout.add("halo", [halo]) and layout.add("doom", [doom])
+    })
+  }) == if (halo, doom) is (7, 6) | (8, 7) { "" } else { rule }
+}
+
 test "files move only as the proposal that the gamer accepts says" {
-  rule = "files move only as the proposal that the gamer accepts says"
+  rule = "files move only by hand, or as the proposal that the gamer accepts says"
   expect_needs(:accept_proposal("1"), rule, state => move_file(edit state, "halo", 5))
   expect broken_rule_after(:accept_proposal("1"), state => move_file(edit state, "halo", 4)) == rule
 }

@@ -1,0 +1,65 @@
+// The route for moving a file by hand.
+import error
+import json { Json }
+import server/http { Request, Response, SignedIn }
+import server/private_rows { Private }
+import server/verbs { Verbs }
+import ./access
+import ./layout { Obstacle, Route, max_depth }
+import ./planner { total_effort }
+import ./proposals { Move }
+import ./state { database, State }
+
+pub fn add_routes(edit router: http.Router<Text>) {
+  router.write("PUT /gamers/:gamer/files/:id/route", move_by_hand)
+}
+
+const max_passes = 100
+
+// The size is tested first, since the sum of a long route could overflow.
+type ChosenRoute = Route
+  where it.size <= max_depth, "must have 1 to 40 positions",
+    it.sum() <= max_passes, "must add up to at most 100"
+
+data Destination is Json { route: ChosenRoute }
+
+// The efforts are totals over the history.
+data Moved is Json { moves: List<Move>, effort_before: Int, effort_after: Int }
+
+fn move_by_hand(
+  caller: SignedIn<Text>,
+  request: Request,
+  gamer: Str,
+  id: Str,
+  to: Destination,
+) -> Response {
+  claim before State.decide(_, decision) { decision == :move(id, to.route) }
+
+  database.write(request, caller, (state, tx) => {
+    viewer = access.writer_for(state, tx, gamer, :gamer_only)
+    current = viewer.layout(state)
+    if not current.has(id) { fail error.not_found() }
+
+    var layout = copy current
+    if current.route_of(id) != to.route {
+      layout.move(id, to.route) catch obstacle { fail refusal(obstacle) }
+      state.decide(:move(id, to.route))
+      state.layouts.put(gamer, Private(gamer, layout))
+      state.proposals.remove(gamer)
+    }
+
+    (history, costs) = (proposals.history(state, viewer), viewer.costs(state))
+    http.json_of(200, Moved {
+      moves: proposals.list_moves(current, layout, viewer.files(state)),
+      effort_before: total_effort(current.routes, history, costs),
+      effort_after: total_effort(layout.routes, history, costs),
+    })
+  })
+}
+
+fn refusal(obstacle: Obstacle) -> error.Error {
+  match obstacle {
+    :pinned => error.conflict("That would move a pinned file. Unpin it first.", code: "pinned")
+    :blocked => error.conflict("Another file is in the way.", code: "blocked")
+  }
+}
