@@ -9,7 +9,7 @@ import server/members { Members }
 import server/private_rows { Private }
 import server/verbs { Verbs }
 import ./access { Viewer }
-import ./effort
+import ./effort { Pace }
 import ./layout { FileId, Layout, Route }
 import ./menus { MenuView }
 import ./planner { Improvement, Rejection }
@@ -95,31 +95,33 @@ fn view(state: State, viewer: Viewer, id: Str, improvement: Improvement) -> Prop
   }
 }
 
+data Search { current: Layout, pace: Pace, planned: Layout }
+
 fn propose(caller: SignedIn<Text>, request: Request, gamer: Str) -> Response {
   // The search runs in a read, so that other writers don't wait for it.
-  planned = access.read(request, (state, members) => {
+  search = access.read(request, (state, members) => {
     viewer = access.viewer_for(state, members, caller, gamer, :gamer_only)
-    Frozen.of(
-      planner.plan(
-        viewer.layout(state),
-        history(state, viewer),
-        viewer.costs(state),
-        viewer.pace(state),
-      )
-    )
+    (current, pace) = (viewer.layout(state), viewer.pace(state))
+    planned = planner.plan(current, history(state, viewer), viewer.costs(state), pace)
+    Frozen.of(Search { current, pace, planned })
   })
 
   database.write(request, caller, (state, tx) => {
     viewer = access.writer_for(state, tx, gamer, :gamer_only)
-    improvement = review(state, viewer, planned.value) catch rejection {
+
+    // A plan's moves are chosen for the routes and the pace that the search saw.
+    if viewer.layout(state).routes != search.current.routes or viewer.pace(state) != search.pace {
+      fail error.conflict("The menus or the pace have changed. Ask again.", code: "outdated")
+    }
+
+    improvement = review(state, viewer, search.planned) catch rejection {
       if rejection is :outdated { fail refusal(rejection) }
       state.proposals.remove(gamer)
       return http.empty(204)
     }
 
-    // The plan may have left a file on a deep route that it has since been moved from.
     if not improvement.layout.adds_no_deep_route_to(viewer.layout(state)) {
-      fail refusal(:outdated)
+      panic("the search gives no file a new route that's too deep")
     }
 
     id = tx.new_id()

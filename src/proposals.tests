@@ -213,3 +213,27 @@ test "a waiting proposal is judged by the current pace" {
     expect savings(waiting(ann)) == (540, 536, 4) and accept_as(ann, ann, proposal) == 204
   })
 }
+
+test "a proposal that races with a new pace or a move by hand is made for one side of it" {
+  is_new_pace = each(true, false)
+  with_server(() => {
+    ann = sign_up("ann")
+    ids = ann.upload_six()
+    ann.set_pace(4, 0)
+    (proposal, _) = simulate(
+      only: [],
+      () => tasks.all(
+        () => ask_for_proposal(ann),
+        () => if is_new_pace {
+          ann.set_pace(2, 0)
+        } else {
+          expect ann.try_move(ann, ids[2], "[9]").status() == 200
+        },
+      ),
+    )
+
+    // A swap gains on either side, so 204 would be wrong.
+    expect proposal.status() == 201
+      or (proposal.status() == 409 and proposal.text_at("error") == "outdated")
+  })
+}
