@@ -95,6 +95,10 @@ fn view(state: State, viewer: Viewer, id: Str, improvement: Improvement) -> Prop
   }
 }
 
+// A reply is kept in memory with its idempotency key for a day, unless it's marked as secret. So
+// one with more bytes than this is marked, and its retry gets 409.
+const max_kept_reply = 4_096
+
 data Search { current: Layout, pace: Pace, planned: Layout }
 
 fn propose(caller: SignedIn<Text>, request: Request, gamer: Str) -> Response {
@@ -126,7 +130,9 @@ fn propose(caller: SignedIn<Text>, request: Request, gamer: Str) -> Response {
 
     id = tx.new_id()
     state.proposals.put(gamer, Private(gamer, Proposal { id, layout: improvement.layout }))
-    Created(view(state, viewer, id, improvement)).respond()
+    response = Created(view(state, viewer, id, improvement)).respond()
+    if response.bytes() is some(body) and body.size > max_kept_reply { tx.mark_response_secret() }
+    response
   })
 }
 

@@ -237,3 +237,21 @@ test "a proposal that races with a new pace or a move by hand is made for one si
       or (proposal.status() == 409 and proposal.text_at("error") == "outdated")
   })
 }
+
+test "a retried proposal changes nothing, and gets its first reply only if that was short" {
+  count = each(3, 30)
+  with_server(() => {
+    ann = sign_up("ann")
+    ids = List.filled_by(count, number => ann.upload(ann, number.zero_pad(95)))
+    ann.download(ids[count - 1])
+
+    retrying = Person { ..ann, client: ann.client.with_header("idempotency-key", "k") }
+    (first, again) = (ask_for_proposal(retrying), ask_for_proposal(retrying))
+    expect first.status() == 201 and waiting(ann).body == first.body
+    expect if count == 3 {
+      again.status() == 201 and again.body == first.body
+    } else {
+      again.status() == 409
+    }
+  })
+}
