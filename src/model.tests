@@ -2,7 +2,7 @@
 // handlers return, so this checks the same rules on the JSON, and that each route does its own job.
 import json
 import server/scenarios { Reply, kill, start }
-import ./effort { Costs }
+import ./effort { Costs, Pace }
 import ./scenes { Person, sign_up, with_server }
 
 with scenarios
@@ -30,6 +30,7 @@ data Model {
   offers: List<ModelOffer> = [],
   history: List<Text> = [],
   costs: Costs = Costs { switches: 1, wait: 10, press: 20 },
+  pace: Pace = Pace { max_moves: 1_000, relearn: 0 },
   proposal: Text = "none",
   names_used: Int = 0,
 }
@@ -42,6 +43,8 @@ type Action =
   | on_file(FileAction, Pick)
   | accept_offer
   | set_costs(Costs)
+  | set_pace(Pace)
+  | move(file: Pick, first: Pick, second: Pick?)
   | propose
   | accept_proposal
   | crash
@@ -134,6 +137,35 @@ fn Model.act_on_file(edit self, action: FileAction, at: Size) {
   }
 }
 
+fn Model.move(edit self, at: Size, to: List<Int>) {
+  (from, effort_before) = (copy @files[at].selections, @total_effort())
+  occupant = @files.find_where(file => file.selections == to)
+  is_free = @files.all(file => {
+    file.selections == from
+      or not (file.selections.starts_with(to) or to.starts_with(file.selections))
+  })
+
+  reply =
+    @send("PUT", "{@ann.home}/files/{@files[at].id}/route", json.object().put("route", to).finish())
+  if from != to {
+    is_pinned =
+      @files.any(file => file.is_pinned and (file.selections == from or file.selections == to))
+    if is_pinned or (occupant is none and not is_free) {
+      expect reply.status() == 409
+      expect reply.text_at("error") == if is_pinned { "pinned" } else { "blocked" }
+      return
+    }
+
+    if occupant is some(other) { @files[other].selections = from }
+    @files[at].selections = to
+    @proposal = "none"
+  }
+
+  expect reply.int_at("moves.size") == if from == to { 0 } else if is_free { 1 } else { 2 }
+  expect reply.int_at("effort_before") == effort_before
+  expect reply.int_at("effort_after") == @total_effort()
+}
+
 fn Model.accept_offer(edit self) {
   offer = @offers.pop() else return
   expect @send("POST", "{offer.path}/accept").status() == 200
@@ -160,11 +192,14 @@ fn Model.accept_proposal(edit self) {
   expect status == 204 and shown.int_at("effort_before") == @total_effort()
   for move in json.parse(shown.body).at("moves").items() {
     edit file = @files.first_where(it => it.id == move.at("id").text()) else panic("it's a file")
-    expect not file.is_pinned
+    expect not file.is_pinned and file.selections != move.at("to").decode<List<Int>>()
     file.selections = move.at("to").decode<List<Int>>()
   }
 
   expect shown.int_at("effort_before") > shown.int_at("effort_after") == @total_effort()
+  moves = shown.int_at("moves.size")
+  expect moves <= @pace.max_moves and shown.int_at("relearning") == moves * @pace.relearn
+  expect 0 < shown.int_at("net_saving") == shown.int_at("saving") - moves * @pace.relearn
   @proposal = "none"
 }
 
@@ -176,6 +211,15 @@ fn Model.act(edit self, action: Action) {
     :set_costs(costs) => {
       expect @send("PUT", "{@ann.home}/costs", json.encode(costs)).status() == 200
       @costs = costs
+    }
+    :set_pace(pace) => {
+      expect @send("PUT", "{@ann.home}/pace", json.encode(pace)).status() == 200
+      @pace = pace
+    }
+    :move(pick, first, second) => if @files.size > 0 {
+      var to: List<Int> = [first]
+      if second is some(position) { to.push(position) }
+      @move(pick % @files.size, to)
     }
     :propose => @propose()
     :accept_proposal => @accept_proposal()
