@@ -61,9 +61,13 @@ pub fn Layout.only_moves(self, earlier: Layout, file: Str, to: Route) -> Bool {
   })
 }
 
-// How many of these files have a different route in `other`.
+// How many of the files in `from` have a different route in `to`.
+pub spec fn moves_between(from: Map<FileId, Route>, to: Map<FileId, Route>) -> Int {
+  from.count((file, route) => to.get(file) != route)
+}
+
 pub fn Layout.moves_to(self, other: Layout) -> Int {
-  claim result == @routes.count((file, route) => other.routes.get(file) != route)
+  claim result == moves_between(@routes, other.routes)
 
   @routes.count((file, route) => other.routes.get(file) != route)
 }
@@ -87,7 +91,7 @@ pub fn Layout.add(edit self, file: Str, take route: Route) -> Bool {
 
   claim every pin in old @pinned { @routes.get(pin) == (old @routes).get(pin) }
   claim identical(@pinned, old @pinned)
-  claim @only_adds_to(old self)
+  claim @only_adds_to(old self) and @moves_nothing_of(old self)
 
   if @has(file) { return false }
   if @routes.any((_, taken) => taken.starts_with(route) or route.starts_with(taken)) {

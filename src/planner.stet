@@ -2,7 +2,7 @@
 // proposed, so a flaw in the search can't cost the gamer a file, a pin or any effort, or outrun
 // their pace.
 import ./effort { Costs, Pace, effort_of }
-import ./layout { FileId, Layout, Route }
+import ./layout { FileId, Layout, Route, moves_between }
 import ./search
 import ./tweaks
 
@@ -39,15 +39,16 @@ pub fn review(
 ) -> Improvement {
   claim succeeds
     == (current.can_become(planned)
-      and current.moves_to(planned) <= pace.max_moves
-      and history_effort(planned.routes, history, costs) + pace.relearn * current.moves_to(planned)
+      and moves_between(current.routes, planned.routes) <= pace.max_moves
+      and history_effort(planned.routes, history, costs)
+          + pace.relearn * moves_between(current.routes, planned.routes)
         < history_effort(current.routes, history, costs))
   claim if succeeds {
     identical(result.layout.routes, planned.routes)
       and identical(result.layout.pinned, current.pinned)
       and result.effort_before == history_effort(current.routes, history, costs)
       and result.effort_after == history_effort(result.layout.routes, history, costs)
-      and result.relearning == pace.relearn * current.moves_to(planned)
+      and result.relearning == pace.relearn * moves_between(current.routes, planned.routes)
   }
 
   // The gamer loses no file and no pin, and isn't asked to relearn the menus with no history.

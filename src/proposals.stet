@@ -10,7 +10,7 @@ import server/private_rows { Private }
 import server/verbs { Verbs }
 import ./access { Viewer }
 import ./effort { Pace }
-import ./layout { FileId, Layout, Route }
+import ./layout { FileId, Layout, Route, moves_between }
 import ./menus { MenuView }
 import ./planner { Improvement, Rejection }
 import ./state { database, GameFile, Proposal, State }
@@ -31,6 +31,9 @@ pub fn history(state: State, viewer: Viewer) -> List<FileId> {
 
 fn review(state: State, viewer: Viewer, planned: Layout) -> Improvement {
   proved require viewer.is_gamer
+  claim succeeds == state.may_propose(viewer.gamer(), planned)
+  claim if succeeds { identical(result.layout.routes, planned.routes) }
+  claim if succeeds { state.may_propose(viewer.gamer(), result.layout) }
 
   planner.review(
     viewer.layout(state),
@@ -152,11 +155,7 @@ pub fn read_proposal(
   // effort than it costs to relearn.
   claim if succeeds {
     (result is not none)
-      == (state.proposal_of(gamer) is some(waiting)
-        and state.layout_of(gamer).can_become(waiting.layout)
-        and state.layout_of(gamer).moves_to(waiting.layout) <= state.pace_of(gamer).max_moves
-        and effort_in(waiting.layout, state, gamer) + relearning_of(waiting.layout, state, gamer)
-          < effort_in(state.layout_of(gamer), state, gamer))
+      == (state.proposal_of(gamer) is some(waiting) and state.may_propose(gamer, waiting.layout))
   }
 
   // The gamer is told what it saves and every move, and is shown the menus that they'd get.
@@ -177,20 +176,11 @@ pub fn read_proposal(
   view(state, viewer, proposal.id, improvement)
 }
 
-// The total effort of the gamer's stored history, at their stored costs.
-spec fn effort_in(layout: Layout, state: State, gamer: Text) -> Int {
-  planner.history_effort(layout.routes, state.history_of(gamer), state.costs_of(gamer))
-}
-
-spec fn relearning_of(planned: Layout, state: State, gamer: Text) -> Int {
-  state.pace_of(gamer).relearn * state.layout_of(gamer).moves_to(planned)
-}
-
 spec fn ProposalView.tells_savings_of(self, planned: Layout, state: State, gamer: Text) -> Bool {
-  @effort_before == effort_in(state.layout_of(gamer), state, gamer)
-    and @effort_after == effort_in(planned, state, gamer)
+  @effort_before == state.effort_in(gamer, state.layout_of(gamer))
+    and @effort_after == state.effort_in(gamer, planned)
     and @saving == @effort_before - @effort_after
-    and @relearning == relearning_of(planned, state, gamer)
+    and @relearning == state.relearning_of(gamer, planned)
     and @net_saving == @saving - @relearning
 }
 

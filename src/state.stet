@@ -9,7 +9,7 @@ import server/private_rows { Private }
 import server/saved_state { Tx }
 import server/store
 import ./effort { Costs, Pace, default_costs, default_pace }
-import ./layout { FileId, Layout, Route }
+import ./layout { FileId, Layout, Route, moves_between }
 import ./planner
 
 pub type FileName = Text
@@ -458,7 +458,7 @@ pub State is saved_state.Stored {
     moves_were_accepted = layouts.all_changes(before.layouts, (gamer, old_row, new_row) => {
       (was, now) = (layout_in(old_row), layout_in(new_row))
       now.moves_nothing_of(was)
-        or is_move_by_hand(decision, was, now)
+        or (decision is some(:move(file, route)) and now.only_moves(was, file, route))
         or (before.proposals.get(gamer) is some(row)
           and decision == some(:accept_proposal(opened(row).id))
           and opened(row).layout.routes == now.routes)
@@ -516,10 +516,10 @@ pub State is saved_state.Stored {
       if new_row is some(row) { before.gains_from(gamer, opened(row).layout) } else { true }
     })
       and layouts.all_changes(before.layouts, (gamer, old_row, new_row) => {
-        (was, now) = (layout_in(old_row), layout_in(new_row))
-        now.moves_nothing_of(was)
-          or is_move_by_hand(decision, was, now)
-          or before.gains_from(gamer, now)
+        if decision is some(:move(_, _)) { return true }
+
+        now = layout_in(new_row)
+        now.moves_nothing_of(layout_in(old_row)) or before.gains_from(gamer, now)
       })
 
     kept_effort_is_saved =
@@ -530,10 +530,10 @@ pub State is saved_state.Stored {
       if new_row is some(row) { before.fits_pace(gamer, opened(row).layout) } else { true }
     })
       and layouts.all_changes(before.layouts, (gamer, old_row, new_row) => {
-        (was, now) = (layout_in(old_row), layout_in(new_row))
-        now.moves_nothing_of(was)
-          or is_move_by_hand(decision, was, now)
-          or before.fits_pace(gamer, now)
+        if decision is some(:move(_, _)) { return true }
+
+        now = layout_in(new_row)
+        now.moves_nothing_of(layout_in(old_row)) or before.fits_pace(gamer, now)
       })
 
     kept_pace_is_kept = tx.keeps_rule("a rearrangement keeps to the gamer's pace", pace_is_kept)
@@ -543,10 +543,6 @@ pub State is saved_state.Stored {
 
 fn State.is_within_quota(self, gamer: Str, user: Str) -> Bool {
   @bytes_of(gamer) <= if user == gamer { quota } else { quota_for_helpers }
-}
-
-fn is_move_by_hand(decision: Decision?, was: Layout, now: Layout) -> Bool {
-  decision is some(:move(file, route)) and now.only_moves(was, file, route)
 }
 
 // Whether the decision is to put `version` in place of the file that's stored under `key`.
@@ -571,6 +567,8 @@ fn State.asks_for(
 // Whether the gamer's stored history, at their stored costs, would take less effort in `planned`.
 // That has to have the same files, since leaving one out would make its downloads seem free.
 fn State.gains_from(self, gamer: Str, planned: Layout) -> Bool {
+  claim if @may_propose(gamer, planned) { result }
+
   current = layout_in(@layouts.get(gamer))
   (history, costs) = (history_in(self, gamer), costs_in(@costs.get(gamer)))
   current.can_become(planned)
@@ -580,6 +578,8 @@ fn State.gains_from(self, gamer: Str, planned: Layout) -> Bool {
 
 // Whether the gamer's stored pace allows this many moves, and they save more than they cost.
 fn State.fits_pace(self, gamer: Str, planned: Layout) -> Bool {
+  claim if @may_propose(gamer, planned) { result }
+
   (current, pace) = (layout_in(@layouts.get(gamer)), pace_in(@paces.get(gamer)))
   (history, costs) = (history_in(self, gamer), costs_in(@costs.get(gamer)))
   moves = current.moves_to(planned)
@@ -618,4 +618,22 @@ pub spec fn State.proposal_of(self, gamer: Text) -> Proposal? { opened(try @prop
 
 pub spec fn State.file_of(self, gamer: Text, id: FileId) -> GameFile? {
   opened(try @files.row((gamer, id)))
+}
+
+// The total effort of the gamer's stored history, at their stored costs.
+pub spec fn State.effort_in(self, gamer: Text, layout: Layout) -> Int {
+  planner.history_effort(layout.routes, @history_of(gamer), @costs_of(gamer))
+}
+
+pub spec fn State.relearning_of(self, gamer: Text, planned: Layout) -> Int {
+  @pace_of(gamer).relearn * moves_between(@layout_of(gamer).routes, planned.routes)
+}
+
+pub spec fn State.may_propose(self, gamer: Text, planned: Layout) -> Bool {
+  opaque
+
+  current = @layout_of(gamer)
+  current.can_become(planned)
+    and moves_between(current.routes, planned.routes) <= @pace_of(gamer).max_moves
+    and @effort_in(gamer, planned) + @relearning_of(gamer, planned) < @effort_in(gamer, current)
 }
