@@ -1,7 +1,9 @@
 # Notes
 
 ## Open questions
-None.
+- **Should the number of submenus be limited?** It isn't, so a gamer can make about 37,000 by hand.
+  A 32 MB server then has no room to send those menus, and answers 507 until files are moved back.
+  With more memory it takes 0.2 s. A limit would refuse some moves to routes that are free.
 
 ## Rules that must always hold
 1. I can reach every one of my files through the menus.
@@ -48,7 +50,7 @@ None.
 - A waiting proposal is withheld while it doesn't fit, and accepting it gets 409. That's `outdated`
   if a file has been added or deleted, or one that it would move is pinned, or else `too_many_moves`
   by the current pace, or else `no_saving` if its net saving isn't above 0.
-- A retried `POST /proposal` whose first reply was long gets 409, and changes nothing.
+- A retried `POST /proposal` whose first reply was over 4 KiB gets 409, and changes nothing.
 - A move by hand may raise the effort, and ignores the pace. If anything moved, the waiting proposal
   is discarded. A later proposal may move the file again unless it's pinned.
 - The 1,000 files are shared with helpers, so the gamer may have to delete one to add their own.

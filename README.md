@@ -45,6 +45,28 @@ other choice, so that those after it keep their timing.
     {"type": "file", "id": "…", "label": "Halo", "kind": "save", "pinned": false, "effort": 60}]}]}
 ```
 
+## The pace
+
+A gamer has to relearn each route that moves. So a proposal has at most `max_moves` moves (1 to
+1,000), counting any unused file that only makes way. Each costs `relearn` (0 to 1,000,000), in the
+unit of the costs. A proposal shows that total as `relearning`, and its `saving` less that as
+`net_saving`, which has to be above 0. The search looks for the highest net saving, and then the
+fewest moves. A waiting proposal is withheld while it doesn't fit the current pace.
+
+## Moving a file by hand
+
+`PUT /files/:id/route` takes `{"route": [2, 0]}`. That has 1 to 40 positions, none negative, which
+add up to at most 100. The first of these applies:
+
+1. The file is already there, and nothing changes.
+2. It's pinned, or the file on exactly that route is: 409 `pinned`.
+3. Another file has exactly that route, and they swap, unless that gives it more than 40 positions.
+4. No other file's route begins that one or begins with it, and just this file moves.
+5. Otherwise, 409 `blocked`.
+
+The reply has `moves`, `effort_before` and `effort_after`. A move by hand may raise the effort, and
+ignores the pace. If anything moved, the waiting proposal is discarded.
+
 ## Routes
 
 `POST /join` and `POST /login` take a `name` and a `password`, and return an `id` and a bearer
@@ -57,6 +79,8 @@ that's retried with the same `idempotency-key` header is done once.
 | `GET /menus` | The menu tree | yes |
 | `GET /costs` | `{"switches": 1, "wait": 10, "press": 20}`, until they're set | yes |
 | `PUT /costs` | Sets all three. A cost is 1 to 1,000, in any unit | |
+| `GET /pace` | `{"max_moves": 1000, "relearn": 0}`, until it's set | yes |
+| `PUT /pace` | Sets both | |
 | `POST /files?name=…&kind=…` | Uploads a new `profile` or `save` | yes |
 | `GET /files`, `GET /files/:id` | Files and their routes. One file also has its `presses` | yes |
 | `POST /files/:id/download` | Sends the file, and adds that to the history | |
@@ -65,8 +89,9 @@ that's retried with the same `idempotency-key` header is done once.
 | `POST /files/:id/restore` | Swaps the contents with the version before | |
 | `DELETE /files/:id` | Deletes a file that isn't pinned | |
 | `PUT /files/:id/pin`, `DELETE /files/:id/pin` | Pins and unpins | |
+| `PUT /files/:id/route` | Moves a file by hand | |
 | `GET /history` | The downloads that count | |
-| `POST /proposal` | Proposes a rearrangement (201), or finds none that saves effort (204) | |
+| `POST /proposal` | Proposes a rearrangement (201), or finds none that gains at this pace (204) | |
 | `GET /proposal` | The waiting proposal with its savings as of now, or 204 | |
 | `POST /proposal/:id/accept`, `DELETE /proposal/:id` | Accepts or declines it | |
 | `POST /files/:id/offers` | Uploads a replacement for the gamer to accept | yes |
@@ -88,7 +113,14 @@ A member may use 1,000 idempotency keys in a day. After that, a write with a new
 retries and writes with no key still work. So one member's downloads take about 0.4 MB of memory at
 most. But anyone can join, and many accounts together can still fill the memory (`STET_MEMORY`).
 With 32 MB, the downloads of about 30 stop everyone logging in, 35 stop saves, and 50 stop downloads.
-Their keys expire after a day, but their histories stay. NOTES.md has a question about proposals.
+Their keys expire after a day, but their histories stay.
+
+A keyed proposal's reply is kept only if it's at most 4 KiB, so one member's take about 4.5 MB at
+most. The retry of a longer one gets 409 and changes nothing, and `GET /proposal` still shows it.
+
+Moving each of 1,000 files to its own chain of 40 submenus makes menus of 10 to 20 MB. A 32 MB server
+has no room to build those, and answers that gamer's `GET /menus` and `POST /proposal` with 507.
+`GET /files` and moving by hand still work.
 
 A new route has at most 40 positions. Deeper menus and proposals that are already stored still work.
 If such an account is deleted, its files go even when memory is full. Its menus and its proposal,
@@ -104,16 +136,19 @@ beside the gamer's.
 server also runs `State.rules` at each change, and no change skips them.
 - Every file has a route, and no other file is in its way, until the gamer deletes their account.
 - A pinned file keeps its route, and stays pinned until the gamer unpins it or deletes their account.
-  The costs, and so the number of switches, are only set to what the gamer sends.
-- A proposal is saved, and files move, only if that keeps the same files and lowers the total effort
-  of the gamer's stored history at their stored costs.
-- Files move only when the gamer accepts their waiting proposal by its id, and only as it says.
-- No upload or new proposal gives a file a new route of more than 40 positions.
+  The pace and the costs, and so the number of switches, are only set to what the gamer sends.
+- A proposal is saved or takes effect only if it keeps the same files, moves no more of them than the
+  stored pace allows, and saves more than its relearning costs. The saving is in the total effort of
+  the gamer's stored history at their stored costs.
+- Files move only when the gamer accepts their waiting proposal by its id, and only as it says, or
+  moves one by hand. That puts the file on the route that they sent, gives its old one to any file
+  that was there, and shifts no other.
+- No upload, new proposal or move by hand gives a file a new route of more than 40 positions.
 - A file's contents change only when the gamer overwrites or restores that file, or accepts an offer
   for it. The last version is kept, even if its replacement is sent twice. A file goes only when
   they delete it or their account.
 - A helper can't move, remove, pin or unpin a file, or replace one. Nor can they change the gamer's
-  costs, history or proposal. A stranger can't add a file or an offer, and only the gamer's
+  costs, pace, history or proposal. A stranger can't add a file or an offer, and only the gamer's
   invitation makes someone a helper.
 - An offer names its real author and can't be edited. Only the gamer or its author can remove it,
   and it goes when its helper does.
@@ -121,25 +156,26 @@ server also runs `State.rules` at each change, and no change skips them.
   counts each version and offer at its size is only tested.
 
 The rules can't see a request, so a handler tells them what the gamer asked for. It's proved that
-only the handlers that src/main.stet lists do that, and that each names its own action, with the id
-or the costs that it was given. For an invitation, finding the member by name is only tested.
+only the handlers that src/main.stet lists do that, and that each names its own action, with the id,
+route, pace or costs that it was given. For an invitation, finding the member by name is only tested.
 
 **Proved of the replies** (src/menus.stet, src/files.stet, src/effort.stet and src/proposals.stet):
 - Working the menus by a file's `presses`, a step at a time, picks that file. Only its route and the
   number of switches decide those presses.
 - Each file in the menus is shown with its own name, kind, pin and effort, and that effort is what
   its presses cost. A submenu opens a later menu in the list, so there are no loops.
-- `GET /proposal` shows the waiting proposal exactly while it has the same files, moves no pin and
-  saves effort. Its efforts and saving are right for the stored history and costs, it lists every
-  move, and its menus have each file on its new route.
+- `GET /proposal` shows the waiting proposal exactly while it has the same files, moves no pin, has
+  no more moves than the pace allows and saves more than its relearning costs. Its efforts, savings
+  and relearning are right for the stored history, costs and pace, it lists every move, and its menus
+  have each file on its new route.
 
 **Proved of who can read what** (src/access.stet and src/privacy.stet):
-- A request can look inside a gamer's stored files, layout, costs and offers only if it's from that
-  gamer or a current helper. Deleting the account shuts its helpers out at once.
+- A request can look inside a gamer's stored files, layout, costs, pace and offers only if it's from
+  that gamer or a current helper. Deleting the account shuts its helpers out at once.
 - Only the gamer's own requests can look up their history, their proposal or their list of helpers.
 - No GET under `/gamers/ID` tells anyone else about the history, the proposal or who else is invited:
   the reply or the refusal is the same whatever those hold. A stranger's depends on nothing that's
-  stored. This covers the ten routes that src/privacy.stet lists, and says nothing of timing.
+  stored. This covers the eleven routes that src/privacy.stet lists, and says nothing of timing.
   A helper does see each uploader's id, and the menus, which put frequent files first once the gamer
   accepts a proposal.
 
@@ -147,8 +183,9 @@ or the costs that it was given. For an invitation, finding the member by name is
 record that a handler returns, and are about requests that don't panic or run out of time or memory.
 
 **Checked on every call.** The search isn't proved. Its answer goes through `review` in
-src/planner.stet, which is proved to pass it exactly when it keeps the same files, moves no pin and
-lowers the total effort. A route that's chosen for a file is checked to be free.
+src/planner.stet, which is proved to pass it exactly when it keeps the same files, moves no pin, keeps
+to the pace and has a net saving. A route that's chosen for a file is checked to be free, and a
+proposal's new routes to have at most 40 positions.
 
 **Only tested:**
 - That each path leads to its own handler, that a valid write is accepted, and that the records are
@@ -159,10 +196,15 @@ lowers the total effort. A route that's chosen for a file is checked to be free.
   it's gone, and that such a download is recorded once.
 - That `POST /proposal` replies with what `GET /proposal` then shows, and a submenu's label and count.
 - That writes and `GET /me` give away nothing private either (src/privacy.tests).
-- That the search is good. It matches an exhaustive search in 600 cases of up to six files, but it
-  can miss the best tree. With 1,000 files, a proposal takes about a second at most.
+- That a proposal lists nothing but its moves, and which 409 a withheld one gets.
+- Which moves by hand are refused, what their replies say, and that they discard the proposal.
+- That the search is good. Its rebuilt menus match an exhaustive search in 600 cases of up to six
+  files, and at the default pace a proposal saves no less than those would. In 2,000 cases at many
+  paces, no one move or swap does better, from the current menus or the proposed ones. But it can
+  miss the best tree. With 1,000 files, a proposal took under two seconds at each pace that we tried.
 - That a new file's name can't differ from another's just by case, spacing or invisible characters.
-- That a member has at most 1,000 keys, and that 90,000 downloads by one lock nobody out.
+- That a member has at most 1,000 keys, and that 90,000 downloads by one lock nobody out. Nor do one
+  member's 1,000 keyed proposals.
 - That an upload which just fits is accepted, and that helpers' unfinished ones don't stop the gamer's.
 - That a former helper's retry is refused, and that their other retries still work.
 - That a deleted account's files go even when memory is full, and that its removal finishes. It's
