@@ -10,7 +10,7 @@ import server/private_rows { Private }
 import server/verbs { Verbs }
 import ./access { Viewer }
 import ./effort { Pace }
-import ./layout { FileId, Layout, Route, moves_between }
+import ./layout { FileId, Layout, Route }
 import ./menus { MenuView }
 import ./planner { Improvement, Rejection }
 import ./state { database, GameFile, Proposal, State }
