@@ -1,35 +1,38 @@
 # Notes
 
 ## Open questions
-- **Should the number of submenus be limited?** It isn't, so a gamer can make about 37,000 by hand.
-  A 32 MB server then has no room to send those menus, and answers 507 until files are moved back.
-  With more memory it takes 0.2 s. A limit would refuse some moves to routes that are free.
+- **Should an upload keep off the routes that an undo needs?** It doesn't. A new file, even a
+  helper's, may take a route that the last change left, and the undo is then refused until that file
+  is deleted. Moving it by hand would become the last change. Holding those routes would give new
+  files dearer ones, for as long as the change is remembered.
 
 ## Rules that must always hold
 1. I can reach every one of my files through the menus.
 2. A file that I pinned keeps its exact presses until I unpin it. If I change the number of switches,
    it keeps its positions, so each wait becomes a press of the second switch, or the reverse.
 3. I'm offered a rearrangement only if it lowers my total effort, by my history and my costs.
-4. No choice moves unless I accept a proposal or move it by hand, whatever a helper does. A move by
-   hand shifts only that file and the one it swaps with.
+4. No choice moves unless I accept a proposal, move it by hand or ask for an undo, whatever a helper
+   does. A move by hand shifts only that file and the one it swaps with.
 5. No file of mine is replaced or deleted unless I do it or accept it. So a helper's replacement of a
    save waits for me, as that of a profile does.
 6. Only I and the helpers that I've invited can see my files or add to them.
-7. My helpers can't read my history, my proposal or my list of helpers.
+7. My helpers can't read my history, my proposal, my last change or my list of helpers.
 8. Only I or its author can remove an offer.
 9. No helper's uploads take my last 512 MiB, and no other member's downloads stop me logging in or
-   saving. Nor do one member's keyed proposals stop me logging in.
+   saving. Nor do one member's keyed proposals or undos stop me logging in.
 10. A file that I download while it's being replaced arrives whole.
 11. No upload, new proposal or move by hand gives a file of mine a new route of more than 40
     selections.
 12. No proposal that I'm shown or accept moves more files than my pace allows, or saves no more than
     its relearning costs me. Only I set that pace.
+13. An undo moves only the files that my last change moved, and only back to where they were.
 
 ## Other rules
 - Menus have no "back" choice, and no limit on length. The costs shape them, so a client decides
   what happens when the light passes the last choice.
 - A stored route of more than 40 positions still works, and a stored proposal that has some can be
-  accepted. A new proposal may leave any file on its own such route, but gives it to no other.
+  accepted. A new proposal may leave any file on its own such route, but gives it to no other. An
+  undo puts a file back on the one that it had.
 - A new file takes the cheapest free route, which may be the blank that a deleted file left. From a
   menu's seventh position on, it starts a submenu if passing the earlier choices costs more than a
   press, unless that would take it past 40 positions.
@@ -50,9 +53,17 @@
 - A waiting proposal is withheld while it doesn't fit, and accepting it gets 409. That's `outdated`
   if a file has been added or deleted, or one that it would move is pinned, or else `too_many_moves`
   by the current pace, or else `no_saving` if its net saving isn't above 0.
-- A retried `POST /proposal` whose first reply was over 4 KiB gets 409, and changes nothing.
+- A retried `POST /proposal` or `POST /undo` whose first reply was over 4 KiB gets 409, and changes
+  nothing.
 - A move by hand may raise the effort, and ignores the pace. If anything moved, the waiting proposal
   is discarded. A later proposal may move the file again unless it's pinned.
+- The last change is the latest accepted proposal, or move by hand that moved something, since undo
+  was added. It's remembered until it's undone or another takes its place. An undo isn't one.
+- An undo is done whole or not at all. It gets 409 `nothing_to_undo` if there's no last change or
+  none of its files is left, or else `pinned` if one of them is pinned, or else `blocked` if a newer
+  file is in the way. The change is still remembered after those, and the proposal still waits.
+- An undo may raise the effort, ignores the pace, and discards the waiting proposal.
+- The number of submenus isn't limited.
 - The 1,000 files are shared with helpers, so the gamer may have to delete one to add their own.
 - A file's name has 1 to 100 characters, and is unique among the gamer's files of its kind, ignoring
   case, invisible characters and how its words are spaced. It can't be wholly invisible.
