@@ -10,6 +10,9 @@ pub type FileId = Text
 // choice of the menu that the top menu's third choice opens.
 pub type Route = List<Size> where not it.is_empty()
 
+// The files that a change moved, each with the route that it had just before.
+pub type Origins = Map<FileId, Route>
+
 // The most positions in a new route. It isn't part of `Route`, since a stored one may have more.
 pub const max_depth = 40
 
@@ -61,6 +64,17 @@ pub fn Layout.only_moves(self, earlier: Layout, file: Str, to: Route) -> Bool {
   })
 }
 
+// Whether each file of `earlier` is on the route that `origins` has for it, or else where it was.
+pub fn Layout.only_moves_back(self, earlier: Layout, origins: Origins) -> Bool {
+  earlier.routes.all((file, route) => {
+    if origins.has(file) {
+      @routes.get(file) == origins.get(file)
+    } else {
+      @routes.get(file) == route
+    }
+  })
+}
+
 // How many of the files in `from` have a different route in `to`.
 pub spec fn moves_between(from: Map<FileId, Route>, to: Map<FileId, Route>) -> Int {
   from.count((file, route) => to.get(file) != route)
@@ -70,6 +84,17 @@ pub fn Layout.moves_to(self, other: Layout) -> Int {
   claim result == moves_between(@routes, other.routes)
 
   @routes.count((file, route) => other.routes.get(file) != route)
+}
+
+pub fn Layout.origins_since(self, earlier: Layout) -> Origins {
+  claim every file: Text {
+    result.get(file)
+      == if @routes.get(file) == earlier.routes.get(file) { none } else { earlier.routes.get(file) }
+  }
+
+  var origins = copy earlier.routes
+  origins.retain((file, route) => @routes.get(file) != route)
+  origins
 }
 
 // Whether every route that's too deep is one that its file had in `earlier`.
@@ -148,6 +173,29 @@ pub fn Layout.move(edit self, file: Str, to: Route) {
   }
 
   @routes[file] = to
+}
+
+// Puts all of the files in `origins` that are still here back on those routes, or none of them.
+pub fn Layout.move_back(edit self, origins: Origins) {
+  claim if succeeds { @only_moves_back(old self, origins) } else { identical(self, old self) }
+  claim every file: Text { @routes.has(file) == (old @routes).has(file) }
+  claim every pin in old @pinned { @routes.get(pin) == (old @routes).get(pin) }
+  claim identical(@pinned, old @pinned)
+
+  if @pinned.any(file => origins.has(file)) { fail Obstacle.pinned }
+
+  var routes = copy @routes
+  for file, route in origins {
+    if routes.has(file) { routes[file] = route }
+  }
+
+  for file, route in routes {
+    if routes.any((other, taken) => other != file and taken.starts_with(route)) {
+      fail Obstacle.blocked
+    }
+  }
+
+  @routes = routes
 }
 
 pub fn Layout.set_pinned(edit self, file: Str, is_pinned: Bool) {

@@ -56,3 +56,41 @@ test "a file can leave a route that's too deep, but can't swap another onto it" 
   expect layout.move("deep", [0]) fails :pinned
   layout.move("deeper", [3])
 }
+
+// Halo has gone from [0] to [2, 0], and then Forza from [1, 2] to [0]. Doom has stayed on [3].
+fn moved_layout() -> (Layout, Origins) {
+  var layout = Layout()
+  expect layout.add("halo", [0]) and layout.add("forza", [1, 2]) and layout.add("doom", [3])
+
+  earlier = copy layout
+  layout.move("halo", [2, 0])
+  layout.move("forza", [0])
+  origins = layout.origins_since(earlier)
+  (layout, origins)
+}
+
+test "the files that moved go back together, unless they've been removed" {
+  var (layout, origins) = moved_layout()
+  expect origins.keys() == ["halo", "forza"]
+
+  layout.set_pinned("doom", true)
+  is_removed = each(false, true)
+  if is_removed { expect layout.remove("forza") and layout.add("new", [1]) }
+
+  layout.move_back(origins)
+  expect layout.route_of("halo") == [0] and layout.route_of("doom") == [3]
+  expect if is_removed { not layout.has("forza") } else { layout.route_of("forza") == [1, 2] }
+}
+
+test "no file goes back if one is pinned, or another is on, before or behind its route" {
+  var (layout, origins) = moved_layout()
+  routes: List<Route> = [[1, 2], [1], [1, 2, 0]]
+  expect layout.add("new", each(routes))
+
+  before = copy layout
+  expect layout.move_back(origins) fails :blocked
+  expect layout == before
+
+  layout.set_pinned("halo", true)
+  expect layout.move_back(origins) fails :pinned
+}
