@@ -64,6 +64,14 @@ pub fn Layout.only_moves(self, earlier: Layout, file: Str, to: Route) -> Bool {
   })
 }
 
+// Whether `origins` has just the files that have moved since `earlier`, with their routes there.
+pub fn Layout.has_origins(self, earlier: Layout, origins: Origins) -> Bool {
+  earlier.routes.all((file, route) => @routes.get(file) == route or origins.has(file))
+    and origins.all(
+      (file, route) => earlier.routes.get(file) == route and @routes.get(file) != route
+    )
+}
+
 // Whether each file of `earlier` is on the route that `origins` has for it, or else where it was.
 pub fn Layout.only_moves_back(self, earlier: Layout, origins: Origins) -> Bool {
   earlier.routes.all((file, route) => {

@@ -2,7 +2,6 @@
 import error
 import json { Json }
 import server/http { Request, Response, SignedIn }
-import server/private_rows { Private }
 import server/verbs { Verbs }
 import ./access
 import ./layout { Obstacle, Route, max_depth }
@@ -44,8 +43,7 @@ fn move_by_hand(
     if current.route_of(id) != to.route {
       layout.move(id, to.route) catch obstacle { fail refusal(obstacle) }
       state.decide(:move(id, to.route))
-      state.layouts.put(gamer, Private(gamer, layout))
-      state.proposals.remove(gamer)
+      state.rearrange(gamer, current, layout)
     }
 
     (history, costs) = (proposals.history(state, viewer), viewer.costs(state))

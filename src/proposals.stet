@@ -227,8 +227,7 @@ fn accept(caller: SignedIn<Text>, request: Request, gamer: Str, id: Str) -> Resp
     improvement = review(state, viewer, proposal.layout) catch rejection { fail refusal(rejection) }
 
     state.decide(:accept_proposal(id))
-    state.layouts.put(gamer, Private(gamer, improvement.layout))
-    state.proposals.remove(gamer)
+    state.rearrange(gamer, viewer.layout(state), improvement.layout)
     http.empty(204)
   })
 }

@@ -9,7 +9,7 @@ import server/private_rows { Private }
 import server/saved_state { Tx }
 import server/store
 import ./effort { Costs, Pace, default_costs, default_pace }
-import ./layout { FileId, Layout, Route, moves_between }
+import ./layout { FileId, Layout, Origins, Route, moves_between }
 import ./planner
 
 pub type FileName = Text
@@ -141,6 +141,7 @@ pub type State {
     store.Table(),
   pub layouts: store.Table<Text, Private<Layout>> = store.Table(),
   pub proposals: store.Table<Text, Private<Proposal>> = store.Table(),
+  pub last_changes: store.Table<Text, Private<Origins>> = store.Table(),
   pub offers: store.Table<(Text, Text), Private<Offer>, store.InMemory, OfferIndexes> =
     store.Table(),
   pub downloads: store.Table<(Text, Text), Private<Download>, store.InMemory, DownloadIndexes> =
@@ -187,6 +188,13 @@ pub fn State.bytes_of(self, gamer: Str) -> Int {
 
 pub fn State.gamers_helped_by(self, helper: Str) -> List<Text> {
   @helpers.all_with_key(it => it.helper, helper).keys().map(((gamer, _)) => gamer)
+}
+
+// Saves a change that moves files, as the one that an undo takes back.
+pub fn State.rearrange(edit self, gamer: Str, from: Layout, to: Layout) {
+  @last_changes.put(gamer, Private(gamer, to.origins_since(from)))
+  @layouts.put(gamer, Private(gamer, to))
+  @proposals.remove(gamer)
 }
 
 // A helper's offers go with them.
@@ -243,6 +251,7 @@ pub fn State.remove_member(edit self, edit tx: Tx, _member_id: Str) -> Bool {
     files: _,
     layouts: _,
     proposals: _,
+    last_changes: _,
     offers: _,
     downloads: _,
     helpers: _,
@@ -263,6 +272,7 @@ pub fn State.remove_member(edit self, edit tx: Tx, _member_id: Str) -> Bool {
   if not found_rows {
     @layouts.remove(member)
     @proposals.remove(member)
+    @last_changes.remove(member)
   }
 
   prove every key: (Text, Text) {
@@ -297,6 +307,7 @@ spec fn State.has_nothing_of(self, gamer: Text) -> Bool {
     and @paces.row(gamer) is none
     and @layouts.row(gamer) is none
     and @proposals.row(gamer) is none
+    and @last_changes.row(gamer) is none
     and every id: Text {
       @files.row((gamer, id)) is none
         and @offers.row((gamer, id)) is none
@@ -312,8 +323,19 @@ pub State is saved_state.Stored {
   // This runs after every change, whichever route made it. If a rule is broken, nothing is saved.
   fn rules(before: State, after: State, edit tx: Tx) {
     // A new table won't compile until it's listed here.
-    State { costs, paces, files, layouts, proposals, offers, downloads, helpers, decisions: _ } =
-      after
+    State {
+      costs,
+      paces,
+      files,
+      layouts,
+      proposals,
+      last_changes,
+      offers,
+      downloads,
+      helpers,
+      decisions: _,
+    } = after
+
     user = tx.user_id
     decision = after.decision_since(before)
 
@@ -337,6 +359,10 @@ pub State is saved_state.Stored {
     kept_own_proposals =
       tx.keeps_rule("only the gamer asks for or answers a proposal", own_proposals)
     proved require kept_own_proposals
+
+    own_last_change = last_changes.all_changes(before.last_changes, (gamer, _, _) => gamer == user)
+    kept_own_last_change = tx.keeps_rule("only the gamer sets their last change", own_last_change)
+    proved require kept_own_last_change
 
     files_only_added = files.all_changes(before.files, ((gamer, _), old_row, _) => {
       gamer == user or (before.helpers.has((gamer, user)) and old_row is none)
@@ -399,6 +425,7 @@ pub State is saved_state.Stored {
       and files.all_changes(before.files, ((gamer, _), _, row) => belongs_to(row, gamer))
       and layouts.all_changes(before.layouts, (gamer, _, row) => belongs_to(row, gamer))
       and proposals.all_changes(before.proposals, (gamer, _, row) => belongs_to(row, gamer))
+      and last_changes.all_changes(before.last_changes, (gamer, _, row) => belongs_to(row, gamer))
       and offers.all_changes(before.offers, ((gamer, _), _, row) => belongs_to(row, gamer))
       and downloads.all_changes(before.downloads, ((gamer, _), _, row) => belongs_to(row, gamer))
 
@@ -538,6 +565,22 @@ pub State is saved_state.Stored {
 
     kept_pace_is_kept = tx.keeps_rule("a rearrangement keeps to the gamer's pace", pace_is_kept)
     proved require kept_pace_is_kept
+
+    // This takes two tests, since it can be broken from either table.
+    change_is_remembered = layouts.all_changes(before.layouts, (gamer, old_row, new_row) => {
+      (was, now) = (layout_in(old_row), layout_in(new_row))
+      now.moves_nothing_of(was)
+        or (last_changes.get(gamer) is some(row) and now.has_origins(was, opened(row)))
+    })
+      and last_changes.all_changes(before.last_changes, (gamer, _, new_row) => {
+        if new_row is none { return decision is some(:leave) }
+
+        not layout_in(layouts.get(gamer)).moves_nothing_of(layout_in(before.layouts.get(gamer)))
+      })
+
+    kept_change_is_remembered =
+      tx.keeps_rule("the last change is remembered as it was made", change_is_remembered)
+    proved require kept_change_is_remembered
   }
 }
 

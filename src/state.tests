@@ -32,6 +32,14 @@ fn edit_layout(edit state: State, change: fn(edit Layout)) {
   state.layouts.put("ann", Private("ann", layout))
 }
 
+// Like `edit_layout`, but remembers what moved, as an acceptance and a move by hand do.
+fn rearrange(edit state: State, change: fn(edit Layout)) {
+  current = layout_in(state.layouts.get("ann"))
+  var layout = copy current
+  change(edit layout)
+  state.rearrange("ann", current, layout)
+}
+
 fn add_file_at(edit state: State, id: Str, position: Size) {
   add_file(edit state, id)
   edit_layout(edit state, layout => { expect layout.add(id, [position]) })
@@ -242,6 +250,8 @@ test "a row belongs to the gamer in its key" {
   row = Download { file: "halo", at: Moment.epoch() }
   expect broken_rule("ann", state => state.costs.put("ann", Private("bo", default_costs))) == rule
   expect broken_rule("ann", state => state.paces.put("ann", Private("bo", slow_pace))) == rule
+  expect broken_rule("ann", state => state.last_changes.put("ann", Private("bo", Origins())))
+    == rule
   expect broken_rule("ann", state => state.downloads.put(("ann", "9"), Private("bo", row))) == rule
   expect broken_rule("ann", state => state.layouts.put("ann", give_away(state.layouts.get("ann"))))
     == rule
@@ -280,6 +290,10 @@ fn move_file(edit state: State, id: Str, position: Size) {
   })
 }
 
+fn move_halo(edit state: State, position: Size) {
+  rearrange(edit state, layout => layout.move("halo", [position]) catch _ { panic("it's free") })
+}
+
 test "a pinned file keeps its route" {
   expect broken_rule_after(:unpin("forza"), state => move_file(edit state, "forza", 2))
     == "a pinned file keeps its route"
@@ -304,7 +318,7 @@ test "only the gamer asks for or answers a proposal" {
 
 test "a move by hand shifts only its file and the one that it swaps with, at any effort and pace" {
   rule = "files move only by hand, or as the proposal that the gamer accepts says"
-  expect_needs(:move("halo", [7]), rule, state => move_file(edit state, "halo", 7))
+  expect_needs(:move("halo", [7]), rule, state => move_halo(edit state, 7))
 
   var before = sample_state()
   add_file_at(edit before, "doom", 7)
@@ -312,7 +326,7 @@ test "a move by hand shifts only its file and the one that it swaps with, at any
   (halo, doom) = each((7, 6), (7, 5), (8, 6), (8, 7))
   expect broken_rule_in(before, "ann", state => {
     state.decide(:move("halo", [Size(halo)]))
-    edit_layout(edit state, layout => {
+    rearrange(edit state, layout => {
       expect layout.remove("halo") and layout.remove("doom")
       expect layout.add("halo", [halo]) and layout.add("doom", [doom])
     })
@@ -321,8 +335,51 @@ test "a move by hand shifts only its file and the one that it swaps with, at any
 
 test "files move only as the proposal that the gamer accepts says" {
   rule = "files move only by hand, or as the proposal that the gamer accepts says"
-  expect_needs(:accept_proposal("1"), rule, state => move_file(edit state, "halo", 5))
-  expect broken_rule_after(:accept_proposal("1"), state => move_file(edit state, "halo", 4)) == rule
+  expect_needs(:accept_proposal("1"), rule, state => move_halo(edit state, 5))
+  expect broken_rule_after(:accept_proposal("1"), state => move_halo(edit state, 4)) == rule
+}
+
+fn remember(edit state: State, origins: [(FileId, Route)]) {
+  state.last_changes.put("ann", Private("ann", Map.of_pairs(origins)))
+}
+
+const is_remembered = "the last change is remembered as it was made"
+
+test "a change is remembered with just the files that it moved, and the routes that they had" {
+  expect broken_rule_after(:move("halo", [7]), state => move_file(edit state, "halo", 7))
+    == is_remembered
+
+  choices: List<List<(FileId, Route)>> = [
+    [("halo", [6])],
+    [],
+    [("halo", [5])],
+    [("halo", [6]), ("forza", [1])],
+  ]
+  for at, origins in choices {
+    expect broken_rule_after(:move("halo", [7]), state => {
+      move_file(edit state, "halo", 7)
+      remember(edit state, origins)
+    }) == if at == 0 { "" } else { is_remembered }
+  }
+}
+
+test "only the gamer's next change takes the place of their last, until they leave" {
+  var before = sample_state()
+  remember(edit before, [("halo", [8])])
+  expect broken_rule_in(before, "bo", state => state.last_changes.remove("ann"))
+    == "only the gamer sets their last change"
+
+  for decision in sample_decisions() {
+    expect broken_rule_in(before, "ann", state => {
+      state.decide(decision)
+      remember(edit state, [])
+    }) == is_remembered
+
+    expect broken_rule_in(before, "ann", state => {
+      state.decide(decision)
+      state.last_changes.remove("ann")
+    }) == if decision is :leave { "" } else { is_remembered }
+  }
 }
 
 fn edit_file(edit state: State, id: Str, change: fn(edit GameFile)) {
@@ -445,7 +502,7 @@ test "a proposal is saved or takes effect only if it keeps to the stored pace" {
   propose(edit before, swapped)
   expect broken_rule_in(before, "ann", state => {
     state.decide(:accept_proposal("1"))
-    state.layouts.put("ann", Private("ann", swapped))
+    rearrange(edit state, layout => layout = copy swapped)
   }) == rule
 }
 
@@ -469,7 +526,7 @@ test "a new route has at most 40 positions" {
   propose(edit before, layout_of_depths(50))
   expect broken_rule_in(before, "ann", state => {
     state.decide(:accept_proposal("1"))
-    state.layouts.put("ann", Private("ann", layout_of_depths(50)))
+    rearrange(edit state, layout => layout = layout_of_depths(50))
   }) == ""
 
   before.layouts.put("ann", Private("ann", layout_of_depths(50)))
@@ -489,6 +546,7 @@ fn count_rows(state: State) -> Int {
     + state.files.size()
     + state.layouts.size()
     + state.proposals.size()
+    + state.last_changes.size()
     + state.offers.size()
     + state.downloads.size()
     + state.helpers.size()
@@ -504,6 +562,7 @@ test "an account of any shape goes a few rows at a time, and takes nobody else's
   var state = sample_state()
   state.costs.put("ann", Private("ann", default_costs))
   set_pace(edit state, slow_pace)
+  remember(edit state, [("halo", [0])])
   for number in 0..files { add_file_at(edit state, "game{number}", 7 + number) }
   for number in 0..offers { put_offer(edit state, "{number}", "bytes") }
   for number in 0..downloads { download(edit state, "{number}", "halo") }
@@ -526,9 +585,9 @@ test "an account of any shape goes a few rows at a time, and takes nobody else's
     removed = count_rows(state) - count_rows(after)
     expect tx.broken_rule is none and removed <= 20
 
-    // There may be no room to read a layout or a proposal, so no other row waits for those.
-    large_rows = after.layouts.size() + after.proposals.size()
-    if large_rows < 2 { expect count_rows(after) == rows_of_others + large_rows }
+    // There may be no room to read the rows that hold routes, so no other row waits for those.
+    large_rows = after.layouts.size() + after.proposals.size() + after.last_changes.size()
+    if large_rows < 3 { expect count_rows(after) == rows_of_others + large_rows }
 
     state = after
     if not has_more { break }
