@@ -6,7 +6,7 @@ import server/members { Members }
 import server/private_rows { Private, Reader }
 import server/saved_state { Tx }
 import ./effort { Costs, Pace, default_costs, default_pace }
-import ./layout { FileId, Layout }
+import ./layout { FileId, Layout, Origins }
 import ./state { database, Download, GameFile, Offer, Proposal, State, quota, quota_for_helpers }
 
 // The right to work with one gamer's rows.
@@ -124,6 +124,13 @@ pub fn Viewer.proposal(self, state: State) -> Proposal? {
   proved require @is_gamer
 
   @open(try state.proposals.get(@gamer()))
+}
+
+// This is empty if there's no change to take back.
+pub fn Viewer.last_change(self, state: State) -> Origins {
+  proved require @is_gamer
+
+  @open(state.last_changes.get(@gamer()) else return Origins())
 }
 
 pub fn Viewer.file(self, state: State, id: Str) -> GameFile {

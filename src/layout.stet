@@ -72,9 +72,9 @@ pub fn Layout.has_origins(self, earlier: Layout, origins: Origins) -> Bool {
     )
 }
 
-// Whether each file of `earlier` is on the route that `origins` has for it, or else where it was.
+// Whether this has just `earlier`'s files, each on its route in `origins` or else where it was.
 pub fn Layout.only_moves_back(self, earlier: Layout, origins: Origins) -> Bool {
-  earlier.routes.all((file, route) => {
+  @routes.all((file, _) => earlier.has(file)) and earlier.routes.all((file, route) => {
     if origins.has(file) {
       @routes.get(file) == origins.get(file)
     } else {

@@ -42,6 +42,7 @@ claim never uses state.State.decide except [
   files.unpin,
   helpers.invite,
   moves.move_by_hand,
+  moves.undo,
   offers.accept,
   pace.set,
   proposals.accept,

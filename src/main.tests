@@ -18,7 +18,9 @@ fn set_up_customer(name: Str) -> Customer {
   _ = gamer.client.put("{halo}/content", "{name} replacement", :text)
   forza = dismissed.upload(gamer, "{name}-forza")
   for author in [helper, dismissed] { _ = author.offer(gamer, forza, "{name} offer") }
-  _ = gamer.try_move(gamer, forza, "[2]")
+
+  // No upload takes the first of these, so the second can be undone.
+  for route in ["[50]", "[2]"] { _ = gamer.try_move(gamer, forza, route) }
   gamer.download(forza)
   _ = gamer.client.post("{gamer.home}/proposal", "")
 

@@ -1,16 +1,18 @@
-// The route for moving a file by hand.
+// The routes for moving a file by hand, and for taking back the last change.
 import error
 import json { Json }
 import server/http { Request, Response, SignedIn }
+import server/private_rows { Private }
 import server/verbs { Verbs }
-import ./access
-import ./layout { Obstacle, Route, max_depth }
+import ./access { Viewer }
+import ./layout { Layout, Obstacle, Route, max_depth }
 import ./planner { total_effort }
 import ./proposals { Move }
 import ./state { database, State }
 
 pub fn add_routes(edit router: http.Router<Text>) {
   router.write("PUT /gamers/:gamer/files/:id/route", move_by_hand)
+  router.write("POST /gamers/:gamer/undo", undo)
 }
 
 const max_passes = 100
@@ -46,12 +48,38 @@ fn move_by_hand(
       state.rearrange(gamer, current, layout)
     }
 
-    (history, costs) = (proposals.history(state, viewer), viewer.costs(state))
-    http.json_of(200, Moved {
-      moves: proposals.list_moves(current, layout, viewer.files(state)),
-      effort_before: total_effort(current.routes, history, costs),
-      effort_after: total_effort(layout.routes, history, costs),
-    })
+    report(state, viewer, current, layout)
+  })
+}
+
+fn undo(caller: SignedIn<Text>, request: Request, gamer: Str) -> Response {
+  claim before State.decide(_, decision) { decision is :undo }
+
+  database.write(request, caller, (state, tx) => {
+    viewer = access.writer_for(state, tx, gamer, :gamer_only)
+    (current, origins) = (viewer.layout(state), viewer.last_change(state))
+    if not origins.any((file, _) => current.has(file)) {
+      fail error.conflict("There's no change to take back.", code: "nothing_to_undo")
+    }
+
+    var layout = copy current
+    layout.move_back(origins) catch obstacle { fail refusal(obstacle) }
+    state.decide(:undo)
+    state.layouts.put(gamer, Private(gamer, layout))
+    state.last_changes.remove(gamer)
+    state.proposals.remove(gamer)
+    report(state, viewer, current, layout)
+  })
+}
+
+fn report(state: State, viewer: Viewer, from: Layout, to: Layout) -> Response {
+  proved require viewer.is_gamer
+
+  (history, costs) = (proposals.history(state, viewer), viewer.costs(state))
+  http.json_of(200, Moved {
+    moves: proposals.list_moves(from, to, viewer.files(state)),
+    effort_before: total_effort(from.routes, history, costs),
+    effort_after: total_effort(to.routes, history, costs),
   })
 }
 

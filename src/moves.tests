@@ -1,6 +1,6 @@
 import tasks
-import server/scenarios { Reply, kill, start }
-import ./scenes { moves_in, sign_up, with_server }
+import server/scenarios { Reply, day, kill, start, wait }
+import ./scenes { Person, log_in, moves_in, sign_up, with_server }
 
 with scenarios
 
@@ -95,5 +95,162 @@ test "a move that races with an acceptance and an upload isn't undone, and loses
     expect moved == 200 and routes.size == 3 and routes[halo] == [9]
     expect (accepted == 204 and routes[doom] == [0])
       or (accepted is 404 | 409 and routes[doom] == [1])
+  })
+}
+
+fn menus_of(gamer: Person) -> Text { gamer.client.get("{gamer.home}/menus").body }
+
+fn accept_new_proposal(gamer: Person) -> Reply {
+  proposal = gamer.client.post("{gamer.home}/proposal", "")
+  accepted = gamer.client.post("{gamer.home}/proposal/{proposal.text_at("id")}/accept", "")
+  expect accepted.status() == 204
+  proposal
+}
+
+test "there's nothing to undo until something has moved, and the proposal goes on waiting" {
+  with_server(() => {
+    ann = sign_up("ann")
+    _ = ann.upload_six()
+    expect conflict(ann.try_undo(ann)) == "nothing_to_undo"
+    expect ann.client.post("{ann.home}/proposal", "").status() == 201
+    expect conflict(ann.try_undo(ann)) == "nothing_to_undo"
+    expect ann.client.get("{ann.home}/proposal").status() == 200
+  })
+}
+
+test "an undo takes back an accepted proposal, and is harmless if it's sent twice" {
+  with_server(() => {
+    ann = sign_up("ann")
+    _ = ann.upload_six()
+    menus = menus_of(ann)
+    ann.set_pace(2, 0)
+    expect moves_in(accept_new_proposal(ann)) == "A [0] to [5], F [5] to [0]"
+
+    undone = ann.try_undo(ann)
+    expect moves_in(undone) == "A [5] to [0], F [0] to [5]" and efforts(undone) == (630, 1_080)
+    expect conflict(ann.try_undo(ann)) == "nothing_to_undo" and menus_of(ann) == menus
+  })
+}
+
+test "an undo takes back only the last move that moved something, even long after a restart" {
+  with_server(() => {
+    var ann = sign_up("ann")
+    [_, b, c, _, e, _] = ann.upload_six() else panic("there are six")
+    expect ann.try_move(ann, e, "[4,0]").status() == 200
+    expect ann.try_move(ann, b, "[4,1]").status() == 200
+    expect moves_in(ann.try_move(ann, b, "[4,1]")) == ""
+    expect conflict(ann.try_move(ann, c, "[4]")) == "blocked"
+
+    kill()
+    wait(each(0s, day * 400))
+    start([])
+    ann = log_in("ann")
+    undone = ann.try_undo(ann)
+    expect moves_in(undone) == "B [4,1] to [1]" and efforts(undone) == (1_220, 1_160)
+    expect conflict(ann.try_undo(ann)) == "nothing_to_undo" and ann.scan_menus()[e] == [4, 0]
+  })
+}
+
+test "an undo ignores the pace, and gives its efforts by the current history and costs" {
+  with_server(() => {
+    ann = sign_up("ann")
+    ids = ann.upload_six()
+    expect accept_new_proposal(ann).int_at("moves.size") == 4
+    ann.set_pace(1, 1_000_000)
+    expect ann.client.put("{ann.home}/costs", `{"switches":2,"wait":10,"press":20}`).status() == 200
+    ann.download(ids[5])
+
+    undone = ann.try_undo(ann)
+    expect undone.int_at("moves.size") == 4 and efforts(undone) == (740, 1_920)
+  })
+}
+
+test "a deleted file stays deleted, and an undo puts back the others if there are any" {
+  with_server(() => {
+    ann = sign_up("ann")
+    [a, b, _, _, _, f] = ann.upload_six() else panic("there are six")
+    expect moves_in(ann.try_move(ann, f, "[0]")) == "A [0] to [5], F [5] to [0]"
+    expect ann.client.delete("{ann.home}/files/{a}").status() == 204
+    undone = ann.try_undo(ann)
+    expect moves_in(undone) == "F [0] to [5]" and efforts(undone) == (560, 1_060)
+
+    menus = ann.client.get("{ann.home}/menus")
+    labels = [1, 2, 3, 4, 5].map(at => menus.text_at("menus.0.choices.{at}.label"))
+    expect labels == ["B", "C", "D", "E", "F"] and menus.int_at("menus.0.choices.size") == 6
+    expect menus.text_at("menus.0.choices.0.type") == "blank"
+
+    expect ann.try_move(ann, b, "[7]").status() == 200
+    expect ann.client.delete("{ann.home}/files/{b}").status() == 204
+    expect conflict(ann.try_undo(ann)) == "nothing_to_undo"
+  })
+}
+
+test "an undo is the gamer's alone, leaves a newer file where it is, and discards the proposal" {
+  with_server(() => {
+    (ann, bo, eve) = (sign_up("ann"), sign_up("bo"), sign_up("eve"))
+    ann.invite("bo")
+    ids = ann.upload_six()
+    expect ann.try_move(ann, ids[5], "[0]").status() == 200
+    g = bo.upload(ann, "G")
+    proposal = ann.client.post("{ann.home}/proposal", "")
+    expect ann.scan_menus()[g] == [6, 0] and proposal.status() == 201
+
+    expect bo.try_undo(ann).status() == 403 and eve.try_undo(ann).status() == 404
+    undone = ann.try_undo(ann)
+    expect undone.status() == 200 and moves_in(undone) == "A [5] to [0], F [0] to [5]"
+    expect ann.scan_menus()[g] == [6, 0]
+    expect ann.client.post("{ann.home}/proposal/{proposal.text_at("id")}/accept", "").status()
+      == 404
+  })
+}
+
+test "an undo that a pin or a newer file stops changes nothing, and works once they're gone" {
+  with_server(() => {
+    (ann, bo) = (sign_up("ann"), sign_up("bo"))
+    ann.invite("bo")
+    [a, _, _, _, _, f] = ann.upload_six() else panic("there are six")
+    expect ann.try_move(ann, a, "[9]").status() == 200
+    new = bo.upload(ann, "G")
+    for file in [a, f] {
+      expect ann.client.put("{ann.home}/files/{file}/pin", "").status() == 204
+    }
+
+    (menus, proposal) = (menus_of(ann), ann.client.post("{ann.home}/proposal", ""))
+
+    expect conflict(ann.try_undo(ann)) == "pinned" and menus_of(ann) == menus
+    expect ann.client.delete("{ann.home}/files/{a}/pin").status() == 204
+    routes = ann.scan_menus()
+    expect conflict(ann.try_undo(ann)) == "blocked" and ann.scan_menus() == routes
+    expect proposal.status() == 201
+    expect ann.client.get("{ann.home}/proposal").text_at("id") == proposal.text_at("id")
+
+    expect ann.client.delete("{ann.home}/files/{new}").status() == 204
+    expect moves_in(ann.try_undo(ann)) == "A [9] to [0]"
+  })
+}
+
+test "of two undos that race with an upload, at most one is done, and no file is lost" {
+  with_server(() => {
+    (ann, bo) = (sign_up("ann"), sign_up("bo"))
+    ann.invite("bo")
+    halo = ann.upload(ann, "halo")
+    expect ann.try_move(ann, halo, "[9]").status() == 200
+    (first, second, new) = simulate(
+      only: [],
+      () => tasks.all(
+        () => ann.try_undo(ann),
+        () => ann.try_undo(ann),
+        () => bo.upload(ann, "new"),
+      ),
+    )
+
+    outcomes =
+      [first, second].map(it => if it.status() == 200 { moves_in(it) } else { conflict(it) })
+    routes = ann.scan_menus()
+    expect if routes[new] == [0] {
+      outcomes == ["blocked", "blocked"] and routes[halo] == [9]
+    } else {
+      outcomes.sorted() == ["halo [9] to [0]", "nothing_to_undo"] and routes[halo] == [0]
+    }
   })
 }

@@ -1,5 +1,5 @@
 // Proves that no GET under /gamers/ID tells anyone but that gamer about their history, their
-// proposal or their other helpers. Nothing calls this code.
+// proposal, their last change or their other helpers. Nothing calls this code.
 //
 // Each of those handlers only passes its inputs to a `read_` function, so put new logic there.
 import error
@@ -70,8 +70,8 @@ fn look_alike(
   }
 }
 
-// The downloads, proposals and invitations could be any others at all, as long as the caller is
-// still a helper, or still isn't.
+// The downloads, proposals, last changes and invitations could be any others at all, as long as the
+// caller is still a helper, or still isn't.
 pub fn helper_learns_nothing_private(
   real: State,
   other: State,
@@ -92,6 +92,7 @@ pub fn helper_learns_nothing_private(
   // allow(lost-edit): the changed copy is only compared.
   changed.downloads = copy other.downloads
   changed.proposals = copy other.proposals
+  changed.last_changes = copy other.last_changes
   changed.helpers = copy other.helpers
   look_alike(real, changed, members, caller, gamer, get)
 }

@@ -18,7 +18,7 @@ fn set_up() -> Cast {
   Cast { ann, bo, cy, forza }
 }
 
-test "a helper can't tell that there's a download, a proposal or another helper" {
+test "a helper can't tell that there's a download, a last change, a proposal or another helper" {
   set_time_limit(10m)
   two_worlds.run(with_server, worlds => {
     Cast { ann, bo, cy, forza } = set_up()
@@ -26,6 +26,7 @@ test "a helper can't tell that there's a download, a proposal or another helper"
     proposal = worlds.secretly(owner: ann.client, outsiders: [bo.client, cy.client], () => {
       ann.invite("di")
       ann.download(forza)
+      for route in ["[9]", "[1]"] { expect ann.try_move(ann, forza, route).status() == 200 }
       ann.client.post("{ann.home}/proposal", "")
     })
 
@@ -43,6 +44,7 @@ test "a stranger can't tell that a gamer has uploaded a file" {
       outsiders: [cy.client],
       () => ann.try_upload(ann, "doom"),
     )
-    _ = cy.upload(cy, "doom")
+    expect cy.try_move(cy, cy.upload(cy, "doom"), "[9]").status() == 200
+    expect cy.try_undo(ann).status() == 404 and cy.try_undo(cy).status() == 200
   })
 }

@@ -59,6 +59,8 @@ pub fn Person.try_move(self, gamer: Person, file: Str, route: Str) -> Reply {
   @client.put("{gamer.home}/files/{file}/route", "\{\"route\":{route}}")
 }
 
+pub fn Person.try_undo(self, gamer: Person) -> Reply { @client.post("{gamer.home}/undo", "") }
+
 // A reply's moves, as in "A [0] to [5], F [5] to [0]".
 pub fn moves_in(reply: Reply) -> Text {
   List

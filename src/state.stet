@@ -122,6 +122,7 @@ pub type Decision =
   | delete(FileId)
   | unpin(FileId)
   | move(FileId, Route)
+  | undo
   | set_costs(Costs)
   | set_pace(Pace)
   | invite(helper: Text)
@@ -449,7 +450,8 @@ pub State is saved_state.Stored {
     kept_is_in_menus = tx.keeps_rule("the menus hold exactly the gamer's files", is_in_menus)
     proved require kept_is_in_menus
 
-    // A proposal that was stored before there was a limit can still be accepted.
+    // A proposal that was stored before there was a limit can still be accepted, and an undo can
+    // give a file back a route from then.
     routes_are_short = proposals.all_changes(before.proposals, (gamer, _, new_row) => {
       planned = opened(new_row else return true).layout
       planned.adds_no_deep_route_to(layout_in(before.layouts.get(gamer)))
@@ -458,6 +460,7 @@ pub State is saved_state.Stored {
         now = layout_in(new_row)
         now.adds_no_deep_route_to(layout_in(old_row))
           or (before.proposals.get(gamer) is some(row) and opened(row).layout.routes == now.routes)
+          or (decision is some(:undo) and before.is_undone_in(gamer, now))
       })
 
     kept_routes_are_short = tx.keeps_rule("a new route has at most 40 positions", routes_are_short)
@@ -486,13 +489,14 @@ pub State is saved_state.Stored {
       (was, now) = (layout_in(old_row), layout_in(new_row))
       now.moves_nothing_of(was)
         or (decision is some(:move(file, route)) and now.only_moves(was, file, route))
+        or (decision is some(:undo) and before.is_undone_in(gamer, now))
         or (before.proposals.get(gamer) is some(row)
           and decision == some(:accept_proposal(opened(row).id))
           and opened(row).layout.routes == now.routes)
     })
 
     kept_moves_were_accepted = tx.keeps_rule(
-      "files move only by hand, or as the proposal that the gamer accepts says",
+      "files move only by hand, by an undo, or as the proposal that the gamer accepts says",
       moves_were_accepted,
     )
     proved require kept_moves_were_accepted
@@ -543,7 +547,7 @@ pub State is saved_state.Stored {
       if new_row is some(row) { before.gains_from(gamer, opened(row).layout) } else { true }
     })
       and layouts.all_changes(before.layouts, (gamer, old_row, new_row) => {
-        if decision is some(:move(_, _)) { return true }
+        if decision is some(:move(_, _) | :undo) { return true }
 
         now = layout_in(new_row)
         now.moves_nothing_of(layout_in(old_row)) or before.gains_from(gamer, now)
@@ -557,7 +561,7 @@ pub State is saved_state.Stored {
       if new_row is some(row) { before.fits_pace(gamer, opened(row).layout) } else { true }
     })
       and layouts.all_changes(before.layouts, (gamer, old_row, new_row) => {
-        if decision is some(:move(_, _)) { return true }
+        if decision is some(:move(_, _) | :undo) { return true }
 
         now = layout_in(new_row)
         now.moves_nothing_of(layout_in(old_row)) or before.fits_pace(gamer, now)
@@ -568,18 +572,25 @@ pub State is saved_state.Stored {
 
     // This takes two tests, since it can be broken from either table.
     change_is_remembered = layouts.all_changes(before.layouts, (gamer, old_row, new_row) => {
+      if decision is some(:undo) { return not last_changes.has(gamer) }
+
       (was, now) = (layout_in(old_row), layout_in(new_row))
       now.moves_nothing_of(was)
         or (last_changes.get(gamer) is some(row) and now.has_origins(was, opened(row)))
     })
       and last_changes.all_changes(before.last_changes, (gamer, _, new_row) => {
-        if new_row is none { return decision is some(:leave) }
+        if new_row is none and decision is some(:leave) { return true }
 
-        not layout_in(layouts.get(gamer)).moves_nothing_of(layout_in(before.layouts.get(gamer)))
+        now = layout_in(layouts.get(gamer))
+        if new_row is none {
+          decision is some(:undo) and before.is_undone_in(gamer, now)
+        } else {
+          not now.moves_nothing_of(layout_in(before.layouts.get(gamer)))
+        }
       })
 
     kept_change_is_remembered =
-      tx.keeps_rule("the last change is remembered as it was made", change_is_remembered)
+      tx.keeps_rule("the last change is remembered until it's undone", change_is_remembered)
     proved require kept_change_is_remembered
   }
 }
@@ -605,6 +616,12 @@ fn State.asks_for(
       and opened(row) == Offer { file: id, version }
     else => false
   }
+}
+
+// Whether `layout` is the gamer's stored one with all of their last change taken back.
+fn State.is_undone_in(self, gamer: Str, layout: Layout) -> Bool {
+  origins = opened(@last_changes.get(gamer) else return false)
+  layout.only_moves_back(layout_in(@layouts.get(gamer)), origins)
 }
 
 // Whether the gamer's stored history, at their stored costs, would take less effort in `planned`.

@@ -101,6 +101,7 @@ fn broken_rule_after(decision: Decision, make_edit: fn(edit State)) -> Text {
 fn sample_decisions() -> List<Decision> {
   var decisions: List<Decision> = [
     :leave,
+    :undo,
     :set_costs(default_costs),
     :set_costs(two_switches),
     :set_pace(default_pace),
@@ -317,7 +318,7 @@ test "only the gamer asks for or answers a proposal" {
 }
 
 test "a move by hand shifts only its file and the one that it swaps with, at any effort and pace" {
-  rule = "files move only by hand, or as the proposal that the gamer accepts says"
+  rule = "files move only by hand, by an undo, or as the proposal that the gamer accepts says"
   expect_needs(:move("halo", [7]), rule, state => move_halo(edit state, 7))
 
   var before = sample_state()
@@ -334,7 +335,7 @@ test "a move by hand shifts only its file and the one that it swaps with, at any
 }
 
 test "files move only as the proposal that the gamer accepts says" {
-  rule = "files move only by hand, or as the proposal that the gamer accepts says"
+  rule = "files move only by hand, by an undo, or as the proposal that the gamer accepts says"
   expect_needs(:accept_proposal("1"), rule, state => move_halo(edit state, 5))
   expect broken_rule_after(:accept_proposal("1"), state => move_halo(edit state, 4)) == rule
 }
@@ -343,7 +344,7 @@ fn remember(edit state: State, origins: [(FileId, Route)]) {
   state.last_changes.put("ann", Private("ann", Map.of_pairs(origins)))
 }
 
-const is_remembered = "the last change is remembered as it was made"
+const is_remembered = "the last change is remembered until it's undone"
 
 test "a change is remembered with just the files that it moved, and the routes that they had" {
   expect broken_rule_after(:move("halo", [7]), state => move_file(edit state, "halo", 7))
@@ -380,6 +381,50 @@ test "only the gamer's next change takes the place of their last, until they lea
       state.last_changes.remove("ann")
     }) == if decision is :leave { "" } else { is_remembered }
   }
+}
+
+test "an undo puts back just what the last change moved, at any effort and pace, and only once" {
+  var before = sample_state()
+  add_file_at(edit before, "doom", 7)
+  add_file_at(edit before, "pong", 2)
+  set_pace(edit before, slow_pace)
+  remember(edit before, [("halo", [8]), ("doom", [6]), ("deleted", [0])])
+
+  (halo, doom, pong) = each((8, 6, 2), (8, 7, 2), (9, 6, 2), (8, 6, 3))
+  (decision, is_forgotten) = (each(sample_decisions()), each(true, false))
+  expect broken_rule_in(before, "ann", state => {
+    state.decide(decision)
+    if is_forgotten { state.last_changes.remove("ann") }
+    edit_layout(edit state, layout => {
+      expect layout.remove("halo") and layout.remove("doom") and layout.remove("pong")
+      expect layout.add("halo", [halo])
+        and layout.add("doom", [doom])
+        and layout.add("pong", [pong])
+    })
+  })
+    == if decision is not :undo or (halo, doom, pong) != (8, 6, 2) {
+      "files move only by hand, by an undo, or as the proposal that the gamer accepts says"
+    } else if is_forgotten {
+      ""
+    } else {
+      is_remembered
+    }
+}
+
+// Saves an undo that leaves Ann with this layout.
+fn undo_to(edit state: State, layout: Layout) {
+  state.decide(:undo)
+  state.last_changes.remove("ann")
+  state.layouts.put("ann", Private("ann", layout))
+}
+
+test "an undo can't move a file that has been pinned since" {
+  var before = sample_state(), layout = layout_with_halo_at(8)
+  edit_layout(edit before, it => it.set_pinned("halo", true))
+  remember(edit before, [("halo", [8])])
+  for id in ["halo", "forza"] { layout.set_pinned(id, true) }
+  expect broken_rule_in(before, "ann", state => undo_to(edit state, layout))
+    == "a pinned file keeps its route"
 }
 
 fn edit_file(edit state: State, id: Str, change: fn(edit GameFile)) {
@@ -536,6 +581,14 @@ test "a new route has at most 40 positions" {
     add_file(edit state, "doom")
     state.layouts.put("ann", Private("ann", layout_of_depths(50, doom: depth)))
   }) == rule
+}
+
+test "an undo gives a file no deep route but the one that it had" {
+  var before = sample_state()
+  remember(edit before, [("halo", List.filled(50, Size(0)))])
+  expect broken_rule_in(before, "ann", state => undo_to(edit state, layout_of_depths(50))) == ""
+  expect broken_rule_in(before, "ann", state => undo_to(edit state, layout_of_depths(41)))
+    == "a new route has at most 40 positions"
 }
 
 type RowCount = Int where 0 <= it <= 120
