@@ -68,7 +68,7 @@ fn undo(caller: SignedIn<Text>, request: Request, gamer: Str) -> Response {
     state.layouts.put(gamer, Private(gamer, layout))
     state.last_changes.remove(gamer)
     state.proposals.remove(gamer)
-    report(state, viewer, current, layout)
+    proposals.kept_only_if_short(edit tx, report(state, viewer, current, layout))
   })
 }
 

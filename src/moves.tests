@@ -254,3 +254,21 @@ test "of two undos that race with an upload, at most one is done, and no file is
     }
   })
 }
+
+test "a retried undo takes back no later change, and gets its first reply only if that was short" {
+  count = each(3, 40)
+  with_server(() => {
+    ann = sign_up("ann")
+    ids = List.filled_by(count, number => ann.upload(ann, number.zero_pad(95)))
+    for id in ids[count / 3..] { ann.download(id) }
+    _ = accept_new_proposal(ann)
+
+    retrying = Person { ..ann, client: ann.client.with_header("idempotency-key", "k") }
+    first = retrying.try_undo(ann)
+    expect first.status() == 200 and ann.try_move(ann, ids[0], "[99]").status() == 200
+
+    again = retrying.try_undo(ann)
+    expect if count == 3 { again.body == first.body } else { conflict(again) == "already_done" }
+    expect ann.scan_menus()[ids[0]] == [99]
+  })
+}

@@ -7,6 +7,7 @@ import json { Json }
 import server/http { Created, Reply, Request, Response, SignedIn }
 import server/members { Members }
 import server/private_rows { Private }
+import server/saved_state { Tx }
 import server/verbs { Verbs }
 import ./access { Viewer }
 import ./effort { Pace }
@@ -102,6 +103,11 @@ fn view(state: State, viewer: Viewer, id: Str, improvement: Improvement) -> Prop
 // one with more bytes than this is marked, and its retry gets 409.
 const max_kept_reply = 4_096
 
+pub fn kept_only_if_short(edit tx: Tx, take response: Response) -> Response {
+  if response.bytes() is some(body) and body.size > max_kept_reply { tx.mark_response_secret() }
+  response
+}
+
 data Search { current: Layout, pace: Pace, planned: Layout }
 
 fn propose(caller: SignedIn<Text>, request: Request, gamer: Str) -> Response {
@@ -133,9 +139,7 @@ fn propose(caller: SignedIn<Text>, request: Request, gamer: Str) -> Response {
 
     id = tx.new_id()
     state.proposals.put(gamer, Private(gamer, Proposal { id, layout: improvement.layout }))
-    response = Created(view(state, viewer, id, improvement)).respond()
-    if response.bytes() is some(body) and body.size > max_kept_reply { tx.mark_response_secret() }
-    response
+    kept_only_if_short(edit tx, Created(view(state, viewer, id, improvement)).respond())
   })
 }
 

@@ -58,6 +58,11 @@ class Gamer:
         file = self.create(f"{self.home}/files?kind=save&name={name}", contents)
         return f"{self.home}/files/{file['id']}"
 
+    def accept_proposal(self):
+        proposal = self.create(f"{self.home}/proposal")
+        assert self.send("POST", f"{self.home}/proposal/{proposal['id']}/accept")[0] == 204
+        return proposal
+
 
 def fill_memory():
     """Has other members store long responses under keys, until there's no room for an offer."""
