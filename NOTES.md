@@ -57,6 +57,7 @@
   nothing.
 - A move by hand may raise the effort, and ignores the pace. If anything moved, the waiting proposal
   is discarded. A later proposal may move the file again unless it's pinned.
+- A move by hand goes on when memory is full, if it has no key and doesn't lengthen the route.
 - The last change is the latest accepted proposal, or move by hand that moved something, since undo
   was added. It's remembered until it's undone or another takes its place. An undo isn't one.
 - An undo is done whole or not at all. It gets 409 `nothing_to_undo` if there's no last change or

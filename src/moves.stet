@@ -46,6 +46,11 @@ fn move_by_hand(
       layout.move(id, to.route) catch obstacle { fail refusal(obstacle) }
       state.decide(:move(id, to.route))
       state.rearrange(gamer, current, layout)
+
+      // Remembering the move may add a small row, and that alone shouldn't stop it.
+      if to.route.size <= current.route_of(id).size and request.header("idempotency-key") is none {
+        tx.allow_when_full()
+      }
     }
 
     report(state, viewer, current, layout)

@@ -17,5 +17,9 @@ with server(memory="32M"):
     fill_memory()
     assert bo.send("POST", f"{halo}/download") == (200, b"bo's")
 
+    # So does his first move by hand.
+    assert bo.send("PUT", f"{halo}/route", '{"route": [9]}')[0] == 200
+    assert bo.send("POST", f"{bo.home}/undo")[0] == 200
+
     assert ann.send("DELETE", "/me")[0] == 204
     wait_for_removal(b"ann's")
