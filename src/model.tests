@@ -33,6 +33,9 @@ data Model {
   pace: Pace = Pace { max_moves: 1_000, relearn: 0 },
   proposal: Text = "none",
   names_used: Int = 0,
+
+  // Where the last change found each file that it moved.
+  last_change: Map<Text, List<Int>> = Map(),
 }
 
 type Pick = Int where 0 <= it < 8
@@ -47,6 +50,7 @@ type Action =
   | move(file: Pick, first: Pick, second: Pick?)
   | propose
   | accept_proposal
+  | undo
   | crash
 
 type Actions = List<Action> where it.size <= 12
@@ -156,7 +160,12 @@ fn Model.move(edit self, at: Size, to: List<Int>) {
       return
     }
 
-    if occupant is some(other) { @files[other].selections = from }
+    @last_change = Map.of_pairs([(@files[at].id, from)])
+    if occupant is some(other) {
+      @last_change[@files[other].id] = to
+      @files[other].selections = from
+    }
+
     @files[at].selections = to
     @proposal = "none"
   }
@@ -190,9 +199,11 @@ fn Model.accept_proposal(edit self) {
   }
 
   expect status == 204 and shown.int_at("effort_before") == @total_effort()
+  @last_change = Map()
   for move in json.parse(shown.body).at("moves").items() {
     edit file = @files.first_where(it => it.id == move.at("id").text()) else panic("it's a file")
     expect not file.is_pinned and file.selections != move.at("to").decode<List<Int>>()
+    @last_change[file.id] = file.selections
     file.selections = move.at("to").decode<List<Int>>()
   }
 
@@ -201,6 +212,43 @@ fn Model.accept_proposal(edit self) {
   expect moves <= @pace.max_moves and shown.int_at("relearning") == moves * @pace.relearn
   expect 0 < shown.int_at("net_saving") == shown.int_at("saving") - moves * @pace.relearn
   @proposal = "none"
+}
+
+fn Model.undo_refusal(self) -> Text? {
+  moved = @files.filter(file => @last_change.has(file.id))
+  if moved.is_empty() { return "nothing_to_undo" }
+  if moved.any(file => file.is_pinned) { return "pinned" }
+
+  staying = @files.filter(file => not @last_change.has(file.id)).map(file => file.selections)
+  for file in moved {
+    to = @last_change[file.id]
+    if staying.any(taken => taken.starts_with(to) or to.starts_with(taken)) { return "blocked" }
+  }
+
+  none
+}
+
+fn Model.undo(edit self) {
+  (effort_before, reply) = (@total_effort(), @send("POST", "{@ann.home}/undo"))
+  if @undo_refusal() is some(code) {
+    expect reply.status() == 409 and reply.text_at("error") == code
+    return
+  }
+
+  var moves = 0
+  for edit file in @files {
+    to = @last_change.get(file.id) else continue
+    expect reply.text_at("moves.{moves}.id") == file.id
+    expect reply.json_at("moves.{moves}.from") == json.encode(file.selections)
+    expect reply.json_at("moves.{moves}.to") == json.encode(to)
+    file.selections = to
+    moves += 1
+  }
+
+  expect reply.status() == 200 and reply.int_at("moves.size") == moves
+  expect reply.int_at("effort_before") == effort_before
+  expect reply.int_at("effort_after") == @total_effort()
+  (@last_change, @proposal) = (Map(), "none")
 }
 
 fn Model.act(edit self, action: Action) {
@@ -223,6 +271,7 @@ fn Model.act(edit self, action: Action) {
     }
     :propose => @propose()
     :accept_proposal => @accept_proposal()
+    :undo => @undo()
     :crash => {
       kill()
       start([])
@@ -243,7 +292,7 @@ test "whatever happens, each file's presses pick it, and it changes only as the 
     // The last files are in submenus. An offer and a proposal are waiting.
     for _ in 0..8 { model.upload() }
     first: List<Action> = [:on_file(:pin, 0), :on_file(:offer, 1), :on_file(:download, 7), :propose]
-    last: List<Action> = [:accept_proposal, :propose, :accept_proposal]
+    last: List<Action> = [:accept_proposal, :undo, :propose, :accept_proposal, :undo]
     for action in first + actions + last { model.act(action) }
 
     expect model.ann.scan_menus().size == model.files.size
