@@ -1,0 +1,37 @@
+#!/usr/bin/env python3
+"""Undoes proposals for 1,000 files, each of which has five seconds."""
+import json
+import time
+
+from harness import Gamer, server
+
+
+def download(files):
+    for file in files:
+        assert ann.send("POST", f"{file}/download")[0] == 200
+
+
+def accept_and_undo():
+    menus = ann.send("GET", f"{ann.home}/menus")
+    proposal = ann.accept_proposal()
+    began = time.monotonic()
+    undone = ann.create(f"{ann.home}/undo")
+    seconds = time.monotonic() - began
+    assert seconds < 5, seconds
+    assert undone["moves"] == [m | {"from": m["to"], "to": m["from"]} for m in proposal["moves"]]
+    assert menus[0] == 200 and ann.send("GET", f"{ann.home}/menus") == menus
+    print(f"{len(undone['moves'])} moves in {seconds:.2f} s")
+
+
+with server():
+    ann = Gamer("ann")
+    files = [ann.upload(number, "ann's") for number in range(1000)]
+    download(files[-50:] * 20)
+    accept_and_undo()
+
+    # Here every file goes back to a route of 40 positions, which is the most that an undo can do.
+    download(files)
+    for number, file in enumerate(files):
+        route = [50] + [0] * 36 + [number // 100, number // 10 % 10, number % 10]
+        assert ann.send("PUT", f"{file}/route", json.dumps({"route": route}))[0] == 200
+    accept_and_undo()
