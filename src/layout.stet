@@ -65,11 +65,13 @@ pub fn Layout.only_moves(self, earlier: Layout, file: Str, to: Route) -> Bool {
 }
 
 // Whether `origins` has just the files that have moved since `earlier`, with their routes there.
-pub fn Layout.has_origins(self, earlier: Layout, origins: Origins) -> Bool {
-  earlier.routes.all((file, route) => @routes.get(file) == route or origins.has(file))
-    and origins.all(
-      (file, route) => earlier.routes.get(file) == route and @routes.get(file) != route
-    )
+spec fn Layout.has_origins(self, earlier: Layout, origins: Origins) -> Bool {
+  opaque
+
+  every file: Text {
+    origins.get(file)
+      == if @routes.get(file) == earlier.routes.get(file) { none } else { earlier.routes.get(file) }
+  }
 }
 
 // Whether this has just `earlier`'s files, each on its route in `origins` or else where it was.
@@ -95,10 +97,7 @@ pub fn Layout.moves_to(self, other: Layout) -> Int {
 }
 
 pub fn Layout.origins_since(self, earlier: Layout) -> Origins {
-  claim every file: Text {
-    result.get(file)
-      == if @routes.get(file) == earlier.routes.get(file) { none } else { earlier.routes.get(file) }
-  }
+  claim @has_origins(earlier, result)
 
   var origins = copy earlier.routes
   origins.retain((file, route) => @routes.get(file) != route)
@@ -186,6 +185,8 @@ pub fn Layout.move(edit self, file: Str, to: Route) {
 // Puts all of the files in `origins` that are still here back on those routes, or none of them.
 pub fn Layout.move_back(edit self, origins: Origins) {
   claim if succeeds { @only_moves_back(old self, origins) } else { identical(self, old self) }
+
+  // No file is lost or brought back, and none that's pinned moves.
   claim every file: Text { @routes.has(file) == (old @routes).has(file) }
   claim every pin in old @pinned { @routes.get(pin) == (old @routes).get(pin) }
   claim identical(@pinned, old @pinned)
@@ -194,6 +195,15 @@ pub fn Layout.move_back(edit self, origins: Origins) {
 
   var routes = copy @routes
   for file, route in origins {
+    invariant every id: Text {
+      routes.get(id)
+        == if @has(id) and origins.has(id) and not _rest.has(id) {
+          origins.get(id)
+        } else {
+          @routes.get(id)
+        }
+    }
+
     if routes.has(file) { routes[file] = route }
   }
 

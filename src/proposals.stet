@@ -217,6 +217,9 @@ spec fn ProposalView.shows_menus_of(
 // The gamer answers by id, so that they can't accept a newer proposal than the one they saw.
 fn waiting_proposal(state: State, viewer: Viewer, id: Str) -> Proposal {
   proved require viewer.is_gamer
+  claim if succeeds {
+    result.id == id and identical(state.proposal_of(viewer.gamer()), some(result))
+  }
 
   if viewer.proposal(state) is some(proposal) and proposal.id == id { return proposal }
   fail error.not_found()
@@ -227,11 +230,16 @@ fn accept(caller: SignedIn<Text>, request: Request, gamer: Str, id: Str) -> Resp
 
   database.write(request, caller, (state, tx) => {
     viewer = access.writer_for(state, tx, gamer, :gamer_only)
-    proposal = waiting_proposal(state, viewer, id)
+    (current, proposal) = (viewer.layout(state), waiting_proposal(state, viewer, id))
     improvement = review(state, viewer, proposal.layout) catch rejection { fail refusal(rejection) }
 
+    prove viewer.gamer() == gamer
+    prove identical(current, state.layout_of(gamer))
+    prove state.may_propose(gamer, improvement.layout)
+    prove proposal.layout.routes == improvement.layout.routes
     state.decide(:accept_proposal(id))
-    state.rearrange(gamer, viewer.layout(state), improvement.layout)
+    state.rearrange(gamer, current, improvement.layout)
+    prove identical(state.layout_of(gamer), improvement.layout)
     http.empty(204)
   })
 }

@@ -193,6 +193,10 @@ pub fn State.gamers_helped_by(self, helper: Str) -> List<Text> {
 
 // Saves a change that moves files, as the one that an undo takes back.
 pub fn State.rearrange(edit self, gamer: Str, from: Layout, to: Layout) {
+  require not to.moves_nothing_of(from)
+  claim identical(@layout_of(gamer), to)
+  claim @last_changes.row(gamer) is some(row) and opened(row) == to.origins_since(from)
+
   @last_changes.put(gamer, Private(gamer, to.origins_since(from)))
   @layouts.put(gamer, Private(gamer, to))
   @proposals.remove(gamer)
@@ -576,7 +580,7 @@ pub State is saved_state.Stored {
 
       (was, now) = (layout_in(old_row), layout_in(new_row))
       now.moves_nothing_of(was)
-        or (last_changes.get(gamer) is some(row) and now.has_origins(was, opened(row)))
+        or (last_changes.get(gamer) is some(row) and opened(row) == now.origins_since(was))
     })
       and last_changes.all_changes(before.last_changes, (gamer, _, new_row) => {
         if new_row is none and decision is some(:leave) { return true }
