@@ -292,7 +292,7 @@ test "whatever happens, each file's presses pick it, and it changes only as the 
     // The last files are in submenus. An offer and a proposal are waiting.
     for _ in 0..8 { model.upload() }
     first: List<Action> = [:on_file(:pin, 0), :on_file(:offer, 1), :on_file(:download, 7), :propose]
-    last: List<Action> = [:accept_proposal, :undo, :propose, :accept_proposal, :undo]
+    last: List<Action> = [:accept_proposal, :propose, :accept_proposal, :undo, :undo]
     for action in first + actions + last { model.act(action) }
 
     expect model.ann.scan_menus().size == model.files.size
