@@ -233,6 +233,7 @@ fn accept(caller: SignedIn<Text>, request: Request, gamer: Str, id: Str) -> Resp
     (current, proposal) = (viewer.layout(state), waiting_proposal(state, viewer, id))
     improvement = review(state, viewer, proposal.layout) catch rejection { fail refusal(rejection) }
 
+    // The proofs of the rules need to know that what's saved is the proposal that was reviewed.
     prove viewer.gamer() == gamer
     prove identical(current, state.layout_of(gamer))
     prove state.may_propose(gamer, improvement.layout)
