@@ -67,6 +67,21 @@ add up to at most 100. The first of these applies:
 The reply has `moves`, `effort_before` and `effort_after`. A move by hand may raise the effort, and
 ignores the pace. If anything moved, the waiting proposal is discarded.
 
+## Taking back the last change
+
+`POST /undo` takes back the gamer's latest accepted proposal, or move by hand that moved something.
+Each file that it moved goes back to the route that it had just before, and one that has been deleted
+stays deleted. Only the last change is remembered, for however long, and an undo can't be undone. Its
+reply is like that of a move by hand. It too may raise the effort, ignores the pace, and discards the
+waiting proposal.
+
+It's done whole or not at all. The first of these that applies gets 409, and nothing changes:
+
+1. `nothing_to_undo`: there's no last change, or none of its files is left.
+2. `pinned`: one of its files has been pinned since. Unpin it, and try again.
+3. `blocked`: a newer file is on one of the old routes, or its route begins one or begins with one.
+   The undo works once that file is deleted. Moving it by hand would become the last change.
+
 ## Routes
 
 `POST /join` and `POST /login` take a `name` and a `password`, and return an `id` and a bearer
@@ -90,6 +105,7 @@ that's retried with the same `idempotency-key` header is done once.
 | `DELETE /files/:id` | Deletes a file that isn't pinned | |
 | `PUT /files/:id/pin`, `DELETE /files/:id/pin` | Pins and unpins | |
 | `PUT /files/:id/route` | Moves a file by hand | |
+| `POST /undo` | Takes back the last change to the menus | |
 | `GET /history` | The downloads that count | |
 | `POST /proposal` | Proposes a rearrangement (201), or finds none that gains at this pace (204) | |
 | `GET /proposal` | The waiting proposal with its savings as of now, or 204 | |
@@ -115,17 +131,19 @@ most. But anyone can join, and many accounts together can still fill the memory 
 With 32 MB, the downloads of about 30 stop everyone logging in, 35 stop saves, and 50 stop downloads.
 Their keys expire after a day, but their histories stay.
 
-A keyed proposal's reply is kept only if it's at most 4 KiB, so one member's take about 4.5 MB at
-most. The retry of a longer one gets 409 and changes nothing, and `GET /proposal` still shows it.
+The reply to a keyed proposal or undo is kept only if it's at most 4 KiB, so one member's take about
+4.5 MB at most. The retry of a longer one gets 409 and changes nothing. `GET /proposal` still shows
+the proposal.
 
-Moving each of 1,000 files to its own chain of 40 submenus makes menus of 10 to 20 MB. A 32 MB server
-has no room to build those, and answers that gamer's `GET /menus` and `POST /proposal` with 507.
-`GET /files` and moving by hand still work.
+The number of submenus isn't limited. Moving each of 1,000 files to its own chain of 40 submenus
+makes menus of 10 to 20 MB. A 32 MB server has no room to build those, and answers that gamer's
+`GET /menus` and `POST /proposal` with 507. `GET /files`, moving by hand and undoing that still work.
 
-A new route has at most 40 positions. Deeper menus and proposals that are already stored still work.
-If such an account is deleted, its files go even when memory is full. Its menus and its proposal,
-which hold only ids and routes, may stay until there's room to read them, which takes several MB at
-999 deep. The replies that are kept for its keys wait for that too, or until they expire.
+A new route has at most 40 positions. Deeper menus and proposals that are already stored still work,
+and an undo gives a file back the deeper route that it had. If such an account is deleted, its files
+go even when memory is full. Its menus, its proposal and its last change, which hold only ids and
+routes, may stay until there's room to read them, which takes several MB at 999 deep. The replies
+that are kept for its keys wait for that too, or until they expire.
 
 Letters that look alike make different names, so a helper can add a "Halo" with a Cyrillic "a"
 beside the gamer's.
@@ -141,15 +159,18 @@ server also runs `State.rules` at each change, and no change skips them.
   stored pace allows, and saves more than its relearning costs. The saving is in the total effort of
   the gamer's stored history at their stored costs.
 - Files move only when the gamer accepts their waiting proposal by its id, and only as it says, or
-  moves one by hand. That puts the file on the route that they sent, gives its old one to any file
-  that was there, and shifts no other.
+  moves one by hand, or asks for an undo. A move by hand puts the file on the route that they sent,
+  gives its old one to any file that was there, and shifts no other.
+- An undo puts every remaining file that the last change moved back on the route that it had just
+  before. It moves no other, and adds or removes none. That change is remembered until the next one,
+  an undo or the account's deletion, and an undo leaves nothing to undo.
 - No upload, new proposal or move by hand gives a file a new route of more than 40 positions.
 - A file's contents change only when the gamer overwrites or restores that file, or accepts an offer
   for it. The last version is kept, even if its replacement is sent twice. A file goes only when
   they delete it or their account.
 - A helper can't move, remove, pin or unpin a file, or replace one. Nor can they change the gamer's
-  costs, pace, history or proposal. A stranger can't add a file or an offer, and only the gamer's
-  invitation makes someone a helper.
+  costs, pace, history, proposal or last change. A stranger can't add a file or an offer, and only
+  the gamer's invitation makes someone a helper.
 - An offer names its real author and can't be edited. Only the gamer or its author can remove it,
   and it goes when its helper does.
 - No upload takes a gamer's total above 4 GiB, and no helper's takes it above 3.5 GiB. That the total
@@ -172,12 +193,12 @@ route, pace or costs that it was given. For an invitation, finding the member by
 **Proved of who can read what** (src/access.stet and src/privacy.stet):
 - A request can look inside a gamer's stored files, layout, costs, pace and offers only if it's from
   that gamer or a current helper. Deleting the account shuts its helpers out at once.
-- Only the gamer's own requests can look up their history, their proposal or their list of helpers.
-- No GET under `/gamers/ID` tells anyone else about the history, the proposal or who else is invited:
-  the reply or the refusal is the same whatever those hold. A stranger's depends on nothing that's
-  stored. This covers the eleven routes that src/privacy.stet lists, and says nothing of timing.
-  A helper does see each uploader's id, and the menus, which put frequent files first once the gamer
-  accepts a proposal.
+- Only the gamer's own requests can look up their history, proposal, last change or list of helpers.
+- No GET under `/gamers/ID` tells anyone else about the history, the proposal, the last change or who
+  else is invited: the reply or the refusal is the same whatever those hold. A stranger's depends on
+  nothing that's stored. This covers the eleven routes that src/privacy.stet lists, and says nothing
+  of timing. A helper does see each uploader's id, and the menus, which put frequent files first once
+  the gamer accepts a proposal. So one who looks before and after a change can tell what moved.
 
 **Where the proofs stop.** They trust the library's sign-in and store. Those of replies end at the
 record that a handler returns, and are about requests that don't panic or run out of time or memory.
@@ -197,14 +218,15 @@ proposal's new routes to have at most 40 positions.
 - That `POST /proposal` replies with what `GET /proposal` then shows, and a submenu's label and count.
 - That writes and `GET /me` give away nothing private either (src/privacy.tests).
 - That a proposal lists nothing but its moves, and which 409 a withheld one gets.
-- Which moves by hand are refused, what their replies say, and that they discard the proposal.
+- Which moves by hand and undos are refused, what their replies say, and that they discard the
+  proposal. An undo of 1,000 moves took under a tenth of a second.
 - That the search is good. Its rebuilt menus match an exhaustive search in 600 cases of up to six
   files, and at the default pace a proposal saves no less than those would. In 2,000 cases at many
   paces, no one move or swap does better, from the current menus or the proposed ones. But it can
   miss the best tree. With 1,000 files, a proposal took under two seconds at each pace that we tried.
 - That a new file's name can't differ from another's just by case, spacing or invisible characters.
 - That a member has at most 1,000 keys, and that 90,000 downloads by one lock nobody out. Nor do one
-  member's 1,000 keyed proposals.
+  member's 1,000 keyed proposals or undos.
 - That an upload which just fits is accepted, and that helpers' unfinished ones don't stop the gamer's.
 - That a former helper's retry is refused, and that their other retries still work.
 - That a deleted account's files go even when memory is full, and that its removal finishes. It's
