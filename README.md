@@ -151,19 +151,21 @@ beside the gamer's.
 ## What's proved and what's tested
 
 **Proved of every change that's saved** (`State.rules` in src/state.stet, and src/layout.stet). The
-server also runs `State.rules` at each change, and no change skips them.
+server also checks these rules at each change.
 - Every file has a route, and no other file is in its way, until the gamer deletes their account.
 - A pinned file keeps its route, and stays pinned until the gamer unpins it or deletes their account.
-  The pace and the costs, and so the number of switches, are only set to what the gamer sends.
+- The pace and the costs, including the number of switches, are only set to what the gamer sends.
 - A proposal is saved or takes effect only if it keeps the same files, moves no more of them than the
   stored pace allows, and saves more than its relearning costs. The saving is in the total effort of
   the gamer's stored history at their stored costs.
-- Files move only when the gamer accepts their waiting proposal by its id, and only as it says, or
-  moves one by hand, or asks for an undo. A move by hand puts the file on the route that they sent,
-  gives its old one to any file that was there, and shifts no other.
-- An undo puts every remaining file that the last change moved back on the route that it had just
-  before. It moves no other, and adds or removes none. That change is remembered until the next one,
-  an undo or the account's deletion, and an undo leaves nothing to undo.
+- Files move only when the gamer accepts a proposal, moves one by hand or asks for an undo.
+- Accepting a proposal, by its id, moves files only as that proposal says.
+- A move by hand moves the file only to the route that the gamer sent. Any file that was there swaps
+  with it, and no other moves.
+- An undo moves only the files that the last change moved, and only back to where they were. It
+  moves all of them that still exist, or none.
+- The last change is remembered until the next one, an undo or the account's deletion. Once it's
+  undone, there's nothing left to undo.
 - No upload, new proposal or move by hand gives a file a new route of more than 40 positions.
 - A file's contents change only when the gamer overwrites or restores that file, or accepts an offer
   for it. The last version is kept, even if its replacement is sent twice. A file goes only when
@@ -176,32 +178,39 @@ server also runs `State.rules` at each change, and no change skips them.
 - No upload takes a gamer's total above 4 GiB, and no helper's takes it above 3.5 GiB. That the total
   counts each version and offer at its size is only tested.
 
-The rules can't see a request, so a handler tells them what the gamer asked for. It's proved that
-only the handlers that src/main.stet lists do that, and that each names its own action, with the id,
-route, pace or costs that it was given. For an invitation, finding the member by name is only tested.
+These rules rely on each request's handler to say what the gamer asked for. It's proved that only
+the handlers listed in src/main.stet can say so, and that each reports its own action, with the id,
+route, pace or costs that it was sent. For an invitation, finding the member by name is only tested.
 
 **Proved of the replies** (src/menus.stet, src/files.stet, src/effort.stet and src/proposals.stet):
 - Working the menus by a file's `presses`, a step at a time, picks that file. Only its route and the
   number of switches decide those presses.
 - Each file in the menus is shown with its own name, kind, pin and effort, and that effort is what
   its presses cost. A submenu opens a later menu in the list, so there are no loops.
-- `GET /proposal` shows the waiting proposal exactly while it has the same files, moves no pin, has
-  no more moves than the pace allows and saves more than its relearning costs. Its efforts, savings
-  and relearning are right for the stored history, costs and pace, it lists every move, and its menus
-  have each file on its new route.
+- `GET /proposal` shows the waiting proposal exactly while it has the same files, moves no pinned
+  one, has no more moves than the pace allows and saves more than its relearning costs.
+- The efforts, savings and relearning that it shows are right for the stored history, costs and
+  pace. It lists every move, and its menus have each file on its new route.
 
 **Proved of who can read what** (src/access.stet and src/privacy.stet):
 - A request can look inside a gamer's stored files, layout, costs, pace and offers only if it's from
   that gamer or a current helper. Deleting the account shuts its helpers out at once.
-- Only the gamer's own requests can look up their history, proposal, last change or list of helpers.
-- No GET under `/gamers/ID` tells anyone else about the history, the proposal, the last change or who
-  else is invited: the reply or the refusal is the same whatever those hold. A stranger's depends on
-  nothing that's stored. This covers the eleven routes that src/privacy.stet lists, and says nothing
-  of timing. A helper does see each uploader's id, and the menus, which put frequent files first once
-  the gamer accepts a proposal. So one who looks before and after a change can tell what moved.
+- Only the gamer's own requests can look inside their history, proposal or last change.
+- None of the eleven GET routes under `/gamers/ID` tells a helper about those three, or about who
+  else is invited. None tells a stranger anything that's stored for a gamer.
 
-**Where the proofs stop.** They trust the library's sign-in and store. Those of replies end at the
-record that a handler returns, and are about requests that don't panic or run out of time or memory.
+A write or `GET /me` could still look up who's invited, how often a file was downloaded or whether a
+name is taken. That they keep those private is only tested. Nothing is proved about how long a reply
+takes. A helper does see each uploader's id, and the menus. So they can tell what has moved, and
+which files an accepted proposal put first.
+
+**Where the proofs stop.**
+- They limit what a request can change, but a request that changed nothing would meet them. So it's
+  only tested that a valid one isn't refused, and that a pin, move, undo or dismissal takes effect.
+- They cover what's recorded about a file, and not its bytes on disk.
+- They cover the data that's put together for a reply, and not the code that then sends it.
+- They trust the library's sign-in and store, and say nothing of the reply to a request that panics
+  or runs out of time or memory.
 
 **Checked on every call.** The search isn't proved. Its answer goes through `review` in
 src/planner.stet, which is proved to pass it exactly when it keeps the same files, moves no pin, keeps
@@ -209,14 +218,14 @@ to the pace and has a net saving. A route that's chosen for a file is checked to
 proposal's new routes to have at most 40 positions.
 
 **Only tested:**
-- That each path leads to its own handler, that a valid write is accepted, and that the records are
-  sent as the JSON above. src/model.tests runs generated actions against a plain model for those.
+- That each path leads to its own handler, and that replies are sent as the JSON above.
+  src/model.tests runs generated actions against a plain model for those.
 - That a download is recorded, that the history keeps the latest 1,000, and that the bytes which come
   back are those that were uploaded.
 - That a file or an offer which is replaced or removed as it's read arrives whole, or gets 404 if
   it's gone, and that such a download is recorded once.
 - That `POST /proposal` replies with what `GET /proposal` then shows, and a submenu's label and count.
-- That writes and `GET /me` give away nothing private either (src/privacy.tests).
+- That writes and `GET /me` give away nothing private (src/privacy.tests).
 - That a proposal lists nothing but its moves, and which 409 a withheld one gets.
 - Which moves by hand and undos are refused, what their replies say, and that they discard the
   proposal. An undo of 1,000 moves took under a tenth of a second.
