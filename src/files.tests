@@ -1,6 +1,6 @@
 import tasks
 import server/scenarios { becomes_true, count_files_containing, kill, start }
-import ./scenes { Person, sign_up, with_server }
+import ./scenes { Damage, Person, damage, sign_up, with_server }
 
 with scenarios
 
@@ -141,6 +141,51 @@ test "a replacement that's sent twice can still be undone" {
     expect ann.client.post("{path}/restore", "").status() == 200
     expect ann.client.get("{path}/content").body == "halo bytes"
     expect becomes_true(5m, () => count_files_containing("broken bytes") == 1)
+  })
+}
+
+test "a good copy mends a damaged file, and leaves its earlier version alone" {
+  (how, is_offered) = (each(Damage.all), each(false, true))
+  with_server(() => {
+    (ann, bo) = (sign_up("ann"), sign_up("bo"))
+    ann.invite("bo")
+    halo = ann.client.post("{ann.home}/files?name=Halo&kind=profile", "sip = duck", :text)
+    path = "{ann.home}/files/{halo.text_at("id")}"
+    replaced = ann.client.put("{path}/content", "sip = jump", :text)
+    damage("sip = jump", how)
+    expect ann.client.post("{path}/download", "").status() == 500
+
+    mended = if is_offered {
+      ann.client.post("{bo.offer(ann, halo.text_at("id"), "sip = jump")}/accept", "")
+    } else {
+      ann.client.put("{path}/content", "sip = jump", :text)
+    }
+
+    expect mended.status() == 200 and mended.body == replaced.body
+    expect ann.client.post("{path}/download", "").body == "sip = jump"
+    expect ann.client.get("{ann.home}/offers").int_at("offers.size") == 0
+
+    kill()
+    start([])
+    expect ann.client.post("{path}/download", "").body == "sip = jump"
+    expect ann.client.post("{path}/restore", "").status() == 200
+    expect ann.client.post("{path}/download", "").body == "sip = duck"
+  })
+}
+
+// A download that's under way can only be resumed while the tag stays the same.
+test "an undamaged file's own bytes change nothing, not even its entity tag" {
+  with_server(() => {
+    (ann, bo) = (sign_up("ann"), sign_up("bo"))
+    ann.invite("bo")
+    halo = ann.upload(ann, "halo")
+    path = "{ann.home}/files/{halo}"
+    (details, tag) = (ann.client.get(path).body, ann.client.get("{path}/content").header("etag"))
+
+    expect ann.client.put("{path}/content", "halo bytes", :text).status() == 200
+    expect ann.client.post("{bo.offer(ann, halo, "halo bytes")}/accept", "").status() == 200
+    expect ann.client.get(path).body == details
+    expect ann.client.get("{path}/content").header("etag") == tag
   })
 }
 

@@ -1,6 +1,6 @@
 // Helpers for the tests that run the real server on a simulated network, disk and clock.
 import json
-import server/scenarios { Reply, TestClient, anonymous, as_user }
+import server/scenarios { Reply, TestClient, anonymous, as_user, main_host }
 import ./main
 
 pub fn with_server(scene: fn()) { scenarios.run(main.main, scene) }
@@ -60,6 +60,27 @@ pub fn Person.try_move(self, gamer: Person, file: Str, route: Str) -> Reply {
 }
 
 pub fn Person.try_undo(self, gamer: Person) -> Reply { @client.post("{gamer.home}/undo", "") }
+
+pub type Damage = cut_short | deleted | altered
+
+// Stops the server, damages each stored upload that begins with these contents, and starts it
+// again.
+pub fn damage(contents: Str, how: Damage) {
+  scenarios.send_sigterm()
+  for path in main_host().edit_disk(disk => disk.files.keys()) {
+    stored = scenarios.read_file_bytes(path) else continue
+    if not path.contains("/blobs/") or not stored.starts_with(contents) { continue }
+
+    match how {
+      :cut_short => scenarios.write_file(path, stored[..stored.size - 3])
+      :deleted => scenarios.remove_file(path)
+      :altered =>
+        scenarios.write_file(path, concat([contents.upper_ascii(), stored[contents.size..]]))
+    }
+  }
+
+  scenarios.start([])
+}
 
 // A reply's moves, as in "A [0] to [5], F [5] to [0]".
 pub fn moves_in(reply: Reply) -> Text {
