@@ -26,6 +26,7 @@
 12. No proposal that I'm shown or accept moves more files than my pace allows, or saves no more than
     its relearning costs me. Only I set that pace.
 13. An undo moves only the files that my last change moved, and only back to where they were.
+14. When I'm told that a file was replaced, its download gives the bytes that I sent or accepted.
 
 ## Other rules
 - Menus have no "back" choice, and no limit on length. The costs shape them, so a client decides
@@ -72,7 +73,11 @@
 - Helpers may see the id of whoever uploaded a file or an offer.
 - The service doesn't look inside a file.
 - Accepting an offer replaces whatever the file holds by then, and one earlier version is kept.
-- Replacing a file with the bytes that it already holds succeeds, and changes neither version.
+- Replacing a file with the bytes that it already holds succeeds, and changes neither version. If
+  the server's copy of them is damaged or lost, the new copy takes its place, and the file keeps its
+  uploader, its date and its earlier version.
+- Accepting an offer, or restoring a version, whose own copy can't be read gets 409 `unreadable`, and
+  the offer stays. That doesn't apply if the file has a good copy of the same bytes.
 - While a gamer's total is above 3.5 GiB, even a helper's empty upload is refused.
 - An invitation needs no accepting. When a helper goes, their offers go too, and their files stay.
 - A stranger gets 404 for everything of a gamer's, and a helper gets 403 for what's only the gamer's.

@@ -82,6 +82,13 @@ It's done whole or not at all. The first of these that applies gets 409, and not
 3. `blocked`: a newer file is on one of the old routes, or its route begins one or begins with one.
    The undo works once that file is deleted. Moving it by hand would become the last change.
 
+## Damaged files
+
+If the disk damages or loses a file, its download fails. Sending the same bytes again, or accepting
+an offer of them, mends it and leaves its earlier version alone. An offer or an earlier version that
+can't be read doesn't replace a file: that gets 409 `unreadable`. To know all this, the server reads
+the stored copies first, so accepting or restoring takes about as long as a local download.
+
 ## Routes
 
 `POST /join` and `POST /login` take a `name` and a `password`, and return an `id` and a bearer
@@ -222,6 +229,8 @@ proposal's new routes to have at most 40 positions.
   src/model.tests runs generated actions against a plain model for those.
 - That a download is recorded, that the history keeps the latest 1,000, and that the bytes which come
   back are those that were uploaded.
+- That a replacement which gets 200 can then be downloaded, whichever stored copies were damaged, and
+  that an undamaged file's own bytes change nothing (src/copies.tests and src/files.tests).
 - That a file or an offer which is replaced or removed as it's read arrives whole, or gets 404 if
   it's gone, and that such a download is recorded once.
 - That `POST /proposal` replies with what `GET /proposal` then shows, and a submenu's label and count.

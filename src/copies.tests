@@ -1,4 +1,5 @@
 // Runs generated replacements among damage to any of the stored copies, against a plain model.
+import tasks
 import server/scenarios
 import ./scenes { Damage, Person, damage, sign_up, with_server }
 
@@ -97,4 +98,20 @@ test "a damaged offer doesn't take the place of a good copy of the same bytes" {
 
 test "a damaged offer or earlier version is refused, and the working file stays" {
   play([:offer(:reload), :damage(each(Contents.reload, Contents.duck), each(Damage.all))])
+}
+
+test "a restore that fires twice at once doesn't put the damaged version back" {
+  with_server(() => {
+    ann = sign_up("ann")
+    path = "{ann.home}/files/{ann.upload(ann, "halo")}"
+    expect ann.client.put("{path}/content", "new bytes", :text).status() == 200
+    damage("new bytes", :cut_short)
+
+    statuses = simulate(only: [], () => {
+      tasks.map_index(2, _ => ann.client.post("{path}/restore", "").status())
+    })
+
+    expect statuses.sorted() == [200, 409]
+    expect ann.client.get("{path}/content").body == "halo bytes"
+  })
 }

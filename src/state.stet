@@ -28,22 +28,26 @@ pub fn Version.of(content: attachments.File, tx: Tx) -> Version {
 
 fn Version.size(self) -> Size { @content.blob.size }
 
-fn Version.repeats(self, other: Version) -> Bool { @content.sha256 == other.content.sha256 }
+pub fn Version.repeats(self, other: Version) -> Bool { @content.sha256 == other.content.sha256 }
 
 pub data GameFile { name: FileName, kind: Kind, current: Version, previous: Version? = none }
 
 // The last version is kept, because a profile that doesn't work can lock its gamer out of a game.
-// A repeat changes nothing, so a switch that fires twice doesn't push that version out.
+// A repeat only renews the stored copy, so a switch that fires twice doesn't push that version out.
 pub fn GameFile.replace_with(edit self, version: Version) {
+  claim @current.content == version.content
   claim if version.repeats(old @current) {
-    identical(self, old self)
+    @current == Version { ..old @current, content: version.content } and @previous == old @previous
   } else {
     @current == version and @previous == old @current
   }
 
-  if version.repeats(@current) { return }
-  @previous = @current
-  @current = version
+  if version.repeats(@current) {
+    @current.content = version.content
+  } else {
+    @previous = @current
+    @current = version
+  }
 }
 
 // Names are unique, so that a new file can't be mistaken for one that the gamer relies on. An
@@ -508,8 +512,14 @@ pub State is saved_state.Stored {
     losses_were_asked = files.all_changes(before.files, (key, old_row, new_row) => {
       was = opened(old_row else return true)
       now = opened(new_row else return decision is some(:leave) or decision == some(:delete(key.1)))
-      (now.current == was.current and now.previous == was.previous)
-        or (now.previous == was.current and before.asks_for(decision, key, was, now.current, tx))
+      if now.current == was.current and now.previous == was.previous { return true }
+
+      asked =
+        before.version_asked_for(decision, key, was, now.current.content, tx) else return false
+      (now.current == asked and now.previous == was.current)
+        or (asked.repeats(was.current)
+          and now.current == Version { ..was.current, content: asked.content }
+          and now.previous == was.previous)
     })
 
     kept_losses_were_asked =
@@ -603,22 +613,25 @@ fn State.is_within_quota(self, gamer: Str, user: Str) -> Bool {
   @bytes_of(gamer) <= if user == gamer { quota } else { quota_for_helpers }
 }
 
-// Whether the decision is to put `version` in place of the file that's stored under `key`.
-fn State.asks_for(
+// The version that the decision puts in place of the file that's stored under `key`. The rules
+// can't see a request's body, so they take it to be `upload`.
+fn State.version_asked_for(
   self,
   decision: Decision?,
   key: (Text, FileId),
   file: GameFile,
-  version: Version,
+  upload: attachments.File,
   tx: Tx,
-) -> Bool {
+) -> Version? {
   (gamer, id) = key
   match decision {
-    some(:overwrite(named)) => named == id and version == Version.of(version.content, tx)
-    some(:restore(named)) => named == id and file.previous == version
-    some(:accept_offer(offer_id)) => @offers.get((gamer, offer_id)) is some(row)
-      and opened(row) == Offer { file: id, version }
-    else => false
+    some(:overwrite(named)) if named == id => Version.of(upload, tx)
+    some(:restore(named)) if named == id => file.previous
+    some(:accept_offer(offer_id)) => {
+      offer = opened(try @offers.get((gamer, offer_id)))
+      if offer.file == id { offer.version } else { none }
+    }
+    else => none
   }
 }
 

@@ -468,6 +468,12 @@ test "a file is overwritten or restored only as the gamer asks, and its last ver
     == asked_for
 }
 
+test "a file's stored copy is renewed only by the same bytes" {
+  expect broken_rule_after(:overwrite("halo"), state => {
+    edit_file(edit state, "halo", file => file.current.content = version("new bytes").content)
+  }) == asked_for
+}
+
 test "the earlier version stays until the contents change" {
   expect broken_rule_after(:overwrite("halo"), state => edit_file(edit state, "halo", file => {
     file.previous = file.current

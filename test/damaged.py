@@ -1,0 +1,39 @@
+#!/usr/bin/env python3
+"""Damages one byte near the end of the largest file, and of an offer, on a small server."""
+import os
+import pathlib
+import time
+
+from harness import Gamer, server
+
+largest = os.urandom(1 << 20) * 256
+
+
+def damage_copies():
+    for path in pathlib.Path("data/blobs").iterdir():
+        if path.stat().st_size > len(largest):
+            with path.open("r+b") as stored:
+                stored.seek(len(largest) - 1000)
+                stored.write(bytes([stored.read(1)[0] ^ 1]))
+
+
+def status_of(method, path, body=None):
+    began = time.monotonic()
+    status, _ = ann.send(method, path, body)
+    print(f"{status} in {time.monotonic() - began:.2f} s")
+    return status
+
+
+with server(memory="32M"):
+    ann = Gamer("ann")
+    halo = ann.upload("Halo", "first")
+    assert status_of("PUT", f"{halo}/content", largest) == 200
+    accept = f"{ann.home}/offers/{ann.create(f'{halo}/offers', largest)['id']}/accept"
+
+    damage_copies()
+    assert status_of("POST", accept) == 409
+    assert status_of("PUT", f"{halo}/content", largest) == 200
+    assert status_of("POST", accept) == 200
+    assert ann.send("POST", f"{halo}/download") == (200, largest)
+    assert status_of("POST", f"{halo}/restore") == 200
+    assert ann.send("POST", f"{halo}/download") == (200, b"first")
