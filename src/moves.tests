@@ -204,6 +204,68 @@ test "an undo is the gamer's alone, leaves a newer file where it is, and discard
   })
 }
 
+test "a save that's uploaded after a proposal doesn't stop its undo" {
+  with_server(() => {
+    ann = sign_up("ann")
+    ids = "ABCDEFGHIJKL".char_list().map(name => ann.upload(ann, "{name}"))
+    ann.download(ids[11], times: 10)
+    expect moves_in(accept_new_proposal(ann)) == "A [0] to [9], L [7,1] to [0]"
+
+    save = ann.try_upload(ann, "M", "save")
+    expect save.json_at("route") is "[6,3]" | "[7,2]" | "[8,1]"
+    undone = ann.try_undo(ann)
+    expect moves_in(undone) == "A [9] to [0], L [0] to [7,1]" and efforts(undone) == (200, 1_200)
+    expect json.encode(ann.scan_menus()[save.text_at("id")]) == save.json_at("route")
+  })
+}
+
+// Ann has A to F on [0] to [5], and Bo is her helper. The scene is also given the ids of B and C.
+fn with_b_and_c(scene: fn(Person, Person, Text, Text)) {
+  with_server(() => {
+    (ann, bo) = (sign_up("ann"), sign_up("bo"))
+    ann.invite("bo")
+    ids = ann.upload_six()
+    scene(ann, bo, ids[1], ids[2])
+  })
+}
+
+test "a helper's new file keeps off the route that an undo needs, even after a restart" {
+  to = each("[9]", "[1,0]")
+  with_b_and_c((ann, bo, b, _) => {
+    expect ann.try_move(ann, b, to).status() == 200
+    kill()
+    start([])
+    expect bo.try_upload(ann, "G").json_at("route") == "[6,0]"
+    expect moves_in(ann.try_undo(ann)) == "B {to} to [1]"
+  })
+}
+
+test "a new file may share a submenu with a route that an undo needs" {
+  with_b_and_c((ann, _, b, _) => {
+    for to in ["[1,0]", "[9]"] { expect ann.try_move(ann, b, to).status() == 200 }
+    expect ann.try_upload(ann, "G").json_at("route") == "[1,1]"
+    expect moves_in(ann.try_undo(ann)) == "B [9] to [1,0]"
+  })
+}
+
+test "only the last change's routes are held" {
+  with_b_and_c((ann, _, b, c) => {
+    expect ann.try_move(ann, b, "[9]").status() == 200
+    expect ann.try_move(ann, c, "[8]").status() == 200
+    expect ann.try_upload(ann, "G").json_at("route") == "[1]"
+    expect ann.try_upload(ann, "H").json_at("route") == "[6,0]"
+    expect moves_in(ann.try_undo(ann)) == "C [8] to [2]"
+  })
+}
+
+test "a deleted file's route isn't held" {
+  with_b_and_c((ann, _, b, _) => {
+    expect ann.try_move(ann, b, "[9]").status() == 200
+    expect ann.client.delete("{ann.home}/files/{b}").status() == 204
+    expect ann.try_upload(ann, "G").json_at("route") == "[1]"
+  })
+}
+
 test "an undo that a pin or a newer file stops changes nothing, and works once they're gone" {
   with_server(() => {
     (ann, bo) = (sign_up("ann"), sign_up("bo"))
