@@ -104,6 +104,11 @@ pub fn Layout.origins_since(self, earlier: Layout) -> Origins {
   origins
 }
 
+// Whether a new file on `route` would be in the way of one that `origins` puts back.
+pub fn Layout.would_block(self, origins: Origins, route: Route) -> Bool {
+  origins.any((file, held) => @has(file) and (held.starts_with(route) or route.starts_with(held)))
+}
+
 // Whether every route that's too deep is one that its file had in `earlier`.
 pub fn Layout.adds_no_deep_route_to(self, earlier: Layout) -> Bool {
   @routes.all((file, route) => route.size <= max_depth or earlier.routes.get(file) == route)

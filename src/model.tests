@@ -214,18 +214,11 @@ fn Model.accept_proposal(edit self) {
   @proposal = "none"
 }
 
+// No upload stops an undo, so it's never `blocked`.
 fn Model.undo_refusal(self) -> Text? {
   moved = @files.filter(file => @last_change.has(file.id))
   if moved.is_empty() { return "nothing_to_undo" }
-  if moved.any(file => file.is_pinned) { return "pinned" }
-
-  staying = @files.filter(file => not @last_change.has(file.id)).map(file => file.selections)
-  for file in moved {
-    to = @last_change[file.id]
-    if staying.any(taken => taken.starts_with(to) or to.starts_with(taken)) { return "blocked" }
-  }
-
-  none
+  if moved.any(file => file.is_pinned) { "pinned" } else { none }
 }
 
 fn Model.undo(edit self) {
@@ -292,8 +285,9 @@ test "whatever happens, each file's presses pick it, and it changes only as the 
     // The last files are in submenus. An offer and a proposal are waiting.
     for _ in 0..8 { model.upload() }
     first: List<Action> = [:on_file(:pin, 0), :on_file(:offer, 1), :on_file(:download, 7), :propose]
-    last: List<Action> = [:accept_proposal, :propose, :accept_proposal, :undo, :undo]
-    for action in first + actions + last { model.act(action) }
+    last: List<Action> = [:accept_proposal, :propose, :accept_proposal, :upload, :undo, :undo]
+    by_hand: List<Action> = [:move(2, 7, 7), :upload, :undo]
+    for action in first + actions + last + by_hand { model.act(action) }
 
     expect model.ann.scan_menus().size == model.files.size
     for file in model.files {

@@ -606,6 +606,16 @@ pub State is saved_state.Stored {
     kept_change_is_remembered =
       tx.keeps_rule("the last change is remembered until it's undone", change_is_remembered)
     proved require kept_change_is_remembered
+
+    undo_stays_open = layouts.all_changes(before.layouts, (gamer, old_row, new_row) => {
+      (was, now) = (layout_in(old_row), layout_in(new_row))
+      now.routes.all((id, route) => {
+        was.has(id) or not was.would_block(origins_in(before.last_changes.get(gamer)), route)
+      })
+    })
+
+    kept_undo_stays_open = tx.keeps_rule("no new file is in an undo's way", undo_stays_open)
+    proved require kept_undo_stays_open
   }
 }
 
@@ -681,6 +691,8 @@ fn is_by(offer: Private<Offer>?, author: Str) -> Bool {
 }
 
 fn layout_in(row: Private<Layout>?) -> Layout { opened(row else return Layout()) }
+
+fn origins_in(row: Private<Origins>?) -> Origins { opened(row else return Origins()) }
 
 fn costs_in(row: Private<Costs>?) -> Costs { opened(row else return default_costs) }
 

@@ -411,6 +411,18 @@ test "an undo puts back just what the last change moved, at any effort and pace,
     }
 }
 
+test "no new file is on, before or behind a route that an undo would give back" {
+  var before = sample_state()
+  remember(edit before, [("halo", [8, 2]), ("deleted", [0])])
+
+  (in_the_way, clear): (List<Route>, List<Route>) = ([[8], [8, 2], [8, 2, 0]], [[0], [8, 1], [9]])
+  route = each(in_the_way + clear)
+  expect broken_rule_in(before, each("ann", "bo"), state => {
+    add_file(edit state, "doom")
+    edit_layout(edit state, layout => { expect layout.add("doom", route) })
+  }) == if clear.has(route) { "" } else { "no new file is in an undo's way" }
+}
+
 // Saves an undo that leaves Ann with this layout.
 fn undo_to(edit state: State, layout: Layout) {
   state.decide(:undo)
