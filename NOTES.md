@@ -1,10 +1,7 @@
 # Notes
 
 ## Open questions
-- **Should an upload keep off the routes that an undo needs?** It doesn't. A new file, even a
-  helper's, may take a route that the last change left, and the undo is then refused until that file
-  is deleted. Moving it by hand would become the last change. Holding those routes would give new
-  files dearer ones, for as long as the change is remembered.
+None.
 
 ## Rules that must always hold
 1. I can reach every one of my files through the menus.
@@ -16,7 +13,8 @@
 5. No file of mine is replaced or deleted unless I do it or accept it. So a helper's replacement of a
    save waits for me, as that of a profile does.
 6. Only I and the helpers that I've invited can see my files or add to them.
-7. My helpers can't read my history, my proposal, my last change or my list of helpers.
+7. My helpers can't read my history, my proposal, my last change or my list of helpers. They may
+   only notice which routes a new file skips.
 8. Only I or its author can remove an offer.
 9. No helper's uploads take my last 512 MiB, and no other member's downloads stop me logging in or
    saving. Nor do one member's keyed proposals or undos stop me logging in.
@@ -27,6 +25,7 @@
     its relearning costs me. Only I set that pace.
 13. An undo moves only the files that my last change moved, and only back to where they were.
 14. When I'm told that a file was replaced, its download gives the bytes that I sent or accepted.
+15. No upload, whoever makes it, stops me undoing my last change.
 
 ## Other rules
 - Menus have no "back" choice, and no limit on length. The costs shape them, so a client decides
@@ -37,6 +36,9 @@
 - A new file takes the cheapest free route, which may be the blank that a deleted file left. From a
   menu's seventh position on, it starts a submenu if passing the earlier choices costs more than a
   press, unless that would take it past 40 positions.
+- The routes that an undo would give back are held: a new file is placed as though they were taken
+  too, so its route may be dearer. A route is held until its file is deleted, or the change is undone
+  or replaced, even while a pin stops the undo. Proposals and moves by hand may use it.
 - Deleting a file moves no other. It also deletes the file's offers, and its downloads in the history.
 - The history is the gamer's latest 1,000 downloads.
 - A download counts once it's asked for, even if the transfer breaks. If it can't be recorded, as on
@@ -62,8 +64,9 @@
 - The last change is the latest accepted proposal, or move by hand that moved something, since undo
   was added. It's remembered until it's undone or another takes its place. An undo isn't one.
 - An undo is done whole or not at all. It gets 409 `nothing_to_undo` if there's no last change or
-  none of its files is left, or else `pinned` if one of them is pinned, or else `blocked` if a newer
-  file is in the way. The change is still remembered after those, and the proposal still waits.
+  none of its files is left, or else `pinned` if one of them is pinned, or else `blocked` if an older
+  version of the service put a new file in the way. The change is still remembered after those, and
+  the proposal still waits.
 - An undo may raise the effort, ignores the pace, and discards the waiting proposal.
 - The number of submenus isn't limited.
 - The 1,000 files are shared with helpers, so the gamer may have to delete one to add their own.

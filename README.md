@@ -75,12 +75,16 @@ stays deleted. Only the last change is remembered, for however long, and an undo
 reply is like that of a move by hand. It too may raise the effort, ignores the pace, and discards the
 waiting proposal.
 
+No upload gets in its way. A new file is placed as though the routes that the undo would give back
+were taken too, so it may get a dearer one. Proposals and moves by hand may still use those routes.
+
 It's done whole or not at all. The first of these that applies gets 409, and nothing changes:
 
 1. `nothing_to_undo`: there's no last change, or none of its files is left.
 2. `pinned`: one of its files has been pinned since. Unpin it, and try again.
-3. `blocked`: a newer file is on one of the old routes, or its route begins one or begins with one.
-   The undo works once that file is deleted. Moving it by hand would become the last change.
+3. `blocked`: an older version of the service put a new file on one of the old routes, or on a route
+   that begins one or begins with one. The undo works once that file is deleted. Moving it by hand
+   would become the last change.
 
 ## Damaged files
 
@@ -173,6 +177,8 @@ server also checks these rules at each change.
   moves all of them that still exist, or none.
 - The last change is remembered until the next one, an undo or the account's deletion. Once it's
   undone, there's nothing left to undo.
+- No new file is put on a route that an undo would give back, or on one that begins it or begins
+  with it. That the undo then succeeds is only tested.
 - No upload, new proposal or move by hand gives a file a new route of more than 40 positions.
 - A file's contents change only when the gamer overwrites or restores that file, or accepts an offer
   for it. The last version is kept, even if its replacement is sent twice. A file goes only when
@@ -202,7 +208,9 @@ route, pace or costs that it was sent. For an invitation, finding the member by 
 **Proved of who can read what** (src/access.stet and src/privacy.stet):
 - A request can look inside a gamer's stored files, layout, costs, pace and offers only if it's from
   that gamer or a current helper. Deleting the account shuts its helpers out at once.
-- Only the gamer's own requests can look inside their history, proposal or last change.
+- Only the gamer's own requests can look inside their history, proposal or last change, except that
+  a helper's can ask where a new file would go. That this shows no more of the last change than
+  which routes are skipped is only tested.
 - None of the eleven GET routes under `/gamers/ID` tells a helper about those three, or about who
   else is invited. None tells a stranger anything that's stored for a gamer.
 
@@ -221,8 +229,8 @@ which files an accepted proposal put first.
 
 **Checked on every call.** The search isn't proved. Its answer goes through `review` in
 src/planner.stet, which is proved to pass it exactly when it keeps the same files, moves no pin, keeps
-to the pace and has a net saving. A route that's chosen for a file is checked to be free, and a
-proposal's new routes to have at most 40 positions.
+to the pace and has a net saving. A route that's chosen for a file is checked to be free, a new
+file's to be out of an undo's way, and a proposal's new routes to have at most 40 positions.
 
 **Only tested:**
 - That each path leads to its own handler, and that replies are sent as the JSON above.
@@ -238,6 +246,7 @@ proposal's new routes to have at most 40 positions.
 - That a proposal lists nothing but its moves, and which 409 a withheld one gets.
 - Which moves by hand and undos are refused, what their replies say, and that they discard the
   proposal. An undo of 1,000 moves took under a tenth of a second.
+- That a new file gets the cheapest route that's neither taken nor held for an undo.
 - That the search is good. Its rebuilt menus match an exhaustive search in 600 cases of up to six
   files, and at the default pace a proposal saves no less than those would. In 2,000 cases at many
   paces, no one move or swap does better, from the current menus or the proposed ones. But it can

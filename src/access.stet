@@ -6,8 +6,9 @@ import server/members { Members }
 import server/private_rows { Private, Reader }
 import server/saved_state { Tx }
 import ./effort { Costs, Pace, default_costs, default_pace }
-import ./layout { FileId, Layout, Origins }
+import ./layout { FileId, Layout, Origins, Route }
 import ./state { database, Download, GameFile, Offer, Proposal, State, quota, quota_for_helpers }
+import ./tree
 
 // The right to work with one gamer's rows.
 pub check Viewer { reader: Reader, pub readonly is_gamer: Bool }
@@ -130,6 +131,17 @@ pub fn Viewer.proposal(self, state: State) -> Proposal? {
 pub fn Viewer.last_change(self, state: State) -> Origins {
   proved require @is_gamer
 
+  @origins(state)
+}
+
+// This is all that a helper's request gets from the last change.
+pub fn Viewer.route_for_new_file(self, state: State, layout: Layout) -> Route {
+  claim not layout.would_block(state.last_change_of(@gamer()), result)
+
+  tree.route_for_new_file(layout, @costs(state), @origins(state))
+}
+
+fn Viewer.origins(self, state: State) -> Origins {
   @open(state.last_changes.get(@gamer()) else return Origins())
 }
 

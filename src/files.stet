@@ -14,7 +14,6 @@ import ./copies { Inspection }
 import ./effort { Step, steps_for }
 import ./layout { FileId, Layout, Route }
 import ./state { database, FileName, GameFile, Kind, State, Version, visible_part }
-import ./tree
 
 pub const max_file_bytes = 256 << 20
 const max_files = 1_000
@@ -181,8 +180,13 @@ fn upload(
       file = GameFile { name: new.name, kind: new.kind, current: Version.of(content, tx) }
 
       var layout = viewer.layout(state)
-      if not layout.add(id, tree.route_for_new_file(layout, viewer.costs(state))) {
-        panic("a new file's id and route are free")
+      spec earlier = layout
+      route = viewer.route_for_new_file(state, layout)
+      if not layout.add(id, copy route) { panic("a new file's id and route are free") }
+      prove not earlier.would_block(state.last_change_of(gamer), route)
+      prove every other, its in layout.routes { earlier.has(other) or its == route }
+      prove every other, its in layout.routes {
+        earlier.has(other) or not earlier.would_block(state.last_change_of(gamer), its)
       }
 
       state.files.insert((gamer, id), Private(gamer, file))

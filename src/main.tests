@@ -19,7 +19,7 @@ fn set_up_customer(name: Str) -> Customer {
   forza = dismissed.upload(gamer, "{name}-forza")
   for author in [helper, dismissed] { _ = author.offer(gamer, forza, "{name} offer") }
 
-  // No upload takes the first of these, so the second can be undone.
+  // This leaves a change to undo, and room for a proposal.
   for route in ["[50]", "[2]"] { _ = gamer.try_move(gamer, forza, route) }
   gamer.download(forza)
   _ = gamer.client.post("{gamer.home}/proposal", "")

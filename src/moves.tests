@@ -258,6 +258,15 @@ test "only the last change's routes are held" {
   })
 }
 
+test "a proposal or a move by hand may use a route that's held" {
+  with_b_and_c((ann, _, b, c) => {
+    expect ann.try_move(ann, b, "[9]").status() == 200
+    ann.set_pace(1, 0)
+    expect moves_in(ann.client.post("{ann.home}/proposal", "")) == "F [5] to [1]"
+    expect moves_in(ann.try_move(ann, c, "[1]")) == "C [2] to [1]"
+  })
+}
+
 test "a deleted file's route isn't held" {
   with_b_and_c((ann, _, b, _) => {
     expect ann.try_move(ann, b, "[9]").status() == 200
@@ -266,32 +275,29 @@ test "a deleted file's route isn't held" {
   })
 }
 
-test "an undo that a pin or a newer file stops changes nothing, and works once they're gone" {
+test "an undo that a pin stops changes nothing, and its routes are held until it works" {
   with_server(() => {
     (ann, bo) = (sign_up("ann"), sign_up("bo"))
     ann.invite("bo")
     [a, _, _, _, _, f] = ann.upload_six() else panic("there are six")
     expect ann.try_move(ann, a, "[9]").status() == 200
-    new = bo.upload(ann, "G")
     for file in [a, f] {
       expect ann.client.put("{ann.home}/files/{file}/pin", "").status() == 204
     }
 
+    expect bo.try_upload(ann, "G").json_at("route") == "[6,0]"
     (menus, proposal) = (menus_of(ann), ann.client.post("{ann.home}/proposal", ""))
 
     expect conflict(ann.try_undo(ann)) == "pinned" and menus_of(ann) == menus
-    expect ann.client.delete("{ann.home}/files/{a}/pin").status() == 204
-    routes = ann.scan_menus()
-    expect conflict(ann.try_undo(ann)) == "blocked" and ann.scan_menus() == routes
     expect proposal.status() == 201
     expect ann.client.get("{ann.home}/proposal").text_at("id") == proposal.text_at("id")
 
-    expect ann.client.delete("{ann.home}/files/{new}").status() == 204
+    expect ann.client.delete("{ann.home}/files/{a}/pin").status() == 204
     expect moves_in(ann.try_undo(ann)) == "A [9] to [0]"
   })
 }
 
-test "of two undos that race with an upload, at most one is done, and no file is lost" {
+test "of two undos that race with an upload, just one is done, and no file is lost" {
   with_server(() => {
     (ann, bo) = (sign_up("ann"), sign_up("bo"))
     ann.invite("bo")
@@ -309,11 +315,8 @@ test "of two undos that race with an upload, at most one is done, and no file is
     outcomes =
       [first, second].map(it => if it.status() == 200 { moves_in(it) } else { conflict(it) })
     routes = ann.scan_menus()
-    expect if routes[new] == [0] {
-      outcomes == ["blocked", "blocked"] and routes[halo] == [9]
-    } else {
-      outcomes.sorted() == ["halo [9] to [0]", "nothing_to_undo"] and routes[halo] == [0]
-    }
+    expect outcomes.sorted() == ["halo [9] to [0]", "nothing_to_undo"]
+    expect routes[halo] == [0] and routes[new] == [1]
   })
 }
 

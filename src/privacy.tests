@@ -8,30 +8,54 @@ import ./scenes { Person, sign_up, with_server }
 with scenarios
 
 // Ann's menu is halo and then forza. Bo is her helper, and has made an offer. Cy is a stranger.
-data Cast { ann: Person, bo: Person, cy: Person, forza: Text }
+data Cast { ann: Person, bo: Person, cy: Person, halo: Text, forza: Text }
 
 fn set_up() -> Cast {
   (ann, bo, cy) = (sign_up("ann"), sign_up("bo"), sign_up("cy"))
   ann.invite("bo")
   (halo, forza) = (ann.upload(ann, "halo"), bo.upload(ann, "forza"))
   _ = bo.offer(ann, halo, "bo's bytes")
-  Cast { ann, bo, cy, forza }
+  Cast { ann, bo, cy, halo, forza }
 }
 
 test "a helper can't tell that there's a download, a last change, a proposal or another helper" {
   set_time_limit(10m)
   two_worlds.run(with_server, worlds => {
-    Cast { ann, bo, cy, forza } = set_up()
+    Cast { ann, bo, cy, forza, .. } = set_up()
     _ = sign_up("di")
     proposal = worlds.secretly(owner: ann.client, outsiders: [bo.client, cy.client], () => {
       ann.invite("di")
       ann.download(forza)
-      for route in ["[9]", "[1]"] { expect ann.try_move(ann, forza, route).status() == 200 }
+
+      // No upload comes near the route that this holds, so none has to skip it.
+      for route in ["[50]", "[1]"] { expect ann.try_move(ann, forza, route).status() == 200 }
       ann.client.post("{ann.home}/proposal", "")
     })
 
     expect proposal.status() == 201
     _ = bo.offer(ann, bo.upload(ann, "doom"), "more bytes")
+  })
+}
+
+// Moves a file to [2] and back, so that the menus are as they were and [2] is held. No GET shows
+// that even to Ann, so the download lets her tell the worlds apart.
+fn hold_third_choice(ann: Person, file: Str, home: Str) -> scenarios.Reply {
+  ann.download(file)
+  expect ann.try_move(ann, file, "[2]").status() == 200
+  ann.try_move(ann, file, home)
+}
+
+test "a helper whose upload skips a route can't tell which file it's held for" {
+  set_time_limit(10m)
+  two_worlds.run(with_server, worlds => {
+    Cast { ann, bo, halo, forza, .. } = set_up()
+    _ = worlds.secretly_either(
+      owner: ann.client,
+      outsiders: [bo.client],
+      () => hold_third_choice(ann, halo, "[0]"),
+      () => hold_third_choice(ann, forza, "[1]"),
+    )
+    expect bo.try_upload(ann, "doom").json_at("route") == "[3]"
   })
 }
 

@@ -705,6 +705,10 @@ pub spec fn State.pace_of(self, gamer: Text) -> Pace { pace_in(@paces.row(gamer)
 pub spec fn State.history_of(self, gamer: Text) -> [FileId] { history_in(self, gamer) }
 pub spec fn State.proposal_of(self, gamer: Text) -> Proposal? { opened(try @proposals.row(gamer)) }
 
+pub spec fn State.last_change_of(self, gamer: Text) -> Origins {
+  origins_in(@last_changes.row(gamer))
+}
+
 pub spec fn State.file_of(self, gamer: Text, id: FileId) -> GameFile? {
   opened(try @files.row((gamer, id)))
 }

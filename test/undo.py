@@ -35,3 +35,11 @@ with server():
         route = [50] + [0] * 36 + [number // 100, number // 10 % 10, number % 10]
         assert ann.send("PUT", f"{file}/route", json.dumps({"route": route}))[0] == 200
     accept_and_undo()
+
+    # The last upload that there's room for has to keep off 999 of those routes.
+    assert ann.send("DELETE", files[0])[0] == 204
+    proposal = ann.accept_proposal()
+    began = time.monotonic()
+    ann.upload("newest", "ann's")
+    print(f"an upload in {time.monotonic() - began:.2f} s")
+    assert len(ann.create(f"{ann.home}/undo")["moves"]) == len(proposal["moves"]) == 999
