@@ -5,7 +5,9 @@ import http.client
 import json
 import os
 import pathlib
+import socket
 import subprocess
+import threading
 import time
 import urllib.parse
 
@@ -48,6 +50,15 @@ class Gamer:
         response = self.connection.getresponse()
         return response.status, response.read()
 
+    def begin(self, method, path, headers={}):
+        """Sends a request on a new connection that buffers only 4 KiB, and leaves its reply."""
+        connection = connect()
+        connection.sock = socket.socket()
+        connection.sock.setsockopt(socket.SOL_SOCKET, socket.SO_RCVBUF, 4096)
+        connection.sock.connect((connection.host, int(connection.port)))
+        connection.request(method, path, None, self.headers | headers)
+        return connection
+
     def create(self, path, body=None):
         status, reply = self.send("POST", path, body)
         assert status in (200, 201), (path, status, reply)
@@ -62,6 +73,25 @@ class Gamer:
         proposal = self.create(f"{self.home}/proposal")
         assert self.send("POST", f"{self.home}/proposal/{proposal['id']}/accept")[0] == 204
         return proposal
+
+
+def play_during(save, attacks, seconds):
+    """Has Ann log in, save and download each second, while each attack runs on its own thread.
+
+    An attack is given an event that's set when it should stop.
+    """
+    stop = threading.Event()
+    with concurrent.futures.ThreadPoolExecutor(len(attacks)) as pool:
+        running = [pool.submit(attack, stop) for attack in attacks]
+        try:
+            for level in range(seconds):
+                time.sleep(1)
+                ann, progress = Gamer("ann", "/login"), f"level {level + 1}".encode()
+                assert ann.send("PUT", f"{save}/content", progress)[0] == 200
+                assert ann.send("POST", f"{save}/download") == (200, progress)
+        finally:
+            stop.set()
+    return [attack.result() for attack in running]
 
 
 def fill_memory():
