@@ -59,6 +59,30 @@ test "an old session needs the password to delete the account" {
   })
 }
 
+// An open request holds memory, which everyone shares.
+test "whatever the route, a member has at most eight requests open, and nobody else is refused" {
+  with_server(() => {
+    (ann, eve) = (sign_up("ann"), sign_up("eve"))
+    for number in 0..8 {
+      expect eve.client.get("/me").status() == 200
+      eve.begin_upload("{eve.home}/files?kind=save&name=a", "upload {number}")
+    }
+
+    // Another session doesn't get her more.
+    again = log_in("eve")
+    for (method, pattern) in scenarios.served_routes() {
+      if pattern is "/join" | "/login" | "/healthz" { continue }
+
+      path = pattern.replace(":gamer", eve.id).replace(":id", "1")
+      expect again.client.call(method, path, "").status() == 429
+    }
+
+    log_in("ann").download(ann.upload(ann, "halo"))
+    scenarios.close("upload 0")
+    expect scenarios.becomes_true(1s, () => eve.client.get("/me").status() == 200)
+  })
+}
+
 type KeyedWrite = download | overwrite | offer | pin | set_costs
 
 // Keys are kept in memory, which everyone shares.

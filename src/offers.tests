@@ -80,13 +80,6 @@ test "if an offer is accepted as it's withdrawn, just one of those happens" {
   })
 }
 
-// Sends the first byte of an upload that's as large as one may be.
-fn begin_upload(person: Person, path: Str, connection: Str) {
-  headers = person.client.headers.map(((name, value)) => "{name}: {value}\r\n").join("")
-  head = "POST {path} HTTP/1.1\r\nhost: localhost\r\n{headers}content-length: {256 << 20}\r\n"
-  expect scenarios.write(connection, "{head}\r\nx", 100ms) is [reply] and reply.end is :gave_up
-}
-
 test "helpers' unfinished uploads are limited, and hold up none of the gamer's" {
   offers = each(0, 8, 16)
   helper_count = each(1, 2)
@@ -95,7 +88,7 @@ test "helpers' unfinished uploads are limited, and hold up none of the gamer's" 
     path = "{ann.home}/files/{file}"
     for number in 0..16 {
       target = if number < offers { "{path}/offers" } else { "{ann.home}/files?kind=save&name=a" }
-      begin_upload([bo, cy][number % helper_count], target, "upload {number}")
+      [bo, cy][number % helper_count].begin_upload(target, "upload {number}")
     }
 
     expect bo.try_upload(ann, "doom").status() == 503

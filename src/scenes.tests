@@ -26,6 +26,13 @@ pub fn Person.upload(self, gamer: Person, name: Str) -> Text {
   @try_upload(gamer, name).text_at("id")
 }
 
+// Sends the first byte of an upload that's as large as one may be.
+pub fn Person.begin_upload(self, path: Str, connection: Str) {
+  headers = @client.headers.map(((name, value)) => "{name}: {value}\r\n").join("")
+  head = "POST {path} HTTP/1.1\r\nhost: localhost\r\n{headers}content-length: {256 << 20}\r\n"
+  expect scenarios.write(connection, "{head}\r\nx", 100ms) is [reply] and reply.end is :gave_up
+}
+
 pub fn Person.download(self, file: Str, times: Int = 1) {
   for _ in 0..times {
     expect @client.post("{@home}/files/{file}/download", "").status() == 200
