@@ -1,7 +1,9 @@
 # Notes
 
 ## Open questions
-None.
+- **Should a server with under 112 MB of memory be refused?** It isn't. Only from there up can memory
+  be reserved for logins. Below it, rule 9 rests on the limits in README.md, and holds only while the
+  stored rows leave room: up to about 9 MB of them on a 32 MB server.
 
 ## Rules that must always hold
 1. I can reach every one of my files through the menus.
@@ -17,7 +19,7 @@ None.
    only notice which routes a new file skips.
 8. Only I or its author can remove an offer.
 9. No helper's uploads take my last 512 MiB, and no other member's downloads stop me logging in or
-   saving. Nor do one member's keyed proposals or undos stop me logging in.
+   saving. Nor do one member's proposals or keyed undos stop me logging in.
 10. A file that I download while it's being replaced arrives whole.
 11. No upload, new proposal or move by hand gives a file of mine a new route of more than 40
     selections.

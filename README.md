@@ -136,8 +136,19 @@ gamer, so a helper's upload can't take that total above 3.5 GiB. Past either siz
 `over_quota`. A gamer's unfinished uploads may add up to 4 GiB, and their helpers' to another 4 GiB
 between them. Past that, one gets 503.
 
+A member may have eight requests open at once, over all of their sessions, and a further one gets 429.
+A request is open until its reply has been sent, so slow downloads count. Logging in doesn't. A
+member's searches for a proposal take turns, and one that has waited 25 seconds gets 503. Replies of
+over 64 KiB, other than downloads, share a quarter of the memory, or a twelfth of it below 64 MB. Past
+that, one gets 503, and a client that isn't reading its reply may be cut off.
+
+Those limits keep one member from taking the 7 MiB that a login needs. Below 112 MB nothing reserves
+it, so several accounts together can still take it. So can one member of a 32 MB server that already
+stores more than about 9 MB of rows, which is what 1,000 long-named files take with an earlier
+version, an offer and a keyed download each.
+
 A member may use 1,000 idempotency keys in a day. After that, a write with a new key gets 429, while
-retries and writes with no key still work. So one member's downloads take about 0.4 MB of memory at
+retries and writes with no key still work. So one member's downloads leave about 0.4 MB in memory at
 most. But anyone can join, and many accounts together can still fill the memory (`STET_MEMORY`).
 With 32 MB, the downloads of about 30 stop everyone logging in, 35 stop saves, and 50 stop downloads.
 Their keys expire after a day, but their histories stay.
@@ -254,6 +265,8 @@ file's to be out of an undo's way, and a proposal's new routes to have at most 4
 - That a new file's name can't differ from another's just by case, spacing or invisible characters.
 - That a member has at most 1,000 keys, and that 90,000 downloads by one lock nobody out. Nor do one
   member's 1,000 keyed proposals or undos.
+- That a member has at most eight requests open, and that one's slow downloads, unread proposals and
+  largest searches don't stop a login on a 32 MB server.
 - That an upload which just fits is accepted, and that helpers' unfinished ones don't stop the gamer's.
 - That a former helper's retry is refused, and that their other retries still work.
 - That a deleted account's files go even when memory is full, and that its removal finishes. It's

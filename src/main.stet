@@ -3,6 +3,7 @@
 // applies them to every change.
 
 import cores
+import runtime
 import settings
 import system
 import server/attachments
@@ -12,6 +13,7 @@ import server/http
 import server/members
 import server/private_rows
 import server/saved_state
+import server/slots
 import ./access
 import ./accounts
 import ./costs
@@ -79,6 +81,14 @@ const store_options: saved_state.Options = saved_state.Options {
   files: attachments.Options { max_bytes_per_owner: state.quota },
 }
 
+// Large replies usually get a quarter of the memory. On a small server, that and one member's rows
+// can leave less than the 7 MiB that it takes to check a password, and the library reserves those
+// only from 112 MB up.
+fn room_for_large_replies() -> Size? {
+  memory = try runtime.read(:memory_limit)
+  if memory < 64 << 20 { Size(memory / 12) } else { none }
+}
+
 // HOSTS lists the names that the server answers to, and DATA is the folder for its data.
 pub fn main() {
   system.private_file_modes()  // so that this machine's other users can't read what it saves
@@ -87,12 +97,17 @@ pub fn main() {
 
   http_config = http.Config {
     max_body: 65_536,
+
+    // An open request holds memory until its reply has been read, and a login needs some to be
+    // free.
+    calls_per_tenant: 8,
+    max_body_memory: room_for_large_replies(),
     logged_params: ["gamer", "id"],  // The log shows these, so they mustn't be secrets.
   }
 
   // Check the settings first, since opening the data may upgrade it, and that can't be undone.
   http_config.validate(host)
-  with saved_state.Store = database.open(store_options) {
+  with saved_state.Store = database.open(store_options), slots.Slots = slots.SlotTable.new() {
     // Up to four cores serve requests. They share what's provided above, and each has its own
     // copy of anything that's created inside this call.
     cores.each(config.core_count(port), _ => {

@@ -82,13 +82,19 @@ test "if an offer is accepted as it's withdrawn, just one of those happens" {
 
 test "helpers' unfinished uploads are limited, and hold up none of the gamer's" {
   offers = each(0, 8, 16)
-  helper_count = each(1, 2)
+  helper_count = each(3, 4)  // Fewer would each reach their limit of eight requests first.
   with_team(team => {
     Team { ann, bo, cy, file } = team
     path = "{ann.home}/files/{file}"
+    var helpers: List<Person> = [bo, cy]
+    for name in ["di", "ed"] {
+      helpers.push(sign_up(name))
+      ann.invite(name)
+    }
+
     for number in 0..16 {
       target = if number < offers { "{path}/offers" } else { "{ann.home}/files?kind=save&name=a" }
-      [bo, cy][number % helper_count].begin_upload(target, "upload {number}")
+      helpers[number % helper_count].begin_upload(target, "upload {number}")
     }
 
     expect bo.try_upload(ann, "doom").status() == 503

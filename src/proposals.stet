@@ -8,6 +8,7 @@ import server/http { Created, Reply, Request, Response, SignedIn }
 import server/members { Members }
 import server/private_rows { Private }
 import server/saved_state { Tx }
+import server/slots
 import server/verbs { Verbs }
 import ./access { Viewer }
 import ./effort { Pace }
@@ -110,7 +111,18 @@ pub fn kept_only_if_short(edit tx: Tx, take response: Response) -> Response {
 
 data Search { current: Layout, pace: Pace, planned: Layout }
 
+// A member's searches take turns, since several at once can leave a small server no memory for a
+// login. Each takes two seconds at most, and the request has 30.
 fn propose(caller: SignedIn<Text>, request: Request, gamer: Str) -> Response {
+  slots.run_when_free(
+    "search {caller.id}",
+    () => 1,
+    25s,
+    () => search_and_save(caller, request, gamer),
+  ) else fail error.new(503, "the member's earlier searches took too long")
+}
+
+fn search_and_save(caller: SignedIn<Text>, request: Request, gamer: Str) -> Response {
   // The search runs in a read, so that other writers don't wait for it.
   search = access.read(request, (state, members) => {
     viewer = access.viewer_for(state, members, caller, gamer, :gamer_only)

@@ -255,3 +255,12 @@ test "a retried proposal changes nothing, and gets its first reply only if that 
     }
   })
 }
+
+test "eight proposals that are asked for at once are all made, and one of them waits" {
+  with_setup((Setup { ann, .. }) => {
+    proposals = tasks.map_index(8, _ => ask_for_proposal(ann))
+    expect proposals.all(proposal => proposal.status() == 201)
+    shown = waiting(ann).body
+    expect proposals.count(proposal => proposal.body == shown) == 1
+  })
+}

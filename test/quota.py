@@ -13,19 +13,20 @@ def expect_over_quota(reply):
     assert status == 403 and json.loads(body)["error"] == "over_quota", reply
 
 
-def begin_offer():
+def begin_offer(helper):
     connection = connect()
-    connection.request("POST", offers, b"x", bo.headers | {"Content-Length": len(largest)})
+    connection.request("POST", offers, b"x", helper.headers | {"Content-Length": len(largest)})
     return connection
 
 
 with server():
-    ann, bo = Gamer("ann"), Gamer("bo")
-    ann.create(f"{ann.home}/helpers", '{"name": "bo"}')
+    ann, bo, cy = Gamer("ann"), Gamer("bo"), Gamer("cy")
+    for name in ["bo", "cy"]:
+        ann.create(f"{ann.home}/helpers", json.dumps({"name": name}))
 
     halo = ann.upload("Halo", "1")
     offers = f"{halo}/offers"
-    unfinished = [begin_offer() for _ in range(16)]
+    unfinished = [begin_offer(helper) for helper in [bo, cy] * 8]
     time.sleep(1)
     assert ann.send("PUT", f"{halo}/content", "my progress")[0] == 200
     assert ann.send("GET", f"{halo}/content") == (200, b"my progress")
