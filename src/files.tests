@@ -208,3 +208,25 @@ test "a helper can't add a file whose name reads as another's, or as nothing" {
     expect bo.try_upload(ann, pilot.percent_encode()).text_at("name") == pilot
   })
 }
+
+test "a name with a blank Braille pattern, a null notehead or a Hangul filler is refused" {
+  with_server(() => {
+    (ann, bo) = (sign_up("ann"), sign_up("bo"))
+    ann.invite("bo")
+    _ = ann.upload(ann, "Halo%203")
+
+    for name in [
+      "Halo%203%E2%A0%80", "Halo%E2%A0%803", "%E2%A0%80", "%F0%9D%85%99", "Halo%E3%85%A43",
+    ] {
+      expect bo.try_upload(ann, name).status() == 400
+    }
+
+    // The second is "halo" in Braille.
+    for name in ["Halo3", "%E2%A0%93%E2%A0%81%E2%A0%87%E2%A0%95"] {
+      expect bo.try_upload(ann, name).status() == 201
+    }
+
+    taken = bo.try_upload(ann, "HALO%20%203")
+    expect taken.status() == 409 and taken.text_at("error") == "name_taken"
+  })
+}
