@@ -230,3 +230,29 @@ test "a name with a blank Braille pattern, a null notehead or a Hangul filler is
     expect taken.status() == 409 and taken.text_at("error") == "name_taken"
   })
 }
+
+// Each blank comes with the characters on either side of it, which are allowed.
+const blanks_and_neighbors: List<Text> = [
+  "\u{115e}\u{115f}\u{1160}\u{1161}",
+  "\u{27ff}\u{2800}\u{2801}",
+  "\u{3163}\u{3164}\u{3165}",
+  "\u{ff9f}\u{ffa0}\u{ffa1}",
+  "\u{1d158}\u{1d159}\u{1d15a}",
+]
+
+test "wherever a blank character is in a name, and whoever sends it, only that name is refused" {
+  (before, after) = each(("", ""), ("", "a"), ("a", ""), ("a b", "c"), ("a".repeat(99), ""))
+  (is_helper, kind) = (each(false, true), each("profile", "save"))
+  with_server(() => {
+    (ann, bo) = (sign_up("ann"), sign_up("bo"))
+    ann.invite("bo")
+    uploader = if is_helper { bo } else { ann }
+    for group in blanks_and_neighbors {
+      characters = group.char_list()
+      for at, c in characters {
+        reply = uploader.try_upload(ann, "{before}{c}{after}".percent_encode(), kind)
+        expect reply.status() == if 0 < at < characters.size - 1 { 400 } else { 201 }
+      }
+    }
+  })
+}
