@@ -73,7 +73,8 @@
 - The number of submenus isn't limited.
 - The 1,000 files are shared with helpers, so the gamer may have to delete one to add their own.
 - A file's name has 1 to 100 characters, and is unique among the gamer's files of its kind, ignoring
-  case, invisible characters and how its words are spaced. It can't be wholly invisible.
+  case, invisible characters and how its words are spaced. It can't be wholly invisible. A new one
+  can't have any of the blank characters that README.md lists, but a stored one keeps working.
 - Letters that look alike make different names.
 - Helpers may see the id of whoever uploaded a file or an offer.
 - The service doesn't look inside a file.

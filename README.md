@@ -167,6 +167,10 @@ go even when memory is full. Its menus, its proposal and its last change, which 
 routes, may stay until there's room to read them, which takes several MB at 999 deep. The replies
 that are kept for its keys wait for that too, or until they expire.
 
+A new name gets 400 if it has U+2800 (the blank Braille pattern), U+1D159 (the null notehead) or a
+Hangul filler (U+115F, U+1160, U+3164 or U+FFA0). That list is the limit: a font may draw some other
+character as a blank. Stored names that have them keep working.
+
 Letters that look alike make different names, so a helper can add a "Halo" with a Cyrillic "a"
 beside the gamer's.
 
@@ -262,7 +266,8 @@ file's to be out of an undo's way, and a proposal's new routes to have at most 4
   files, and at the default pace a proposal saves no less than those would. In 2,000 cases at many
   paces, no one move or swap does better, from the current menus or the proposed ones. But it can
   miss the best tree. With 1,000 files, a proposal took under two seconds at each pace that we tried.
-- That a new file's name can't differ from another's just by case, spacing or invisible characters.
+- That a new file's name can't differ from another's just by case, spacing or invisible characters,
+  or have one of the six blank ones.
 - That a member has at most 1,000 keys, and that 90,000 downloads by one lock nobody out. Nor do one
   member's 1,000 keyed proposals or undos.
 - That a member has at most eight requests open, and that one's slow downloads, unread proposals and

@@ -23,6 +23,11 @@ with server():
     assert ann.send("GET", f"{ann.home}/files") == files
     assert json.loads(ann.send("GET", f"{ann.home}/proposal")[1]) == proposal
 
+    top = json.loads(ann.send("GET", f"{ann.home}/menus")[1])["menus"][0]
+    assert top["choices"][0]["label"] == "\u2800"
+    assert ann.send("PUT", f"{blank}/content", "new")[0] == 200
+    assert ann.send("POST", f"{blank}/download") == (200, b"new")
+
     assert ann.send("DELETE", blank)[0] == 204
     ann.upload("B", "b")
     assert [move["to"] for move in ann.create(f"{ann.home}/undo")["moves"]] == [[0]]
