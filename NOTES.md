@@ -54,7 +54,9 @@
   free route, or swap of two files, does better within the pace than what's proposed, whether it's
   made to the current menus or the proposed ones. So 204 means that none gains.
 - Proposals are made on request, and a new one takes the place of the last.
-- Asking for a proposal gets 409 `outdated` if a file moves or the pace changes during the search.
+- Asking for a proposal gets 409 `outdated` if a file moves or the pace changes during the search. If
+  the costs, the history or a pin changes, it gets 201 if what was found still gains, and otherwise
+  that 409, and never 204. A 409 leaves the waiting proposal, and a 204 discards it.
 - A waiting proposal is withheld while it doesn't fit, and accepting it gets 409. That's `outdated`
   if a file has been added or deleted, or one that it would move is pinned, or else `too_many_moves`
   by the current pace, or else `no_saving` if its net saving isn't above 0.

@@ -53,6 +53,9 @@ unit of the costs. A proposal shows that total as `relearning`, and its `saving`
 `net_saving`, which has to be above 0. The search looks for the highest net saving, and then the
 fewest moves. A waiting proposal is withheld while it doesn't fit the current pace.
 
+204 means that no move or swap gains. If the files, pins, history, costs or pace change during the
+search, the answer is a proposal that still gains, or 409 `outdated`, which leaves the waiting one.
+
 ## Moving a file by hand
 
 `PUT /files/:id/route` takes `{"route": [2, 0]}`. That has 1 to 40 positions, none negative, which
@@ -258,6 +261,7 @@ file's to be out of an undo's way, and a proposal's new routes to have at most 4
   it's gone, and that such a download is recorded once.
 - That `POST /proposal` replies with what `GET /proposal` then shows, and a submenu's label and count.
 - That writes and `GET /me` give away nothing private (src/privacy.tests).
+- That a change during a search never gets a false 204 (src/races.tests).
 - That a proposal lists nothing but its moves, and which 409 a withheld one gets.
 - Which moves by hand and undos are refused, what their replies say, and that they discard the
   proposal. An undo of 1,000 moves took under a tenth of a second.

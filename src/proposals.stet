@@ -11,7 +11,7 @@ import server/saved_state { Tx }
 import server/slots
 import server/verbs { Verbs }
 import ./access { Viewer }
-import ./effort { Pace }
+import ./effort { Costs, Pace }
 import ./layout { FileId, Layout, Route }
 import ./menus { MenuView }
 import ./planner { Improvement, Rejection }
@@ -109,7 +109,21 @@ pub fn kept_only_if_short(edit tx: Tx, take response: Response) -> Response {
   response
 }
 
-data Search { current: Layout, pace: Pace, planned: Layout }
+// All that a search reads.
+data Inputs { layout: Layout, history: List<FileId>, costs: Costs, pace: Pace }
+
+fn inputs_for(state: State, viewer: Viewer) -> Inputs {
+  proved require viewer.is_gamer
+
+  Inputs {
+    layout: viewer.layout(state),
+    history: history(state, viewer),
+    costs: viewer.costs(state),
+    pace: viewer.pace(state),
+  }
+}
+
+data Search { inputs: Inputs, planned: Layout }
 
 // A member's searches take turns, since several at once can leave a small server no memory for a
 // login. Each takes two seconds at most, and the request has 30.
@@ -125,22 +139,28 @@ fn propose(caller: SignedIn<Text>, request: Request, gamer: Str) -> Response {
 fn search_and_save(caller: SignedIn<Text>, request: Request, gamer: Str) -> Response {
   // The search runs in a read, so that other writers don't wait for it.
   search = access.read(request, (state, members) => {
-    viewer = access.viewer_for(state, members, caller, gamer, :gamer_only)
-    (current, pace) = (viewer.layout(state), viewer.pace(state))
-    planned = planner.plan(current, history(state, viewer), viewer.costs(state), pace)
-    Frozen.of(Search { current, pace, planned })
+    inputs = inputs_for(state, access.viewer_for(state, members, caller, gamer, :gamer_only))
+    planned = planner.plan(inputs.layout, inputs.history, inputs.costs, inputs.pace)
+    Frozen.of(Search { inputs, planned })
   })
 
   database.write(request, caller, (state, tx) => {
     viewer = access.writer_for(state, tx, gamer, :gamer_only)
 
     // A plan's moves are chosen for the routes and the pace that the search saw.
-    if viewer.layout(state).routes != search.current.routes or viewer.pace(state) != search.pace {
+    seen = search.inputs
+    if viewer.layout(state).routes != seen.layout.routes or viewer.pace(state) != seen.pace {
       fail error.conflict("The menus or the pace have changed. Ask again.", code: "outdated")
     }
 
     improvement = review(state, viewer, search.planned) catch rejection {
       if rejection is :outdated { fail refusal(rejection) }
+
+      // A plan that doesn't gain only shows that none does for the inputs that it was made from.
+      if inputs_for(state, viewer) != seen {
+        fail error.conflict("The costs, history or pins have changed. Ask again.", code: "outdated")
+      }
+
       state.proposals.remove(gamer)
       return http.empty(204)
     }

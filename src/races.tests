@@ -3,7 +3,7 @@
 import json
 import tasks
 import server/scenarios { Reply }
-import ./effort { Costs, Pace, default_costs }
+import ./effort { Costs, Pace }
 import ./scenes { Person, sign_up, with_server }
 
 with scenarios
