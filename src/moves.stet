@@ -80,9 +80,13 @@ fn undo(caller: SignedIn<Text>, request: Request, gamer: Str) -> Response {
 fn report(state: State, viewer: Viewer, from: Layout, to: Layout) -> Response {
   proved require viewer.is_gamer
 
+  // A full server has no room to read the other files. Ids sort oldest first.
+  moved = from.routes.keys().filter(id => to.route_of(id) != from.route_of(id))
+  files = Map.of(moved.sorted(), id => (copy id, viewer.file(state, id)))
+
   (history, costs) = (proposals.history(state, viewer), viewer.costs(state))
   http.json_of(200, Moved {
-    moves: proposals.list_moves(from, to, viewer.files(state)),
+    moves: proposals.list_moves(from, to, files),
     effort_before: total_effort(from.routes, history, costs),
     effort_after: total_effort(to.routes, history, costs),
   })
