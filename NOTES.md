@@ -64,7 +64,10 @@
   nothing.
 - A move by hand may raise the effort, and ignores the pace. If anything moved, the waiting proposal
   is discarded. A later proposal may move the file again unless it's pinned.
-- A move by hand goes on when memory is full, if it has no key and doesn't lengthen the route.
+- When memory is full, a move by hand may get 503 or 507 if it lengthens its route or has a key, or if
+  the gamer has over 200 files, or over 100 on very deep routes. Any other goes on.
+- A search for a proposal may run out of memory, and get 500 or 507, when many files are pinned far
+  out and a press costs 100 waits or more.
 - The last change is the latest accepted proposal, or move by hand that moved something, since undo
   was added. It's remembered until it's undone or another takes its place. An undo isn't one.
 - An undo is done whole or not at all. It gets 409 `nothing_to_undo` if there's no last change or

@@ -164,6 +164,13 @@ The number of submenus isn't limited. Moving each of 1,000 files to its own chai
 makes menus of 10 to 20 MB. A 32 MB server has no room to build those, and answers that gamer's
 `GET /menus` and `POST /proposal` with 507. `GET /files`, moving by hand and undoing that still work.
 
+When memory is full, a move by hand may get 503 or 507 if it lengthens its route, or if the gamer has
+over 200 files. So may one that has an idempotency key, or one among over 100 files on very deep routes.
+
+A search for a proposal may run out of memory, and get 500 or 507, when many files are pinned far out
+and a press costs 100 waits or more. On a 32 MB server 100 such files can be enough, and with any
+amount of memory, 400 on the deepest routes.
+
 A new route has at most 40 positions. Deeper menus and proposals that are already stored still work,
 and an undo gives a file back the deeper route that it had. If such an account is deleted, its files
 go even when memory is full. Its menus, its proposal and its last change, which hold only ids and

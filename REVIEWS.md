@@ -1,5 +1,8 @@
 # Reviews
 
+Bugs 1, 3, 4 and 6 below have been fixed, and an upload no longer blocks an undo. Bugs 2 and 5 stay,
+as limits that README.md gives.
+
 ## 2027-01-08, of c435567
 
 Three bugs, of which the first loses data. None is in moving, undoing or who may do what.
