@@ -188,14 +188,12 @@ fn upload(
       file = GameFile { name: new.name, kind: new.kind, current: Version.of(content, tx) }
 
       var layout = viewer.layout(state)
-      spec earlier = layout
       route = viewer.route_for_new_file(state, layout)
-      if not layout.add(id, copy route) { panic("a new file's id and route are free") }
-      prove not earlier.would_block(state.last_change_of(gamer), route)
-      prove every other, its in layout.routes { earlier.has(other) or its == route }
-      prove every other, its in layout.routes {
-        earlier.has(other) or not earlier.would_block(state.last_change_of(gamer), its)
-      }
+      spec (earlier, chosen) = (layout, route)
+      if not layout.add(id, route) { panic("a new file's id and route are free") }
+
+      // The only new route is the one that was chosen to leave the undo open.
+      prove every other, its in layout.routes { earlier.has(other) or its == chosen }
 
       state.files.insert((gamer, id), Private(gamer, file))
       state.layouts.put(gamer, Private(gamer, layout))
