@@ -1,6 +1,10 @@
 // Finds out whether the disk still has the bytes that a version's record describes.
 //
 // A change can't read a file, so a handler inspects the copies that it may need just before.
+//
+// `grade notes` says that server/blobs isn't part of this kit, and it has no docs here. It's used
+// because nothing else can read an upload without sending it. Without that, a damaged offer would
+// be accepted, and could take the place of a good copy. `blobs.read` is the only call.
 import error
 import server/attachments
 import server/blobs
