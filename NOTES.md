@@ -1,9 +1,7 @@
 # Notes
 
 ## Open questions
-- **Should a server with under 112 MB of memory be refused?** It isn't. Only from there up can memory
-  be reserved for logins. Below it, rule 9 rests on the limits in README.md, and holds only while the
-  stored rows leave room: up to about 9 MB of them on a 32 MB server.
+None.
 
 ## Rules that must always hold
 1. I can reach every one of my files through the menus.
@@ -19,15 +17,18 @@
    only notice which routes a new file skips.
 8. Only I or its author can remove an offer.
 9. No helper's uploads take my last 512 MiB, and no other member's downloads stop me logging in or
-   saving. Nor do one member's proposals or keyed undos stop me logging in.
-10. A file that I download while it's being replaced arrives whole.
+   saving. Nor do one member's proposals or keyed undos stop me logging in. A server with under 112 MB
+   can't reserve memory for logins. There they're safe only from one member at a time, and only while
+   the stored rows leave room: up to about 9 MB of them on a 32 MB server.
+10. A file that I download while it's being replaced arrives whole, even if the new bytes are the same.
 11. No upload, new proposal or move by hand gives a file of mine a new route of more than 40
     selections.
 12. No proposal that I'm shown or accept moves more files than my pace allows, or saves no more than
     its relearning costs me. Only I set that pace.
 13. An undo moves only the files that my last change moved, and only back to where they were.
-14. When I'm told that a file was replaced, its download gives the bytes that I sent or accepted.
+14. When I've sent a file's bytes, or accepted an undamaged offer, its download gives those bytes.
 15. No upload, whoever makes it, stops me undoing my last change.
+16. Sending or accepting a file's own bytes never pushes out its earlier version.
 
 ## Other rules
 - Menus have no "back" choice, and no limit on length. The costs shape them, so a client decides
@@ -84,11 +85,12 @@
 - Helpers may see the id of whoever uploaded a file or an offer.
 - The service doesn't look inside a file.
 - Accepting an offer replaces whatever the file holds by then, and one earlier version is kept.
-- Replacing a file with the bytes that it already holds succeeds, and changes neither version. If
-  the server's copy of them is damaged or lost, the new copy takes its place, and the file keeps its
-  uploader, its date and its earlier version.
-- Accepting an offer, or restoring a version, whose own copy can't be read gets 409 `unreadable`, and
-  the offer stays. That doesn't apply if the file has a good copy of the same bytes.
+- When the gamer sends or accepts the bytes that a file already holds, the new copy always takes the
+  place of the stored one. The file keeps its uploader, its date and its earlier version. Its entity
+  tag may change, so a resumed download may start again.
+- A waiting offer or an earlier version isn't checked. If it's damaged, accepting or restoring it gets
+  200 and the download fails. A restore then brings the working version back, except after a damaged
+  offer of the file's own bytes, which have to be sent again.
 - While a gamer's total is above 3.5 GiB, even a helper's empty upload is refused.
 - An invitation needs no accepting. When a helper goes, their offers go too, and their files stay.
 - A stranger gets 404 for everything of a gamer's, and a helper gets 403 for what's only the gamer's.
