@@ -92,9 +92,14 @@ It's done whole or not at all. The first of these that applies gets 409, and not
 ## Damaged files
 
 If the disk damages or loses a file, its download fails. Sending the same bytes again, or accepting
-an offer of them, mends it and leaves its earlier version alone. An offer or an earlier version that
-can't be read doesn't replace a file: that gets 409 `unreadable`. To know all this, the server reads
-the stored copies first, so accepting or restoring takes about as long as a local download.
+an undamaged offer of them, mends it. The new copy always takes the place of the stored one, and the
+file keeps its uploader, its date and its earlier version. Its entity tag may change, so a resumed
+download may start again.
+
+A waiting offer or an earlier version isn't checked. If it's damaged, accepting or restoring it gets
+200, and the download fails. A restore then brings the working version back. But a damaged offer of
+a file's own bytes leaves that file damaged until the gamer sends them again. Reading an offer to its
+end before accepting it shows whether it's sound: a damaged one gets 503, or is cut off.
 
 ## Routes
 
@@ -262,8 +267,9 @@ file's to be out of an undo's way, and a proposal's new routes to have at most 4
   src/model.tests runs generated actions against a plain model for those.
 - That a download is recorded, that the history keeps the latest 1,000, and that the bytes which come
   back are those that were uploaded.
-- That a replacement which gets 200 can then be downloaded, whichever stored copies were damaged, and
-  that an undamaged file's own bytes change nothing (src/copies.tests and src/files.tests).
+- That a file downloads as the bytes that were sent, or accepted in an undamaged offer, whichever other
+  copies were damaged. Also that a restore takes back a damaged offer of other bytes, or a damaged
+  earlier version (src/copies.tests and src/files.tests).
 - That a file or an offer which is replaced or removed as it's read arrives whole, or gets 404 if
   it's gone, and that such a download is recorded once.
 - That `POST /proposal` replies with what `GET /proposal` then shows, and a submenu's label and count.

@@ -27,19 +27,12 @@ type Actions = List<Action> where it.size <= 10
 
 fn Model.path(self) -> Text { "{@ann.home}/files/{@file}" }
 
-// Returns whether the file was replaced.
-fn Model.replace(edit self, reply: scenarios.Reply, new: Stored) -> ignorable Bool {
-  is_repeat = new.contents == @current.contents
-  if new.is_damaged and (@current.is_damaged or not is_repeat) {
-    expect reply.status() == 409 and reply.text_at("error") == "unreadable"
-    return false
-  }
-
+fn Model.replace(edit self, reply: scenarios.Reply, new: Stored) {
   expect reply.status() == 200
-  expect @ann.client.post("{@path()}/download", "").body == new.contents.text
-  if not is_repeat { @previous = @current }
-  @current = Stored { contents: new.contents }
-  true
+  download = @ann.client.post("{@path()}/download", "")
+  expect if new.is_damaged { download.status() == 500 } else { download.body == new.contents.text }
+  if new.contents != @current.contents { @previous = @current }
+  @current = new
 }
 
 fn Stored.lose(edit self, contents: Contents) {
@@ -51,8 +44,8 @@ fn Model.act(edit self, action: Action) {
     :send(contents) =>
       @replace(@ann.client.put("{@path()}/content", contents.text, :text), Stored { contents })
     :offer(contents) => @offers.push((@ann.offer(@ann, @file, contents.text), Stored { contents }))
-    :accept => if @offers.last() is some((path, offered)) {
-      if @replace(@ann.client.post("{path}/accept", ""), offered) { _ = @offers.pop() }
+    :accept => if @offers.pop() is some((path, offered)) {
+      @replace(@ann.client.post("{path}/accept", ""), offered)
     }
     :restore => @replace(@ann.client.post("{@path()}/restore", ""), @previous)
     :damage(contents, how) => {
@@ -85,22 +78,22 @@ fn play(actions: [Action]) {
   })
 }
 
-test "whatever is damaged, a file that's said to be replaced downloads as the bytes asked for" (
+test "whatever else is damaged, a file that's replaced by a good copy downloads as its bytes" (
   actions: Actions,
 ) {
   set_time_limit(2m)
   play(actions)
 }
 
-test "a damaged offer doesn't take the place of a good copy of the same bytes" {
-  play([:damage(:jump, each(Damage.all)), :send(:jump)])
+test "a damaged offer of a file's own bytes leaves it damaged until they're sent again" {
+  play([:damage(:jump, each(Damage.all)), :send(:jump), :accept, :send(:jump)])
 }
 
-test "a damaged offer or earlier version is refused, and the working file stays" {
+test "a damaged offer or earlier version takes the file's place, and a restore takes that back" {
   play([:offer(:reload), :damage(each(Contents.reload, Contents.duck), each(Damage.all))])
 }
 
-test "a restore that fires twice at once doesn't put the damaged version back" {
+test "a restore that fires twice at once puts the damaged version back, and keeps the good one" {
   with_server(() => {
     ann = sign_up("ann")
     path = "{ann.home}/files/{ann.upload(ann, "halo")}"
@@ -111,7 +104,8 @@ test "a restore that fires twice at once doesn't put the damaged version back" {
       tasks.map_index(2, _ => ann.client.post("{path}/restore", "").status())
     })
 
-    expect statuses.sorted() == [200, 409]
+    expect statuses == [200, 200] and ann.client.get("{path}/content").status() == 503
+    expect ann.client.post("{path}/restore", "").status() == 200
     expect ann.client.get("{path}/content").body == "halo bytes"
   })
 }

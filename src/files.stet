@@ -10,7 +10,6 @@ import server/rules
 import server/saved_state { Tx }
 import server/verbs { Verbs }
 import ./access { Viewer }
-import ./copies { Inspection }
 import ./effort { Step, steps_for }
 import ./layout { FileId, Layout, Route }
 import ./state { database, FileName, GameFile, Kind, State, Version, visible_part }
@@ -216,13 +215,6 @@ fn check_room_for(state: State, viewer: Viewer, new: NewFile) {
 fn overwrite(caller: SignedIn<Text>, edit out: http.Stream, request: Request, gamer: Str, id: Str) {
   claim before State.decide(_, decision) { decision == :overwrite(id) }
 
-  // Only a body of the same size can be a repeat.
-  size = request.header("content-length")?.to_int()
-  inspection = copies.inspect(request, (state, members) => {
-    file = access.viewer_for(state, members, caller, gamer, :gamer_only).file(state, id)
-    if size is none or size == file.current.content.blob.size { [file.current] } else { [] }
-  })
-
   attachments.receive(
     request,
     rules.caller(caller),
@@ -237,7 +229,7 @@ fn overwrite(caller: SignedIn<Text>, edit out: http.Stream, request: Request, ga
     },
     (state, tx, content) => {
       state.decide(:overwrite(id))
-      replace_version(edit state, tx, gamer, id, Version.of(content, tx), inspection)
+      replace_version(edit state, tx, gamer, id, Version.of(content, tx))
     },
   )
 }
@@ -245,41 +237,25 @@ fn overwrite(caller: SignedIn<Text>, edit out: http.Stream, request: Request, ga
 fn restore(caller: SignedIn<Text>, request: Request, gamer: Str, id: Str) -> Response {
   claim before State.decide(_, decision) { decision == :restore(id) }
 
-  // Another request may make the current version the earlier one first.
-  inspection = copies.inspect(request, (state, members) => {
-    file = access.viewer_for(state, members, caller, gamer, :gamer_only).file(state, id)
-    [file.previous else return [], file.current]
-  })
-
   database.write(request, caller, (state, tx) => {
     file = access.writer_for(state, tx, gamer, :gamer_only).file(state, id)
     previous = file.previous
       else fail error.conflict("The file has never been replaced.", code: "no_previous")
     state.decide(:restore(id))
-    replace_version(edit state, tx, gamer, id, previous, inspection)
+    replace_version(edit state, tx, gamer, id, previous)
   })
 }
 
-// A repeat changes nothing only if the file's own copy is known to be good. A `version` that wasn't
-// inspected has been uploaded, or has passed another request's inspection, since this one began.
 pub fn replace_version(
   edit state: State,
   tx: Tx,
   gamer: Str,
   id: Str,
   version: Version,
-  inspection: Inspection,
 ) -> Response {
   viewer = access.writer_for(state, tx, gamer, :gamer_only)
   var file = viewer.file(state, id)
-  if not (version.repeats(file.current) and inspection.found_intact(file.current)) {
-    if inspection.found_damaged(version) {
-      fail error.conflict("The server can't read its copy of that version.", code: "unreadable")
-    }
-
-    file.replace_with(version)
-  }
-
+  file.replace_with(version)
   state.files.put((gamer, id), Private(gamer, file))
   viewer.check_quota(state)
   http.json_of(200, view_file(id, file, viewer.layout(state)))

@@ -10,7 +10,6 @@ import server/private_rows { Private }
 import server/rules
 import server/verbs { Verbs }
 import ./access
-import ./copies
 import ./files { VersionView }
 import ./layout { FileId }
 import ./state { database, GameFile, Offer, State, Version }
@@ -104,18 +103,11 @@ pub fn read_content(
 fn accept(caller: SignedIn<Text>, request: Request, gamer: Str, id: Str) -> Response {
   claim before State.decide(_, decision) { decision == :accept_offer(id) }
 
-  inspection = copies.inspect(request, (state, members) => {
-    viewer = access.viewer_for(state, members, caller, gamer, :gamer_only)
-    offer = viewer.offer(state, id)
-    current = viewer.file(state, offer.file).current
-    if offer.version.repeats(current) { [offer.version, current] } else { [offer.version] }
-  })
-
   database.write(request, caller, (state, tx) => {
     offer = access.writer_for(state, tx, gamer, :gamer_only).offer(state, id)
     state.decide(:accept_offer(id))
     state.offers.remove((gamer, id))
-    files.replace_version(edit state, tx, gamer, offer.file, offer.version, inspection)
+    files.replace_version(edit state, tx, gamer, offer.file, offer.version)
   })
 }
 
