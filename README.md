@@ -271,7 +271,7 @@ file's to be out of an undo's way, and a proposal's new routes to have at most 4
   copies were damaged. Also that a restore takes back a damaged offer of other bytes, or a damaged
   earlier version (src/copies.tests and src/files.tests).
 - That a file or an offer which is replaced or removed as it's read arrives whole, or gets 404 if
-  it's gone, and that such a download is recorded once.
+  it's gone, and that such a download is recorded once. The new bytes may be the same as the old.
 - That `POST /proposal` replies with what `GET /proposal` then shows, and a submenu's label and count.
 - That writes and `GET /me` give away nothing private (src/privacy.tests).
 - That a change during a search never gets a false 204 (src/races.tests).

@@ -206,6 +206,34 @@ test "an undamaged file's own bytes leave its details alone, though a resumed re
   })
 }
 
+test "a file that's read as its own bytes are sent or accepted arrives whole" {
+  (method, route) = each(("POST", "download"), ("GET", "content"))
+  is_offered = each(false, true)
+  with_halo(halo => {
+    Halo { ann, bo, id, path, .. } = halo
+    reading = ann.client.new_request(method, "{path}/{route}", "")
+    offer = bo.offer(ann, id, "sip = jump")
+
+    (fetched, repeated) = simulate(
+      only: [],
+      () => tasks.all(
+        () => reading.send(),
+        () => {
+          if is_offered {
+            ann.client.post("{offer}/accept", "")
+          } else {
+            ann.client.put("{path}/content", "sip = jump", :text)
+          }
+        },
+      ),
+    )
+
+    expect repeated.status() == 200
+    expect fetched.status() == 200 and fetched.body == "sip = jump"
+    expect halo.restore().body == "sip = duck"
+  })
+}
+
 test "a damaged offer can't be read but can be accepted, and a restore takes that back" {
   how = each(Damage.all)
   with_halo(halo => {
