@@ -101,6 +101,9 @@ A waiting offer or an earlier version isn't checked. If it's damaged, accepting 
 a file's own bytes leaves that file damaged until the gamer sends them again. Reading an offer to its
 end before accepting it shows whether it's sound: a damaged one gets 503, or is cut off.
 
+An early release could store the same bytes as both of a file's versions. Restoring such a file
+changes nothing, so if it's damaged, its bytes have to be sent again.
+
 ## Routes
 
 `POST /join` and `POST /login` take a `name` and a `password`, and return an `id` and a bearer

@@ -242,7 +242,11 @@ fn restore(caller: SignedIn<Text>, request: Request, gamer: Str, id: Str) -> Res
     previous = file.previous
       else fail error.conflict("The file has never been replaced.", code: "no_previous")
     state.decide(:restore(id))
-    replace_version(edit state, tx, gamer, id, previous)
+
+    // An early release kept a repeat as the earlier version. Its copy may be damaged, and putting
+    // it in place would free the one that works.
+    version = if previous.repeats(file.current) { file.current } else { previous }
+    replace_version(edit state, tx, gamer, id, version)
   })
 }
 

@@ -28,7 +28,7 @@ pub fn Version.of(content: attachments.File, tx: Tx) -> Version {
 
 fn Version.size(self) -> Size { @content.blob.size }
 
-fn Version.repeats(self, other: Version) -> Bool { @content.sha256 == other.content.sha256 }
+pub fn Version.repeats(self, other: Version) -> Bool { @content.sha256 == other.content.sha256 }
 
 pub data GameFile { name: FileName, kind: Kind, current: Version, previous: Version? = none }
 
