@@ -9,6 +9,8 @@ scanning menus that take little effort with one or two switches.
     tmp/main
 
 It listens on `HOST` and `PORT` (127.0.0.1:8080), and keeps its data in the folder `DATA` (data/).
+Give it 128 MB of memory or more. It runs with less, but below 112 MB it can't reserve any for logins
+(see Limits).
 
 ```sh
 field() { python3 -c "import json, sys; print(json.load(sys.stdin)['$1'])"; }
