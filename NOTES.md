@@ -1,11 +1,5 @@
 # Notes
 
-## Open questions
-- **Should a restore swap two versions that have the same bytes?** Only a file that an early release
-  was sent twice has those. It changes nothing, so a damaged earlier copy can't destroy the working
-  one, but a good one can't mend the file either. A swap would do both. It needs an exception in the
-  proved rule "the earlier version stays until the contents change", which wasn't to be touched.
-
 ## Rules that must always hold
 1. I can reach every one of my files through the menus.
 2. A file that I pinned keeps its exact presses until I unpin it. If I change the number of switches,
