@@ -1,6 +1,6 @@
 import tasks
 import server/scenarios { becomes_true, count_files_containing, kill, start }
-import ./scenes { Damage, Person, damage, sign_up, with_server }
+import ./scenes { Damage, Person, damage, sign_up, with_helper, with_server }
 
 with scenarios
 
@@ -34,6 +34,40 @@ test "a name is used once for each kind, and has to be readable" {
     for name in ["", "%20", "a%0Ab", "a".repeat(101)] {
       expect ann.try_upload(ann, name).status() == 400
     }
+  })
+}
+
+test "a name's limit counts characters and not bytes, and a file may be empty" {
+  with_helper((ann, _) => {
+    _ = ann.upload_six()
+    path = "{ann.home}/files?kind=save&name="
+    expect ann.client.post(path + "%C3%A9".repeat(101), "", :text).status() == 400
+
+    saved = ann.client.post(path + "%C3%A9".repeat(100), "", :text)
+    expect saved.status() == 201
+    expect saved.int_at("current.size") == 0 and saved.json_at("route") == "[6,0]"
+
+    download = ann.client.post("{ann.home}/files/{saved.text_at("id")}/download", "")
+    expect download.status() == 200 and download.bytes().is_empty()
+    expect ann.client.get("{ann.home}/history").int_at("downloads.size") == 1
+  })
+}
+
+test "a helper can use up the 1,000 files, and the gamer then has to delete one to add one" {
+  set_time_limit(5m)
+  with_helper((ann, bo) => {
+    [a, b, ..] = ann.upload_six()
+    for number in 0..994 { expect bo.try_upload(ann, "{number}").status() == 201 }
+
+    for (name, code) in [("a", "name_taken"), ("G", "too_many_files")] {
+      refused = ann.try_upload(ann, name)
+      expect refused.status() == 409 and refused.text_at("error") == code
+    }
+
+    expect ann.client.put("{ann.home}/files/{a}/content", "second", :text).status() == 200
+    expect ann.client.delete("{ann.home}/files/{b}").status() == 204
+    added = ann.try_upload(ann, "G")
+    expect added.status() == 201 and added.json_at("route") == "[1]"
   })
 }
 
@@ -141,6 +175,20 @@ test "a replacement that's sent twice can still be undone" {
     expect ann.client.post("{path}/restore", "").status() == 200
     expect ann.client.get("{path}/content").body == "halo bytes"
     expect becomes_true(5m, () => count_files_containing("broken bytes") == 1)
+  })
+}
+
+test "a replacement ignores If-Match, and a restore that's retried with its key is done once" {
+  with_helper((ann, _) => {
+    [a, ..] = ann.upload_six()
+    path = "{ann.home}/files/{a}"
+    stale = ann.client.with_header("if-match", `"stale"`)
+    expect stale.put("{path}/content", "second", :text).status() == 200
+
+    retrying = ann.client.with_header("idempotency-key", "k")
+    (first, again) = (retrying.post("{path}/restore", ""), retrying.post("{path}/restore", ""))
+    expect first.status() == 200 and again.status() == 200 and again.body == first.body
+    expect ann.client.post("{path}/download", "").body == "first"
   })
 }
 

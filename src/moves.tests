@@ -1,6 +1,6 @@
 import tasks
 import server/scenarios { Reply, day, kill, start, wait }
-import ./scenes { Person, log_in, moves_in, sign_up, with_server }
+import ./scenes { Person, log_in, moves_in, sign_up, with_helper, with_server }
 
 with scenarios
 
@@ -17,7 +17,7 @@ fn conflict(reply: Reply) -> Text {
 test "a move by hand ignores the pace, discards the proposal, and is harmless if it's sent twice" {
   with_server(() => {
     ann = sign_up("ann")
-    [_, b, _, _, e, f] = ann.upload_six() else panic("there are six")
+    [_, b, _, _, e, f] = ann.upload_and_download_six()
     proposal = ann.client.post("{ann.home}/proposal", "").text_at("id")
     ann.set_pace(1, 1_000_000)
 
@@ -45,7 +45,7 @@ test "a move that's refused, or goes nowhere, leaves the menus and the proposal 
   with_server(() => {
     (ann, bo, eve) = (sign_up("ann"), sign_up("bo"), sign_up("eve"))
     ann.invite("bo")
-    [a, b, _, _, e, _] = ann.upload_six() else panic("there are six")
+    [a, b, _, _, e, _] = ann.upload_and_download_six()
     expect ann.try_move(ann, e, "[4,0]").status() == 200
     expect ann.client.put("{ann.home}/files/{a}/pin", "").status() == 204
     (menus, proposal) =
@@ -110,7 +110,7 @@ fn accept_new_proposal(gamer: Person) -> Reply {
 test "there's nothing to undo until something has moved, and the proposal goes on waiting" {
   with_server(() => {
     ann = sign_up("ann")
-    _ = ann.upload_six()
+    _ = ann.upload_and_download_six()
     expect conflict(ann.try_undo(ann)) == "nothing_to_undo"
     expect ann.client.post("{ann.home}/proposal", "").status() == 201
     expect conflict(ann.try_undo(ann)) == "nothing_to_undo"
@@ -121,7 +121,7 @@ test "there's nothing to undo until something has moved, and the proposal goes o
 test "an undo takes back an accepted proposal, and is harmless if it's sent twice" {
   with_server(() => {
     ann = sign_up("ann")
-    _ = ann.upload_six()
+    _ = ann.upload_and_download_six()
     menus = menus_of(ann)
     ann.set_pace(2, 0)
     expect moves_in(accept_new_proposal(ann)) == "A [0] to [5], F [5] to [0]"
@@ -132,10 +132,24 @@ test "an undo takes back an accepted proposal, and is harmless if it's sent twic
   })
 }
 
+test "a move behind a pinned file is blocked, and a swap and its undo list the older file first" {
+  with_helper((ann, _) => {
+    [a, b, _, _, _, f] = ann.upload_six()
+    expect ann.client.put("{ann.home}/files/{a}/pin", "").status() == 204
+    expect conflict(ann.try_move(ann, b, "[0,1]")) == "blocked"
+    expect conflict(ann.try_move(ann, a, "[1,0]")) == "pinned"
+
+    moved = ann.try_move(ann, f, "[1]")
+    expect moves_in(moved) == "B [1] to [5], F [5] to [1]" and efforts(moved) == (0, 0)
+    undone = ann.try_undo(ann)
+    expect moves_in(undone) == "B [5] to [1], F [1] to [5]" and efforts(undone) == (0, 0)
+  })
+}
+
 test "an undo takes back only the last move that moved something, even long after a restart" {
   with_server(() => {
     var ann = sign_up("ann")
-    [_, b, c, _, e, _] = ann.upload_six() else panic("there are six")
+    [_, b, c, _, e, _] = ann.upload_and_download_six()
     expect ann.try_move(ann, e, "[4,0]").status() == 200
     expect ann.try_move(ann, b, "[4,1]").status() == 200
     expect moves_in(ann.try_move(ann, b, "[4,1]")) == ""
@@ -154,7 +168,7 @@ test "an undo takes back only the last move that moved something, even long afte
 test "an undo ignores the pace, and gives its efforts by the current history and costs" {
   with_server(() => {
     ann = sign_up("ann")
-    ids = ann.upload_six()
+    ids = ann.upload_and_download_six()
     expect accept_new_proposal(ann).int_at("moves.size") == 4
     ann.set_pace(1, 1_000_000)
     expect ann.client.put("{ann.home}/costs", `{"switches":2,"wait":10,"press":20}`).status() == 200
@@ -168,7 +182,7 @@ test "an undo ignores the pace, and gives its efforts by the current history and
 test "a deleted file stays deleted, and an undo puts back the others if there are any" {
   with_server(() => {
     ann = sign_up("ann")
-    [a, b, _, _, _, f] = ann.upload_six() else panic("there are six")
+    [a, b, _, _, _, f] = ann.upload_and_download_six()
     expect moves_in(ann.try_move(ann, f, "[0]")) == "A [0] to [5], F [5] to [0]"
     expect ann.client.delete("{ann.home}/files/{a}").status() == 204
     undone = ann.try_undo(ann)
@@ -189,7 +203,7 @@ test "an undo is the gamer's alone, leaves a newer file where it is, and discard
   with_server(() => {
     (ann, bo, eve) = (sign_up("ann"), sign_up("bo"), sign_up("eve"))
     ann.invite("bo")
-    ids = ann.upload_six()
+    ids = ann.upload_and_download_six()
     expect ann.try_move(ann, ids[5], "[0]").status() == 200
     g = bo.upload(ann, "G")
     proposal = ann.client.post("{ann.home}/proposal", "")
@@ -224,7 +238,7 @@ fn with_b_and_c(scene: fn(Person, Person, Text, Text)) {
   with_server(() => {
     (ann, bo) = (sign_up("ann"), sign_up("bo"))
     ann.invite("bo")
-    ids = ann.upload_six()
+    ids = ann.upload_and_download_six()
     scene(ann, bo, ids[1], ids[2])
   })
 }
@@ -279,7 +293,7 @@ test "an undo that a pin stops changes nothing, and its routes are held until it
   with_server(() => {
     (ann, bo) = (sign_up("ann"), sign_up("bo"))
     ann.invite("bo")
-    [a, _, _, _, _, f] = ann.upload_six() else panic("there are six")
+    [a, _, _, _, _, f] = ann.upload_and_download_six()
     expect ann.try_move(ann, a, "[9]").status() == 200
     for file in [a, f] {
       expect ann.client.put("{ann.home}/files/{file}/pin", "").status() == 204

@@ -1,6 +1,6 @@
 import tasks
 import server/scenarios { becomes_true }
-import ./scenes { Person, sign_up, with_server }
+import ./scenes { Person, sign_up, with_helper, with_server }
 
 with scenarios
 
@@ -35,6 +35,24 @@ test "an offer replaces a profile only once the gamer accepts it" {
 
     expect ann.client.post("{ann.home}/files/{file}/restore", "").status() == 200
     expect team.contents() == "halo bytes"
+  })
+}
+
+test "of two offers that are accepted in turn, restores swap just those two" {
+  with_helper((ann, bo) => {
+    [a, ..] = ann.upload_six()
+    path = "{ann.home}/files/{a}"
+    refused = ann.client.post("{path}/restore", "")
+    expect refused.status() == 409 and refused.text_at("error") == "no_previous"
+
+    for offer in ["second", "third"].map(contents => bo.offer(ann, a, contents)) {
+      expect ann.client.post("{offer}/accept", "").status() == 200
+    }
+
+    for contents in ["second", "third"] {
+      expect ann.client.post("{path}/restore", "").status() == 200
+      expect ann.client.post("{path}/download", "").body == contents
+    }
   })
 }
 

@@ -1,6 +1,6 @@
 import tasks
 import server/scenarios { kill, start }
-import ./scenes { Person, moves_in, sign_up, with_server }
+import ./scenes { Person, moves_in, sign_up, with_helper, with_server }
 
 with scenarios
 
@@ -145,7 +145,7 @@ fn has_moves(proposal: scenarios.Reply, moves: Str) -> Bool {
 test "a proposal has no more moves than the pace allows" {
   with_server(() => {
     ann = sign_up("ann")
-    ids = ann.upload_six()
+    ids = ann.upload_and_download_six()
     ann.set_pace(1, 0)
     expect ask_for_proposal(ann).status() == 204
     for max_moves in [2, 3] {
@@ -165,7 +165,7 @@ test "a proposal has no more moves than the pace allows" {
 test "a proposal has only the moves that are worth relearning" {
   with_server(() => {
     ann = sign_up("ann")
-    _ = ann.upload_six()
+    _ = ann.upload_and_download_six()
     ann.set_pace(4, 40)
     two_swaps = ask_for_proposal(ann)
     expect two_swaps.int_at("moves.size") == 4 and savings(two_swaps) == (540, 160, 380)
@@ -185,7 +185,7 @@ test "a proposal has only the moves that are worth relearning" {
 test "a swap that the pace has withheld is shown again once it fits" {
   with_server(() => {
     ann = sign_up("ann")
-    _ = ann.upload_six()
+    _ = ann.upload_and_download_six()
     ann.set_pace(2, 0)
     proposal = ask_for_proposal(ann)
 
@@ -201,7 +201,7 @@ test "a swap that the pace has withheld is shown again once it fits" {
 test "a waiting proposal is judged by the current pace" {
   with_server(() => {
     ann = sign_up("ann")
-    _ = ann.upload_six()
+    _ = ann.upload_and_download_six()
     proposal = ask_for_proposal(ann)
     expect proposal.int_at("moves.size") == 4 and savings(proposal) == (540, 0, 540)
 
@@ -214,11 +214,29 @@ test "a waiting proposal is judged by the current pace" {
   })
 }
 
+test "a withheld proposal is refused for a pin, then its moves, then its saving, and is kept" {
+  with_helper((ann, _) => {
+    [_, _, _, _, _, f] = ann.upload_and_download_six()
+    proposal = ask_for_proposal(ann)
+    expect proposal.int_at("moves.size") == 4 and proposal.int_at("saving") == 540
+
+    expect ann.client.put("{ann.home}/files/{f}/pin", "").status() == 204
+    ann.set_pace(3, 135)
+    expect_withheld(ann, proposal, "outdated")
+    expect ann.client.delete("{ann.home}/files/{f}/pin").status() == 204
+    expect_withheld(ann, proposal, "too_many_moves")
+    ann.set_pace(4, 135)
+    expect_withheld(ann, proposal, "no_saving")
+    ann.set_pace(4, 0)
+    expect waiting(ann).body == proposal.body and accept_as(ann, ann, proposal) == 204
+  })
+}
+
 test "a proposal that races with a new pace or a move by hand is made for one side of it" {
   is_new_pace = each(true, false)
   with_server(() => {
     ann = sign_up("ann")
-    ids = ann.upload_six()
+    ids = ann.upload_and_download_six()
     ann.set_pace(4, 0)
     (proposal, _) = simulate(
       only: [],

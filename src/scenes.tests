@@ -1,9 +1,18 @@
 // Helpers for the tests that run the real server on a simulated network, disk and clock.
+import arrays
 import json
 import server/scenarios { Reply, TestClient, anonymous, as_user, main_host }
 import ./main
 
 pub fn with_server(scene: fn()) { scenarios.run(main.main, scene) }
+
+// The scene is given the gamer Ann and her helper Bo.
+pub fn with_helper(scene: fn(Person, Person)) {
+  with_server(() => {
+    ann = sign_up("ann")
+    scene(ann, ann.add_helper("bo"))
+  })
+}
 
 // `home` is the path that this person's own files and menus are under.
 pub data Person { id: Text, home: Text, client: TestClient }
@@ -39,9 +48,16 @@ pub fn Person.download(self, file: Str, times: Int = 1) {
   }
 }
 
-// Uploads A to F, which get the routes [0] to [5], and downloads them for a total effort of 1,080.
-pub fn Person.upload_six(self) -> List<Text> {
-  ids = ["A", "B", "C", "D", "E", "F"].map(name => @upload(self, name))
+// Uploads the profiles A to F, which each hold `first`, and get the routes [0] to [5].
+pub fn Person.upload_six(self) -> [Text; 6] {
+  arrays.map(["A", "B", "C", "D", "E", "F"], name => {
+    @client.post("{@home}/files?name={name}&kind=profile", "first", :text).text_at("id")
+  })
+}
+
+// The same, and then downloads them for a total effort of 1,080.
+pub fn Person.upload_and_download_six(self) -> [Text; 6] {
+  ids = @upload_six()
   for at, times in [1, 1, 1, 1, 4, 10] { @download(ids[at], times) }
   ids
 }
@@ -54,6 +70,13 @@ pub fn Person.offer(self, gamer: Person, file: Str, contents: Str) -> Text {
 
 pub fn Person.invite(self, name: Str) {
   expect @client.post("{@home}/helpers", json.object().put("name", name).finish()).status() == 201
+}
+
+// Signs up a new member, and invites them.
+pub fn Person.add_helper(self, name: Str) -> Person {
+  helper = sign_up(name)
+  @invite(name)
+  helper
 }
 
 pub fn Person.set_pace(self, max_moves: Int, relearn: Int) {
