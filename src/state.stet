@@ -493,7 +493,7 @@ pub State is saved_state.Stored {
       tx.keeps_rule("a pin stays until the gamer unpins it", unpins_were_asked)
     proved require kept_unpins_were_asked
 
-    moves_were_accepted = layouts.all_changes(before.layouts, (gamer, old_row, new_row) => {
+    moves_were_asked = layouts.all_changes(before.layouts, (gamer, old_row, new_row) => {
       (was, now) = (layout_in(old_row), layout_in(new_row))
       now.moves_nothing_of(was)
         or (decision is some(:move(file, route)) and now.only_moves(was, file, route))
@@ -503,11 +503,11 @@ pub State is saved_state.Stored {
           and opened(row).layout.routes == now.routes)
     })
 
-    kept_moves_were_accepted = tx.keeps_rule(
+    kept_moves_were_asked = tx.keeps_rule(
       "files move only by hand, by an undo, or as the proposal that the gamer accepts says",
-      moves_were_accepted,
+      moves_were_asked,
     )
-    proved require kept_moves_were_accepted
+    proved require kept_moves_were_asked
 
     losses_were_asked = files.all_changes(before.files, (key, old_row, new_row) => {
       was = opened(old_row else return true)
@@ -556,33 +556,21 @@ pub State is saved_state.Stored {
     kept_pace_was_asked = tx.keeps_rule("the pace is set only as the gamer asks", pace_was_asked)
     proved require kept_pace_was_asked
 
-    // The history and the costs can change while a proposal waits, so this takes two tests.
-    effort_is_saved = proposals.all_changes(before.proposals, (gamer, _, new_row) => {
-      if new_row is some(row) { before.gains_from(gamer, opened(row).layout) } else { true }
+    // The history, the costs and the pace can change while a proposal waits, so this takes two
+    // tests.
+    proposals_pay_off = proposals.all_changes(before.proposals, (gamer, _, new_row) => {
+      before.pays_off(gamer, opened(new_row else return true).layout)
     })
       and layouts.all_changes(before.layouts, (gamer, old_row, new_row) => {
         if decision is some(:move(_, _) | :undo) { return true }
 
         now = layout_in(new_row)
-        now.moves_nothing_of(layout_in(old_row)) or before.gains_from(gamer, now)
+        now.moves_nothing_of(layout_in(old_row)) or before.pays_off(gamer, now)
       })
 
-    kept_effort_is_saved =
-      tx.keeps_rule("a rearrangement lowers the history's total effort", effort_is_saved)
-    proved require kept_effort_is_saved
-
-    pace_is_kept = proposals.all_changes(before.proposals, (gamer, _, new_row) => {
-      if new_row is some(row) { before.fits_pace(gamer, opened(row).layout) } else { true }
-    })
-      and layouts.all_changes(before.layouts, (gamer, old_row, new_row) => {
-        if decision is some(:move(_, _) | :undo) { return true }
-
-        now = layout_in(new_row)
-        now.moves_nothing_of(layout_in(old_row)) or before.fits_pace(gamer, now)
-      })
-
-    kept_pace_is_kept = tx.keeps_rule("a rearrangement keeps to the gamer's pace", pace_is_kept)
-    proved require kept_pace_is_kept
+    kept_proposals_pay_off =
+      tx.keeps_rule("a proposal has a net saving within the pace", proposals_pay_off)
+    proved require kept_proposals_pay_off
 
     // This takes two tests, since it can be broken from either table.
     change_is_remembered = layouts.all_changes(before.layouts, (gamer, old_row, new_row) => {
@@ -651,26 +639,22 @@ fn State.is_undone_in(self, gamer: Str, layout: Layout) -> Bool {
   layout.only_moves_back(layout_in(@layouts.get(gamer)), origins)
 }
 
-// Whether the gamer's stored history, at their stored costs, would take less effort in `planned`.
-// That has to have the same files, since leaving one out would make its downloads seem free.
-fn State.gains_from(self, gamer: Str, planned: Layout) -> Bool {
-  claim if @may_propose(gamer, planned) { result }
+// Whether `planned` has no more moves than the gamer's stored pace allows, and saves more effort
+// than they cost to relearn, by the stored history and costs. It has to have the same files, since
+// leaving one out would make its downloads seem free.
+fn State.pays_off(self, gamer: Str, planned: Layout) -> Bool {
+  claim result == @may_propose(gamer, planned)
 
-  current = layout_in(@layouts.get(gamer))
-  (history, costs) = (history_in(self, gamer), costs_in(@costs.get(gamer)))
-  current.can_become(planned)
-    and planner.total_effort(planned.routes, history, costs)
-      < planner.total_effort(current.routes, history, costs)
-}
-
-// Whether the gamer's stored pace allows this many moves, and they save more than they cost.
-fn State.fits_pace(self, gamer: Str, planned: Layout) -> Bool {
-  claim if @may_propose(gamer, planned) { result }
+  // Whatever the pace, the total effort falls.
+  claim if result {
+    @effort_in(gamer, planned) < @effort_in(gamer, @layout_of(gamer))
+  }
 
   (current, pace) = (layout_in(@layouts.get(gamer)), pace_in(@paces.get(gamer)))
   (history, costs) = (history_in(self, gamer), costs_in(@costs.get(gamer)))
   moves = current.moves_to(planned)
-  moves <= pace.max_moves
+  current.can_become(planned)
+    and moves <= pace.max_moves
     and planner.total_effort(planned.routes, history, costs) + pace.relearn * moves
       < planner.total_effort(current.routes, history, costs)
 }

@@ -511,18 +511,18 @@ test "costs are set and helpers are added only as the gamer asks" {
   expect_needs(:invite("cy"), rule, state => state.helpers.put(("ann", "cy"), Moment.epoch()))
 }
 
-const saves_effort = "a rearrangement lowers the history's total effort"
+const pays_off = "a proposal has a net saving within the pace"
 
 test "a proposal is saved only if it lowers the history's total effort" {
   expect broken_rule("ann", state => propose(edit state, layout_with_halo_at(0))) == ""
   for position in [6, 7] {
     expect broken_rule("ann", state => propose(edit state, layout_with_halo_at(position)))
-      == saves_effort
+      == pays_off
   }
 
   var without_halo = layout_with_halo_at(0)
   expect without_halo.remove("halo")
-  expect broken_rule("ann", state => propose(edit state, without_halo)) == saves_effort
+  expect broken_rule("ann", state => propose(edit state, without_halo)) == pays_off
 }
 
 test "a proposal takes effect only if it still lowers the effort, by its gamer's own history" {
@@ -533,7 +533,7 @@ test "a proposal takes effect only if it still lowers the effort, by its gamer's
   expect broken_rule_in(before, "ann", state => {
     state.decide(:accept_proposal("1"))
     move_file(edit state, "halo", 5)
-  }) == saves_effort
+  }) == pays_off
 }
 
 test "a rearrangement is judged at the stored costs" {
@@ -542,7 +542,7 @@ test "a rearrangement is judged at the stored costs" {
   expect broken_rule_in(before, "ann", state => propose(edit state, in_submenu)) == ""
 
   before.costs.put("ann", Private("ann", Costs { switches: 1, wait: 1, press: 6 }))
-  expect broken_rule_in(before, "ann", state => propose(edit state, in_submenu)) == saves_effort
+  expect broken_rule_in(before, "ann", state => propose(edit state, in_submenu)) == pays_off
 }
 
 test "a proposal is saved or takes effect only if it keeps to the stored pace" {
@@ -554,12 +554,7 @@ test "a proposal is saved or takes effect only if it keeps to the stored pace" {
 
   (max_moves, relearn) = (each(1, 2), each(29, 30))
   set_pace(edit before, Pace { max_moves, relearn })
-  rule = if (max_moves, relearn) == (2, 29) {
-    ""
-  } else {
-    "a rearrangement keeps to the gamer's pace"
-  }
-
+  rule = if (max_moves, relearn) == (2, 29) { "" } else { pays_off }
   expect broken_rule_in(before, "ann", state => propose(edit state, swapped)) == rule
 
   propose(edit before, swapped)
