@@ -12,7 +12,8 @@ import server/verbs { Verbs }
 import ./access { Viewer }
 import ./effort { Step, steps_for }
 import ./layout { FileId, Layout, Route }
-import ./state { database, FileName, GameFile, Kind, State, Version, visible_part }
+import ./names { NewName }
+import ./state { database, GameFile, Kind, State, Version }
 
 pub const max_file_bytes = 256 << 20
 const max_files = 1_000
@@ -147,17 +148,6 @@ pub fn send(
     return
   }
 }
-
-// The blank Braille pattern, the null notehead and the Hangul fillers. Some fonts draw these as a
-// space and others as nothing, so there's no one way to compare names that have them.
-fn is_blank_symbol(c: Char) -> Bool {
-  c is '\u{2800}' | '\u{1d159}' | '\u{115f}' | '\u{1160}' | '\u{3164}' | '\u{ffa0}'
-}
-
-// This isn't part of `FileName`, since a file that's already stored may not meet it.
-type NewName = FileName
-  where not visible_part(it).is_empty(), "must have a visible character",
-    not it.char_list().any(is_blank_symbol), "can't have a blank symbol or a Hangul filler"
 
 data NewFile is http.Query { name: NewName, kind: Kind }
 

@@ -3,18 +3,14 @@
 part proofs/state
 
 import json { Json }
-import unicode
 import server/attachments
 import server/private_rows { Private }
 import server/saved_state { Tx }
 import server/store
 import ./effort { Costs, Pace, default_costs, default_pace }
 import ./layout { FileId, Layout, Origins, Route, moves_between }
+import ./names { FileName }
 import ./planner
-
-pub type FileName = Text
-  where not unicode.trim(it).is_empty() and it.char_count() <= 100, "must have 1 to 100 characters",
-    not it.char_list().any(c => c.is_unsafe_to_print()), "can't have control characters"
 
 pub type Kind = profile | save
 pub Kind is Json
@@ -50,8 +46,8 @@ pub fn GameFile.replace_with(edit self, version: Version) {
   }
 }
 
-// Names are unique, so that a new file can't be mistaken for one that the gamer relies on. An
-// upload's `visible_name` has to be new too, but files that are already stored may share one.
+// A name is indexed with its gamer and its kind. An upload's `visible_name` has to be new, but
+// files that are already stored may share one.
 pub data FileIndexes {
   name: store.Index<(Text, Text, Text)>,
   visible_name: store.Index<(Text, Text, Text)>,
@@ -61,21 +57,11 @@ pub data FileIndexes {
 pub FileIndexes is store.Indexes<(Text, FileId), Private<GameFile>> {
   fn add_keys(edit self, key: (Text, FileId), stored: Private<GameFile>) {
     file = stored.read_for_index(@name)
-    @name.add_unique(name_key(key.0, file.kind, file.name))
-    @visible_name.add(name_key(key.0, file.kind, visible_part(file.name)))
+    @name.add_unique((key.0, file.kind.name, names.key(file.name)))
+    @visible_name.add((key.0, file.kind.name, names.visible_key(file.name)))
     @bytes.add_amount(key.0, file.current.size())
     if file.previous is some(previous) { @bytes.add_amount(key.0, previous.size()) }
   }
-}
-
-fn name_key(gamer: Str, kind: Kind, name: Str) -> (Text, Text, Text) {
-  (gamer, kind.name, unicode.name_key(name))
-}
-
-// A name as the gamer reads it, with no invisible characters and one space between its words.
-pub fn visible_part(name: Str) -> Text {
-  shown = unicode.split_where(name, c => unicode.is_default_ignorable(c)).join("")
-  unicode.words(shown).join(" ")
 }
 
 // A version that waits for the gamer to accept it.
@@ -178,7 +164,7 @@ fn State.decision_since(self, before: State) -> Decision? {
 }
 
 pub fn State.has_file_named(self, gamer: Str, kind: Kind, name: Str) -> Bool {
-  @files.count_by(it => it.visible_name, name_key(gamer, kind, visible_part(name))) > 0
+  @files.count_by(it => it.visible_name, (gamer, kind.name, names.visible_key(name))) > 0
 }
 
 pub const quota = 4 << 30

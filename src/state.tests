@@ -1,6 +1,7 @@
 // These tests break each rule in `State.rules` on purpose. The routes never do, so nothing else
 // would notice if a rule were weakened or removed.
 import random
+import unicode
 import ./effort { default_costs, default_pace }
 
 fn version(contents: Str) -> Version {
