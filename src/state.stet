@@ -1,6 +1,6 @@
 // The stored data, and the rules that it follows. Rows are kept in memory, and each change is
 // synced to a log on disk before its response is sent.
-part proofs/state
+part state/reading, state/removal, proofs/state
 
 import json { Json }
 import server/attachments
@@ -222,93 +222,6 @@ pub fn State.remove_file(edit self, gamer: Str, file: Str) {
   for (_, id) in @downloads.all_with_key(it => it.file, (gamer, file)).keys() {
     @downloads.remove((gamer, id))
   }
-}
-
-// A change this small fits in what's left of a full server's memory.
-const rows_per_step = 10
-
-// Deletes a few of a removed member's rows. The library calls it as that member, until it returns
-// false.
-pub fn State.remove_member(edit self, edit tx: Tx, _member_id: Str) -> Bool {
-  claim result or @has_nothing_of(tx.user_id)
-  claim every key: (Text, Text) {
-    if (old @helpers).row(key) is not none and @helpers.row(key) is none {
-      @offers.count_by(it => it.author, key) == 0
-    }
-  }
-
-  claim before State.decide(_, decision) { decision is :leave }
-
-  // A new table won't compile until it's listed here.
-  State {
-    costs: _,
-    paces: _,
-    files: _,
-    layouts: _,
-    proposals: _,
-    last_changes: _,
-    offers: _,
-    downloads: _,
-    helpers: _,
-    decisions: _,
-  } = self
-
-  member = tx.user_id
-  @decide(:leave)
-  @costs.remove(member)
-  @paces.remove(member)
-  found_rows = @files.remove_range(:under(member), rows_per_step).size > 0
-    or @offers.remove_range(:under(member), rows_per_step).size > 0
-    or @downloads.remove_range(:under(member), rows_per_step).size > 0
-    or @helpers.remove_range(:under(member), rows_per_step).size > 0
-    or @withdraw_some_help(member)
-
-  // These go last, since a full server may have no room to read them if the menus are deep.
-  if not found_rows {
-    @layouts.remove(member)
-    @proposals.remove(member)
-    @last_changes.remove(member)
-  }
-
-  prove every key: (Text, Text) {
-    if (old @helpers).row(key) is not none and @helpers.row(key) is none {
-      @offers.count_by(it => it.author, key) == 0
-    }
-  } by {
-    index_finds_no_offers(self, key)
-  }
-
-  found_rows
-}
-
-// Removes a few of a helper's offers to one gamer, and their invitation with the last of those.
-// Returns false if they help nobody.
-fn State.withdraw_some_help(edit self, helper: Str) -> Bool {
-  claim every key: (Text, Text) {
-    identical(@offers.row(key), (old @offers).row(key))
-      or (@offers.row(key) is none and is_by((old @offers).row(key), helper))
-  }
-
-  invitation = @helpers.all_with_key(it => it.helper, helper).keys().first() else return false
-  keys = @offers.all_with_key(it => it.author, invitation).limit(rows_per_step).keys()
-  prove every key in keys { is_by(@offers.row(key), helper) }
-  for key in keys { @offers.remove(key) }
-  if @offers.count_by(it => it.author, invitation) == 0 { @helpers.remove(invitation) }
-  true
-}
-
-spec fn State.has_nothing_of(self, gamer: Text) -> Bool {
-  @costs.row(gamer) is none
-    and @paces.row(gamer) is none
-    and @layouts.row(gamer) is none
-    and @proposals.row(gamer) is none
-    and @last_changes.row(gamer) is none
-    and every id: Text {
-      @files.row((gamer, id)) is none
-        and @offers.row((gamer, id)) is none
-        and @downloads.row((gamer, id)) is none
-        and @helpers.row((gamer, id)) is none
-    }
 }
 
 pub State is saved_state.Stored {
@@ -643,60 +556,4 @@ fn State.pays_off(self, gamer: Str, planned: Layout) -> Bool {
     and moves <= pace.max_moves
     and planner.total_effort(planned.routes, history, costs) + pace.relearn * moves
       < planner.total_effort(current.routes, history, costs)
-}
-
-fn history_in(state: State, gamer: Str) -> List<FileId> {
-  state.downloads.all().under(gamer).values().map(row => opened(row).file)
-}
-
-// The rules read every gamer's rows.
-fn opened<T: Copy>(stored: Private<T>) -> T {
-  stored.read(private_rows.read_as(stored.owner)) else panic("its owner can read it")
-}
-
-fn belongs_to<T>(row: Private<T>?, gamer: Str) -> Bool { (row else return true).owner == gamer }
-
-fn is_by(offer: Private<Offer>?, author: Str) -> Bool {
-  opened(offer else return false).version.uploaded_by == author
-}
-
-fn layout_in(row: Private<Layout>?) -> Layout { opened(row else return Layout()) }
-
-fn origins_in(row: Private<Origins>?) -> Origins { opened(row else return Origins()) }
-
-fn costs_in(row: Private<Costs>?) -> Costs { opened(row else return default_costs) }
-
-fn pace_in(row: Private<Pace>?) -> Pace { opened(row else return default_pace) }
-
-// What's stored for a gamer, as the rules see it. Only claims can call these.
-pub spec fn State.layout_of(self, gamer: Text) -> Layout { layout_in(@layouts.row(gamer)) }
-pub spec fn State.costs_of(self, gamer: Text) -> Costs { costs_in(@costs.row(gamer)) }
-pub spec fn State.pace_of(self, gamer: Text) -> Pace { pace_in(@paces.row(gamer)) }
-pub spec fn State.history_of(self, gamer: Text) -> [FileId] { history_in(self, gamer) }
-pub spec fn State.proposal_of(self, gamer: Text) -> Proposal? { opened(try @proposals.row(gamer)) }
-
-pub spec fn State.last_change_of(self, gamer: Text) -> Origins {
-  origins_in(@last_changes.row(gamer))
-}
-
-pub spec fn State.file_of(self, gamer: Text, id: FileId) -> GameFile? {
-  opened(try @files.row((gamer, id)))
-}
-
-// The total effort of the gamer's stored history, at their stored costs.
-pub spec fn State.effort_in(self, gamer: Text, layout: Layout) -> Int {
-  planner.history_effort(layout.routes, @history_of(gamer), @costs_of(gamer))
-}
-
-pub spec fn State.relearning_of(self, gamer: Text, planned: Layout) -> Int {
-  @pace_of(gamer).relearn * moves_between(@layout_of(gamer).routes, planned.routes)
-}
-
-pub spec fn State.may_propose(self, gamer: Text, planned: Layout) -> Bool {
-  opaque
-
-  current = @layout_of(gamer)
-  current.can_become(planned)
-    and moves_between(current.routes, planned.routes) <= @pace_of(gamer).max_moves
-    and @effort_in(gamer, planned) + @relearning_of(gamer, planned) < @effort_in(gamer, current)
 }
