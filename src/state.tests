@@ -128,21 +128,35 @@ const two_switches: Costs = Costs { ..default_costs, switches: 2 }
 const slow_pace: Pace = Pace { max_moves: 1, relearn: 9 }
 
 // Ann may make this edit after that one decision. Without it, the edit breaks the rule.
-fn expect_needs(needed: Decision, rule: Str, make_edit: fn(edit State)) {
-  expect broken_rule_after(needed, make_edit) == ""
-  expect broken_rule("ann", make_edit) == rule
-  for other in sample_decisions() {
-    if other != needed { expect broken_rule_after(other, make_edit) == rule }
+fn expect_needs_in(before: State, needed: Decision, rule: Str, make_edit: fn(edit State)) {
+  expect broken_rule_in(before, "ann", make_edit) == rule
+  for decision in sample_decisions() + [needed] {
+    expect broken_rule_in(before, "ann", state => {
+      state.decide(decision)
+      make_edit(edit state)
+    }) == if decision == needed { "" } else { rule }
   }
 
-  var decided_earlier = sample_state()
+  var decided_earlier = copy before
   decided_earlier.decide(needed)
   expect broken_rule_in(decided_earlier, "ann", make_edit) == rule
 }
 
-test "only the gamer sets their costs and helpers" {
-  rule = "only the gamer sets their costs and helpers"
-  expect broken_rule("bo", state => state.costs.put("ann", Private("ann", default_costs))) == rule
+fn expect_needs(needed: Decision, rule: Str, make_edit: fn(edit State)) {
+  expect_needs_in(sample_state(), needed, rule, make_edit)
+}
+
+test "only the gamer sets their costs, and only as they ask" {
+  expect broken_rule("bo", state => state.costs.put("ann", Private("ann", default_costs)))
+    == "only the gamer sets their costs"
+
+  expect_needs(:set_costs(two_switches), "the costs are set only as the gamer asks", state => {
+    state.costs.put("ann", Private("ann", two_switches))
+  })
+}
+
+test "only the gamer sets their helpers, though one may leave" {
+  rule = "only the gamer sets their helpers, though one may leave"
   expect broken_rule("cy", state => state.helpers.put(("ann", "cy"), Moment.epoch())) == rule
   expect broken_rule("cy", state => state.helpers.remove(("ann", "bo"))) == rule
   expect broken_rule("bo", state => state.remove_helper("ann", "bo")) == ""
@@ -300,10 +314,17 @@ test "a pinned file keeps its route" {
   expect broken_rule_after(:unpin("forza"), state => move_file(edit state, "forza", 2))
     == "a pinned file keeps its route"
 
-  expect_needs(:leave, "a pinned file keeps its route", state => {
-    for id in ["halo", "forza"] { state.remove_file("ann", id) }
+  // An account's files go before its layout, or with it.
+  var emptied = sample_state()
+  for id in ["halo", "forza"] { emptied.remove_file("ann", id) }
+  expect_needs_in(emptied, :leave, "a pinned file keeps its route", state => {
     state.layouts.remove("ann")
   })
+
+  expect broken_rule_after(:leave, state => {
+    for id in ["halo", "forza"] { state.remove_file("ann", id) }
+    state.layouts.remove("ann")
+  }) == ""
 }
 
 test "a pin stays until the gamer unpins it" {
@@ -503,13 +524,10 @@ test "a file is deleted only if the gamer asks for that, or leaves" {
   }
 }
 
-test "costs are set and helpers are added only as the gamer asks" {
-  rule = "costs are set and helpers are added only as the gamer asks"
-  expect_needs(:set_costs(two_switches), rule, state => {
-    state.costs.put("ann", Private("ann", two_switches))
+test "a helper is added only as the gamer asks" {
+  expect_needs(:invite("cy"), "a helper is added only as the gamer asks", state => {
+    state.helpers.put(("ann", "cy"), Moment.epoch())
   })
-
-  expect_needs(:invite("cy"), rule, state => state.helpers.put(("ann", "cy"), Moment.epoch()))
 }
 
 const pays_off = "a proposal has a net saving within the pace"
