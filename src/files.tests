@@ -111,9 +111,7 @@ test "a pinned file has to be unpinned before it's deleted" {
 }
 
 test "only the gamer can replace a file, and they can go back to its last version" {
-  with_server(() => {
-    (ann, bo) = (sign_up("ann"), sign_up("bo"))
-    ann.invite("bo")
+  with_helper((ann, bo) => {
     path = "{ann.home}/files/{bo.upload(ann, "halo")}"
     expect ann.client.post("{path}/restore", "").status() == 409
     expect bo.client.put("{path}/content", "new bytes", :text).status() == 403
@@ -167,9 +165,7 @@ test "a replacement ignores If-Match, and a restore that's retried with its key 
 data Halo { ann: Person, bo: Person, id: Text, path: Text, replaced: scenarios.Reply }
 
 fn with_halo(scene: fn(Halo)) {
-  with_server(() => {
-    (ann, bo) = (sign_up("ann"), sign_up("bo"))
-    ann.invite("bo")
+  with_helper((ann, bo) => {
     halo = ann.client.post("{ann.home}/files?name=Halo&kind=profile", "sip = duck", :text)
     path = "{ann.home}/files/{halo.text_at("id")}"
     replaced = ann.client.put("{path}/content", "sip = jump", :text)

@@ -1,6 +1,6 @@
 import tasks
 import server/scenarios { becomes_true, set_disk_fault, stored_rows, wait }
-import ./scenes { sign_up, with_server }
+import ./scenes { sign_up, with_helper, with_server }
 
 with scenarios
 
@@ -25,11 +25,9 @@ test "a helper can see and add files from their invitation until they're dismiss
 }
 
 test "a helper can't do what's the gamer's to decide, but can leave" {
-  with_server(() => {
-    (ann, bo, cy) = (sign_up("ann"), sign_up("bo"), sign_up("cy"))
+  with_helper((ann, bo) => {
+    cy = ann.add_helper("cy")
     path = "{ann.home}/files/{ann.upload(ann, "halo")}"
-    ann.invite("bo")
-    ann.invite("cy")
 
     expect bo.client.delete(path).status() == 403
     expect bo.client.put("{path}/pin", "").status() == 403
@@ -53,9 +51,7 @@ test "an invitation needs someone else's name, and can be repeated" {
 }
 
 test "an upload that's under way when its helper is dismissed isn't saved" {
-  with_server(() => {
-    (ann, bo) = (sign_up("ann"), sign_up("bo"))
-    ann.invite("bo")
+  with_helper((ann, bo) => {
     slow = bo.client.with_slow_body(10s)
     (upload, _) = tasks.all(
       () => slow.post("{ann.home}/files?name=halo&kind=save", "a".repeat(100), :text),
@@ -104,11 +100,9 @@ test "a helper's retry is answered just while they help that gamer" {
 }
 
 test "helpers who upload at the same time get different routes, and move nothing" {
-  with_server(() => {
-    (ann, bo, cy) = (sign_up("ann"), sign_up("bo"), sign_up("cy"))
+  with_helper((ann, bo) => {
+    cy = ann.add_helper("cy")
     halo = ann.upload(ann, "halo")
-    ann.invite("bo")
-    ann.invite("cy")
 
     ids = simulate(only: [], () => tasks.map_index(3, i => [ann, bo, cy][i].upload(ann, "game{i}")))
     routes = ann.scan_menus()
@@ -118,9 +112,7 @@ test "helpers who upload at the same time get different routes, and move nothing
 }
 
 test "deleting an account ends its invitations both ways, and keeps what it gave others" {
-  with_server(() => {
-    (ann, bo) = (sign_up("ann"), sign_up("bo"))
-    ann.invite("bo")
+  with_helper((ann, bo) => {
     bo.invite("ann")
     halo = bo.upload(ann, "halo")
 
@@ -131,9 +123,7 @@ test "deleting an account ends its invitations both ways, and keeps what it gave
 }
 
 test "a helper is shut out of a deleted account before its rows are removed" {
-  with_server(() => {
-    (ann, bo) = (sign_up("ann"), sign_up("bo"))
-    ann.invite("bo")
+  with_helper((ann, bo) => {
     halo = ann.upload(ann, "halo")
 
     expect ann.client.delete("/me").status() == 204

@@ -1,5 +1,5 @@
 import server/scenarios { kill, set_disk_fault, start }
-import ./scenes { Person, sign_up, with_server }
+import ./scenes { Person, sign_up, with_helper, with_server }
 
 fn history_of(gamer: Person) -> List<Text> {
   reply = gamer.client.get("{gamer.home}/history")
@@ -7,9 +7,7 @@ fn history_of(gamer: Person) -> List<Text> {
 }
 
 test "only the gamer's own downloads are recorded, and only they can see them" with scenarios {
-  with_server(() => {
-    (ann, bo) = (sign_up("ann"), sign_up("bo"))
-    ann.invite("bo")
+  with_helper((ann, bo) => {
     (halo, forza) = (ann.upload(ann, "halo"), ann.upload(ann, "forza"))
 
     expect ann.client.post("{ann.home}/files/{forza}/download", "").body == "forza bytes"

@@ -9,9 +9,7 @@ with scenarios
 // A customer is a gamer and their helpers.
 fn set_up_customer(name: Str) -> Customer {
   (gamer, spare) = (sign_up(name), log_in(name).client)
-  (helper, dismissed) = (sign_up("{name}-helper"), sign_up("{name}-dismissed"))
-  gamer.invite("{name}-helper")
-  gamer.invite("{name}-dismissed")
+  (helper, dismissed) = (gamer.add_helper("{name}-helper"), gamer.add_helper("{name}-dismissed"))
   _ = gamer.client.put("{gamer.home}/costs", `{"switches":1,"wait":7,"press":9}`)
   gamer.set_pace(5, 1)
   halo = "{gamer.home}/files/{gamer.upload(gamer, "{name}-halo")}"

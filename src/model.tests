@@ -3,7 +3,7 @@
 import json
 import server/scenarios { Reply, kill, start }
 import ./effort { Costs, Pace }
-import ./scenes { Person, sign_up, with_server }
+import ./scenes { Person, with_helper }
 
 with scenarios
 
@@ -278,9 +278,8 @@ test "whatever happens, each file's presses pick it, and it changes only as the 
   actions: Actions,
 ) {
   set_time_limit(2m)
-  with_server(() => {
-    var model = Model { ann: sign_up("ann"), bo: sign_up("bo") }
-    model.ann.invite("bo")
+  with_helper((ann, bo) => {
+    var model = Model { ann, bo }
 
     // The last files are in submenus. An offer and a proposal are waiting.
     for _ in 0..8 { model.upload() }

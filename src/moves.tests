@@ -42,9 +42,8 @@ test "a move by hand ignores the pace, discards the proposal, and is harmless if
 }
 
 test "a move that's refused, or goes nowhere, leaves the menus and the proposal as they were" {
-  with_server(() => {
-    (ann, bo, eve) = (sign_up("ann"), sign_up("bo"), sign_up("eve"))
-    ann.invite("bo")
+  with_helper((ann, bo) => {
+    eve = sign_up("eve")
     [a, b, _, _, e, _] = ann.upload_and_download_six()
     expect ann.try_move(ann, e, "[4,0]").status() == 200
     expect ann.client.put("{ann.home}/files/{a}/pin", "").status() == 204
@@ -76,9 +75,7 @@ test "a move that's refused, or goes nowhere, leaves the menus and the proposal 
 }
 
 test "a move that races with an acceptance and an upload isn't undone, and loses no file" {
-  with_server(() => {
-    (ann, bo) = (sign_up("ann"), sign_up("bo"))
-    ann.invite("bo")
+  with_helper((ann, bo) => {
     (halo, doom) = (ann.upload(ann, "halo"), ann.upload(ann, "doom"))
     ann.download(doom)
     proposal = ann.client.post("{ann.home}/proposal", "").text_at("id")
@@ -200,9 +197,8 @@ test "a deleted file stays deleted, and an undo puts back the others if there ar
 }
 
 test "an undo is the gamer's alone, leaves a newer file where it is, and discards the proposal" {
-  with_server(() => {
-    (ann, bo, eve) = (sign_up("ann"), sign_up("bo"), sign_up("eve"))
-    ann.invite("bo")
+  with_helper((ann, bo) => {
+    eve = sign_up("eve")
     ids = ann.upload_and_download_six()
     expect ann.try_move(ann, ids[5], "[0]").status() == 200
     g = bo.upload(ann, "G")
@@ -233,19 +229,10 @@ test "a save that's uploaded after a proposal doesn't stop its undo" {
   })
 }
 
-// Ann has A to F on [0] to [5], and Bo is her helper. The scene is also given the ids of B and C.
-fn with_b_and_c(scene: fn(Person, Person, Text, Text)) {
-  with_server(() => {
-    (ann, bo) = (sign_up("ann"), sign_up("bo"))
-    ann.invite("bo")
-    ids = ann.upload_and_download_six()
-    scene(ann, bo, ids[1], ids[2])
-  })
-}
-
 test "a helper's new file keeps off the route that an undo needs, even after a restart" {
   to = each("[9]", "[1,0]")
-  with_b_and_c((ann, bo, b, _) => {
+  with_helper((ann, bo) => {
+    [_, b, ..] = ann.upload_and_download_six()
     expect ann.try_move(ann, b, to).status() == 200
     kill()
     start([])
@@ -255,7 +242,8 @@ test "a helper's new file keeps off the route that an undo needs, even after a r
 }
 
 test "a new file may share a submenu with a route that an undo needs" {
-  with_b_and_c((ann, _, b, _) => {
+  with_helper((ann, _) => {
+    [_, b, ..] = ann.upload_and_download_six()
     for to in ["[1,0]", "[9]"] { expect ann.try_move(ann, b, to).status() == 200 }
     expect ann.try_upload(ann, "G").json_at("route") == "[1,1]"
     expect moves_in(ann.try_undo(ann)) == "B [9] to [1,0]"
@@ -263,7 +251,8 @@ test "a new file may share a submenu with a route that an undo needs" {
 }
 
 test "only the last change's routes are held" {
-  with_b_and_c((ann, _, b, c) => {
+  with_helper((ann, _) => {
+    [_, b, c, ..] = ann.upload_and_download_six()
     expect ann.try_move(ann, b, "[9]").status() == 200
     expect ann.try_move(ann, c, "[8]").status() == 200
     expect ann.try_upload(ann, "G").json_at("route") == "[1]"
@@ -273,7 +262,8 @@ test "only the last change's routes are held" {
 }
 
 test "a proposal or a move by hand may use a route that's held" {
-  with_b_and_c((ann, _, b, c) => {
+  with_helper((ann, _) => {
+    [_, b, c, ..] = ann.upload_and_download_six()
     expect ann.try_move(ann, b, "[9]").status() == 200
     ann.set_pace(1, 0)
     expect moves_in(ann.client.post("{ann.home}/proposal", "")) == "F [5] to [1]"
@@ -282,7 +272,8 @@ test "a proposal or a move by hand may use a route that's held" {
 }
 
 test "a deleted file's route isn't held" {
-  with_b_and_c((ann, _, b, _) => {
+  with_helper((ann, _) => {
+    [_, b, ..] = ann.upload_and_download_six()
     expect ann.try_move(ann, b, "[9]").status() == 200
     expect ann.client.delete("{ann.home}/files/{b}").status() == 204
     expect ann.try_upload(ann, "G").json_at("route") == "[1]"
@@ -290,9 +281,7 @@ test "a deleted file's route isn't held" {
 }
 
 test "an undo that a pin stops changes nothing, and its routes are held until it works" {
-  with_server(() => {
-    (ann, bo) = (sign_up("ann"), sign_up("bo"))
-    ann.invite("bo")
+  with_helper((ann, bo) => {
     [a, _, _, _, _, f] = ann.upload_and_download_six()
     expect ann.try_move(ann, a, "[9]").status() == 200
     for file in [a, f] {
@@ -312,9 +301,7 @@ test "an undo that a pin stops changes nothing, and its routes are held until it
 }
 
 test "of two undos that race with an upload, just one is done, and no file is lost" {
-  with_server(() => {
-    (ann, bo) = (sign_up("ann"), sign_up("bo"))
-    ann.invite("bo")
+  with_helper((ann, bo) => {
     halo = ann.upload(ann, "halo")
     expect ann.try_move(ann, halo, "[9]").status() == 200
     (first, second, new) = simulate(

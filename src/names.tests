@@ -33,9 +33,7 @@ test "a name's limit counts characters and not bytes, and a file may be empty" {
 }
 
 test "a helper can't add a file whose name reads as another's, or as nothing" {
-  with_server(() => {
-    (ann, bo) = (sign_up("ann"), sign_up("bo"))
-    ann.invite("bo")
+  with_helper((ann, bo) => {
     _ = ann.upload(ann, "Halo%203")
 
     // These have a zero-width space, a no-break space and two spaces.
@@ -53,9 +51,7 @@ test "a helper can't add a file whose name reads as another's, or as nothing" {
 }
 
 test "a name with a blank Braille pattern, a null notehead or a Hangul filler is refused" {
-  with_server(() => {
-    (ann, bo) = (sign_up("ann"), sign_up("bo"))
-    ann.invite("bo")
+  with_helper((ann, bo) => {
     _ = ann.upload(ann, "Halo%203")
 
     for name in [
@@ -86,9 +82,7 @@ const blanks_and_neighbors: List<Text> = [
 test "wherever a blank character is in a name, and whoever sends it, only that name is refused" {
   (before, after) = each(("", ""), ("", "a"), ("a", ""), ("a b", "c"), ("a".repeat(99), ""))
   (is_helper, kind) = (each(false, true), each("profile", "save"))
-  with_server(() => {
-    (ann, bo) = (sign_up("ann"), sign_up("bo"))
-    ann.invite("bo")
+  with_helper((ann, bo) => {
     uploader = if is_helper { bo } else { ann }
     for group in blanks_and_neighbors {
       characters = group.char_list()

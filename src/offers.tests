@@ -1,6 +1,6 @@
 import tasks
 import server/scenarios { becomes_true }
-import ./scenes { Person, sign_up, with_helper, with_server }
+import ./scenes { Person, with_helper }
 
 with scenarios
 
@@ -8,11 +8,8 @@ with scenarios
 data Team { ann: Person, bo: Person, cy: Person, file: Text }
 
 fn with_team(scene: fn(Team)) {
-  with_server(() => {
-    (ann, bo, cy) = (sign_up("ann"), sign_up("bo"), sign_up("cy"))
-    ann.invite("bo")
-    ann.invite("cy")
-    scene(Team { ann, bo, cy, file: ann.upload(ann, "halo") })
+  with_helper((ann, bo) => {
+    scene(Team { ann, bo, cy: ann.add_helper("cy"), file: ann.upload(ann, "halo") })
   })
 }
 
@@ -104,12 +101,7 @@ test "helpers' unfinished uploads are limited, and hold up none of the gamer's" 
   with_team(team => {
     Team { ann, bo, cy, file } = team
     path = "{ann.home}/files/{file}"
-    var helpers: List<Person> = [bo, cy]
-    for name in ["di", "ed"] {
-      helpers.push(sign_up(name))
-      ann.invite(name)
-    }
-
+    helpers = [bo, cy, ann.add_helper("di"), ann.add_helper("ed")]
     for number in 0..16 {
       target = if number < offers { "{path}/offers" } else { "{ann.home}/files?kind=save&name=a" }
       helpers[number % helper_count].begin_upload(target, "upload {number}")

@@ -1,14 +1,13 @@
 import server/scenarios { kill, start }
-import ./scenes { sign_up, with_server }
+import ./scenes { sign_up, with_helper, with_server }
 
 with scenarios
 
 const unset = `{"max_moves":1000,"relearn":0}`
 
 test "a pace outlasts new costs and a crash, and a helper can read it but not set it" {
-  with_server(() => {
-    (ann, bo, eve) = (sign_up("ann"), sign_up("bo"), sign_up("eve"))
-    ann.invite("bo")
+  with_helper((ann, bo) => {
+    eve = sign_up("eve")
     path = "{ann.home}/pace"
     expect ann.client.get(path).body == unset
 

@@ -10,9 +10,9 @@ with scenarios
 // Ann's menu is halo and then forza. Bo is her helper, and has made an offer. Cy is a stranger.
 data Cast { ann: Person, bo: Person, cy: Person, halo: Text, forza: Text }
 
-fn set_up() -> Cast {
-  (ann, bo, cy) = (sign_up("ann"), sign_up("bo"), sign_up("cy"))
-  ann.invite("bo")
+fn make_cast() -> Cast {
+  ann = sign_up("ann")
+  (bo, cy) = (ann.add_helper("bo"), sign_up("cy"))
   (halo, forza) = (ann.upload(ann, "halo"), bo.upload(ann, "forza"))
   _ = bo.offer(ann, halo, "bo's bytes")
   Cast { ann, bo, cy, halo, forza }
@@ -21,7 +21,7 @@ fn set_up() -> Cast {
 test "a helper can't tell that there's a download, a last change, a proposal or another helper" {
   set_time_limit(10m)
   two_worlds.run(with_server, worlds => {
-    Cast { ann, bo, cy, forza, .. } = set_up()
+    Cast { ann, bo, cy, forza, .. } = make_cast()
     _ = sign_up("di")
     proposal = worlds.secretly(owner: ann.client, outsiders: [bo.client, cy.client], () => {
       ann.invite("di")
@@ -48,7 +48,7 @@ fn hold_third_choice(ann: Person, file: Str, home: Str) -> scenarios.Reply {
 test "a helper whose upload skips a route can't tell which file it's held for" {
   set_time_limit(10m)
   two_worlds.run(with_server, worlds => {
-    Cast { ann, bo, halo, forza, .. } = set_up()
+    Cast { ann, bo, halo, forza, .. } = make_cast()
     _ = worlds.secretly_either(
       owner: ann.client,
       outsiders: [bo.client],
@@ -62,7 +62,7 @@ test "a helper whose upload skips a route can't tell which file it's held for" {
 test "a stranger can't tell that a gamer has uploaded a file" {
   set_time_limit(10m)
   two_worlds.run(with_server, worlds => {
-    Cast { ann, cy, .. } = set_up()
+    Cast { ann, cy, .. } = make_cast()
     _ = worlds.secretly(
       owner: ann.client,
       outsiders: [cy.client],

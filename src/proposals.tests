@@ -5,16 +5,14 @@ import ./scenes { Person, moves_in, sign_up, with_helper, with_server }
 with scenarios
 
 // Ann's menu is halo, forza and doom, and she has downloaded doom twice. Bo is her helper.
-data Setup { ann: Person, bo: Person, halo: Text, forza: Text, doom: Text }
+data ThreeFiles { ann: Person, bo: Person, halo: Text, forza: Text, doom: Text }
 
-fn with_setup(scene: fn(Setup)) {
-  with_server(() => {
-    (ann, bo) = (sign_up("ann"), sign_up("bo"))
-    ann.invite("bo")
+fn with_three_files(scene: fn(ThreeFiles)) {
+  with_helper((ann, bo) => {
     (halo, forza, doom) =
       (ann.upload(ann, "halo"), ann.upload(ann, "forza"), ann.upload(ann, "doom"))
     ann.download(doom, times: 2)
-    scene(Setup { ann, bo, halo, forza, doom })
+    scene(ThreeFiles { ann, bo, halo, forza, doom })
   })
 }
 
@@ -33,7 +31,7 @@ fn accept_as(person: Person, gamer: Person, proposal: scenarios.Reply) -> Int {
 }
 
 test "a proposal shows its savings and moves, and nothing moves until the gamer accepts" {
-  with_setup((Setup { ann, bo, halo, forza, doom }) => {
+  with_three_files((ThreeFiles { ann, bo, halo, forza, doom }) => {
     proposal = ask_for_proposal(ann)
     expect proposal.status() == 201 and proposal.int_at("downloads") == 2
     expect proposal.int_at("effort_before") == 80 and proposal.int_at("effort_after") == 40
@@ -60,7 +58,7 @@ test "a proposal shows its savings and moves, and nothing moves until the gamer 
 }
 
 test "a proposal that was declined or superseded can't be accepted" {
-  with_setup((Setup { ann, .. }) => {
+  with_three_files((ThreeFiles { ann, .. }) => {
     (first, second) = (ask_for_proposal(ann), ask_for_proposal(ann))
     expect accept_as(ann, ann, first) == 404
     expect ann.client.delete(path_of(ann, second)).status() == 204
@@ -72,7 +70,7 @@ type Since = upload | delete | pin | downloads
 
 test "a proposal is withheld once it would lose a file, move a pin or save nothing" {
   since = each(Since.all)
-  with_setup((Setup { ann, bo, halo, forza, .. }) => {
+  with_three_files((ThreeFiles { ann, bo, halo, forza, .. }) => {
     proposal = ask_for_proposal(ann)
     match since {
       :upload => _ = bo.upload(ann, "new")
@@ -88,7 +86,7 @@ test "a proposal is withheld once it would lose a file, move a pin or save nothi
 }
 
 test "a waiting proposal follows new costs, and keeps a new pin that it doesn't move" {
-  with_setup((Setup { ann, forza, .. }) => {
+  with_three_files((ThreeFiles { ann, forza, .. }) => {
     proposal = ask_for_proposal(ann)
     _ = ann.client.put("{ann.home}/costs", `{"switches":2,"wait":1,"press":7}`)
     _ = ann.client.put("{ann.home}/files/{forza}/pin", "")
@@ -100,7 +98,7 @@ test "a waiting proposal follows new costs, and keeps a new pin that it doesn't 
 }
 
 test "an upload that races with an acceptance is still in the menus" {
-  with_setup((Setup { ann, bo, doom, .. }) => {
+  with_three_files((ThreeFiles { ann, bo, doom, .. }) => {
     proposal = ask_for_proposal(ann)
     (status, added) = simulate(only: [], () => {
       tasks.all(() => accept_as(ann, ann, proposal), () => bo.upload(ann, "new"))
@@ -275,7 +273,7 @@ test "a retried proposal changes nothing, and gets its first reply only if that 
 }
 
 test "eight proposals that are asked for at once are all made, and one of them waits" {
-  with_setup((Setup { ann, .. }) => {
+  with_three_files((ThreeFiles { ann, .. }) => {
     proposals = tasks.map_index(8, _ => ask_for_proposal(ann))
     expect proposals.all(proposal => proposal.status() == 201)
     shown = waiting(ann).body
