@@ -1,6 +1,6 @@
 import tasks
 import server/scenarios { becomes_true, count_files_containing, kill, start }
-import ./scenes { Damage, Person, damage, sign_up, with_helper, with_server }
+import ./scenes { Damage, Person, conflict, damage, sign_up, with_helper, with_server }
 
 with scenarios
 
@@ -30,11 +30,8 @@ test "a helper can use up the 1,000 files, and the gamer then has to delete one 
     [a, b, ..] = ann.upload_six()
     for number in 0..994 { expect bo.try_upload(ann, "{number}").status() == 201 }
 
-    for (name, code) in [("a", "name_taken"), ("G", "too_many_files")] {
-      refused = ann.try_upload(ann, name)
-      expect refused.status() == 409 and refused.text_at("error") == code
-    }
-
+    expect conflict(ann.try_upload(ann, "a")) == "name_taken"
+    expect conflict(ann.try_upload(ann, "G")) == "too_many_files"
     expect ann.client.put("{ann.home}/files/{a}/content", "second", :text).status() == 200
     expect ann.client.delete("{ann.home}/files/{b}").status() == 204
     added = ann.try_upload(ann, "G")
@@ -55,11 +52,7 @@ test "whatever fails, an acknowledged upload is kept, and a retry doesn't save i
   set_time_limit(5m)
   with_server(() => {
     ann = sign_up("ann")
-    senders = ["a", "b"].map(key => Person {
-      ..ann,
-      client: ann.client.with_header("idempotency-key", key),
-    })
-
+    senders = ["a", "b"].map(key => ann.with_key(key))
     replies = simulate(() => tasks.map_index(2, i => senders[i].try_upload(ann, "game{i}")))
 
     for i, reply in replies {
@@ -98,15 +91,16 @@ test "a deleted file leaves a blank, which the next upload fills" {
 test "a pinned file has to be unpinned before it's deleted" {
   with_server(() => {
     ann = sign_up("ann")
-    path = "{ann.home}/files/{ann.upload(ann, "halo")}"
+    halo = ann.upload(ann, "halo")
+    path = "{ann.home}/files/{halo}"
 
-    expect ann.client.put("{path}/pin", "").status() == 204
+    ann.pin(halo)
     expect ann.client.get(path).json_at("pinned") == "true"
     expect ann.client.delete(path).status() == 409
 
-    expect ann.client.delete("{path}/pin").status() == 204
+    ann.unpin(halo)
     expect ann.client.delete(path).status() == 204
-    expect ann.client.put("{path}/pin", "").status() == 404
+    expect ann.try_pin(ann, halo).status() == 404
   })
 }
 
@@ -154,7 +148,7 @@ test "a replacement ignores If-Match, and a restore that's retried with its key 
     stale = ann.client.with_header("if-match", `"stale"`)
     expect stale.put("{path}/content", "second", :text).status() == 200
 
-    retrying = ann.client.with_header("idempotency-key", "k")
+    retrying = ann.with_key("k").client
     (first, again) = (retrying.post("{path}/restore", ""), retrying.post("{path}/restore", ""))
     expect first.status() == 200 and again.status() == 200 and again.body == first.body
     expect ann.client.post("{path}/download", "").body == "first"

@@ -1,5 +1,6 @@
 import tasks
 import server/scenarios { becomes_true, set_disk_fault, stored_rows, wait }
+import ./effort { Costs }
 import ./scenes { sign_up, with_helper, with_server }
 
 with scenarios
@@ -27,12 +28,12 @@ test "a helper can see and add files from their invitation until they're dismiss
 test "a helper can't do what's the gamer's to decide, but can leave" {
   with_helper((ann, bo) => {
     cy = ann.add_helper("cy")
-    path = "{ann.home}/files/{ann.upload(ann, "halo")}"
+    halo = ann.upload(ann, "halo")
 
-    expect bo.client.delete(path).status() == 403
-    expect bo.client.put("{path}/pin", "").status() == 403
-    expect bo.client.delete("{path}/pin").status() == 403
-    expect bo.client.put("{ann.home}/costs", `{"switches":1,"wait":1,"press":1}`).status() == 403
+    expect bo.client.delete("{ann.home}/files/{halo}").status() == 403
+    expect bo.try_pin(ann, halo).status() == 403
+    expect bo.try_unpin(ann, halo).status() == 403
+    expect bo.try_set_costs(ann, Costs { switches: 1, wait: 1, press: 1 }).status() == 403
     expect bo.client.post("{ann.home}/helpers", `{"name":"cy"}`).status() == 403
     expect bo.client.delete("{ann.home}/helpers/{cy.id}").status() == 403
     expect bo.client.delete("{ann.home}/helpers/{bo.id}").status() == 204
@@ -69,7 +70,7 @@ test "a stranger can't spoil a gamer's retry by inviting and dismissing them" {
   with_server(() => {
     (ann, cy) = (sign_up("ann"), sign_up("cy"))
     path = "{ann.home}/files/{ann.upload(ann, "halo")}/download"
-    retrying = ann.client.with_header("idempotency-key", "k")
+    retrying = ann.with_key("k").client
     expect retrying.post(path, "").body == "halo bytes"
 
     cy.invite("ann")
@@ -87,7 +88,7 @@ test "a helper's retry is answered just while they help that gamer" {
       gamer.invite("bo")
       halo = gamer.upload(gamer, "halo")
       path = if is_offer { "files/{halo}/offers" } else { "files?name=doom&kind=save" }
-      retrying = bo.client.with_header("idempotency-key", gamer.id)
+      retrying = bo.with_key(gamer.id).client
       retrying.new_request("POST", "{gamer.home}/{path}", "bytes", :text)
     })
 

@@ -29,7 +29,7 @@ test "a retried download sends the file again, and counts once" with scenarios {
   with_server(() => {
     ann = sign_up("ann")
     halo = ann.upload(ann, "halo")
-    retrying = ann.client.with_header("idempotency-key", "k")
+    retrying = ann.with_key("k").client
     for _ in 0..2 {
       expect retrying.post("{ann.home}/files/{halo}/download", "").body == "halo bytes"
     }

@@ -2,6 +2,7 @@
 import server/access_test { Customer }
 import server/request_search
 import server/scenarios { day, hour, stored_rows, wait }
+import ./effort { Costs }
 import ./scenes { Person, log_in, sign_up, with_server }
 
 with scenarios
@@ -10,7 +11,7 @@ with scenarios
 fn set_up_customer(name: Str) -> Customer {
   (gamer, spare) = (sign_up(name), log_in(name).client)
   (helper, dismissed) = (gamer.add_helper("{name}-helper"), gamer.add_helper("{name}-dismissed"))
-  _ = gamer.client.put("{gamer.home}/costs", `{"switches":1,"wait":7,"press":9}`)
+  gamer.set_costs(switches: 1, wait: 7, press: 9)
   gamer.set_pace(5, 1)
   halo = "{gamer.home}/files/{gamer.upload(gamer, "{name}-halo")}"
   _ = gamer.client.put("{halo}/content", "{name} replacement", :text)
@@ -20,7 +21,7 @@ fn set_up_customer(name: Str) -> Customer {
   // This leaves a change to undo, and room for a proposal.
   for route in ["[50]", "[2]"] { _ = gamer.try_move(gamer, forza, route) }
   gamer.download(forza)
-  _ = gamer.client.post("{gamer.home}/proposal", "")
+  _ = gamer.propose()
 
   Customer {
     people: [gamer.client, helper.client],
@@ -112,14 +113,14 @@ test "whatever a member sends, at most 1,000 of their keys are kept, and nobody 
 }
 
 fn send_with_key(gamer: Person, write: KeyedWrite, file: Str, key: Int) -> Int {
-  client = gamer.client.with_header("idempotency-key", "{key}")
-  path = "{gamer.home}/files/{file}"
+  sender = gamer.with_key("{key}")
+  (client, path) = (sender.client, "{gamer.home}/files/{file}")
   reply = match write {
     :download => client.post("{path}/download", "")
     :overwrite => client.put("{path}/content", "version {key}", :text)
     :offer => client.post("{path}/offers", "version {key}", :text)
-    :pin => client.put("{path}/pin", "")
-    :set_costs => client.put("{gamer.home}/costs", `{"switches":1,"wait":7,"press":9}`)
+    :pin => sender.try_pin(gamer, file)
+    :set_costs => sender.try_set_costs(gamer, Costs { switches: 1, wait: 7, press: 9 })
   }
 
   reply.status()

@@ -14,7 +14,7 @@ test "a new gamer has one empty menu" {
 test "a file shows its effort, and a submenu is named after what it holds" {
   with_server(() => {
     ann = sign_up("ann")
-    _ = ann.client.put("{ann.home}/costs", `{"switches":1,"wait":10,"press":1}`)
+    ann.set_costs(switches: 1, wait: 10, press: 1)
     ids = List.filled_by(7, number => ann.upload(ann, "game{number}"))
 
     reply = ann.client.get("{ann.home}/menus")

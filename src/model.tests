@@ -3,7 +3,7 @@
 import json
 import server/scenarios { Reply, kill, start }
 import ./effort { Costs, Pace }
-import ./scenes { Person, with_helper }
+import ./scenes { Person, conflict, with_helper }
 
 with scenarios
 
@@ -155,8 +155,7 @@ fn Model.move(edit self, at: Size, to: List<Int>) {
     is_pinned =
       @files.any(file => file.is_pinned and (file.selections == from or file.selections == to))
     if is_pinned or (occupant is none and not is_free) {
-      expect reply.status() == 409
-      expect reply.text_at("error") == if is_pinned { "pinned" } else { "blocked" }
+      expect conflict(reply) == if is_pinned { "pinned" } else { "blocked" }
       return
     }
 
@@ -185,13 +184,13 @@ fn Model.accept_offer(edit self) {
 
 fn Model.propose(edit self) {
   reply = @send("POST", "{@ann.home}/proposal")
-  expect reply.body == @ann.client.get("{@ann.home}/proposal").body
+  expect reply.body == @ann.waiting_proposal().body
   @proposal = if reply.status() == 204 { "none" } else { reply.text_at("id") }
 }
 
 // Only a proposal that's being shown can be accepted, and it then does just what it showed.
 fn Model.accept_proposal(edit self) {
-  shown = @ann.client.get("{@ann.home}/proposal")
+  shown = @ann.waiting_proposal()
   status = @send("POST", "{@ann.home}/proposal/{@proposal}/accept").status()
   if shown.status() == 204 {
     expect status == if @proposal == "none" { 404 } else { 409 }
@@ -224,7 +223,7 @@ fn Model.undo_refusal(self) -> Text? {
 fn Model.undo(edit self) {
   (effort_before, reply) = (@total_effort(), @send("POST", "{@ann.home}/undo"))
   if @undo_refusal() is some(code) {
-    expect reply.status() == 409 and reply.text_at("error") == code
+    expect conflict(reply) == code
     return
   }
 

@@ -1,6 +1,6 @@
 import tasks
 import server/scenarios { Reply, day, kill, start, wait }
-import ./scenes { Person, log_in, moves_in, sign_up, with_helper, with_server }
+import ./scenes { Person, conflict, log_in, moves_in, sign_up, with_helper, with_server }
 
 with scenarios
 
@@ -9,22 +9,17 @@ fn efforts(reply: Reply) -> (Int, Int) {
   (reply.int_at("effort_before"), reply.int_at("effort_after"))
 }
 
-fn conflict(reply: Reply) -> Text {
-  expect reply.status() == 409
-  reply.text_at("error")
-}
-
 test "a move by hand ignores the pace, discards the proposal, and is harmless if it's sent twice" {
   with_server(() => {
     ann = sign_up("ann")
     [_, b, _, _, e, f] = ann.upload_and_download_six()
-    proposal = ann.client.post("{ann.home}/proposal", "").text_at("id")
+    proposal = ann.propose()
     ann.set_pace(1, 1_000_000)
 
     (first, again) = (ann.try_move(ann, f, "[0]"), ann.try_move(ann, f, "[0]"))
     expect moves_in(first) == "A [0] to [5], F [5] to [0]" and efforts(first) == (1_080, 630)
     expect moves_in(again) == "" and efforts(again) == (630, 630)
-    expect ann.client.post("{ann.home}/proposal/{proposal}/accept", "").status() == 404
+    expect ann.try_accept(ann, proposal).status() == 404
 
     deeper = ann.try_move(ann, e, "[4,0]")
     expect moves_in(deeper) == "E [4] to [4,0]" and efforts(deeper) == (630, 710)
@@ -46,9 +41,8 @@ test "a move that's refused, or goes nowhere, leaves the menus and the proposal 
     eve = sign_up("eve")
     [a, b, _, _, e, _] = ann.upload_and_download_six()
     expect ann.try_move(ann, e, "[4,0]").status() == 200
-    expect ann.client.put("{ann.home}/files/{a}/pin", "").status() == 204
-    (menus, proposal) =
-      (ann.client.get("{ann.home}/menus"), ann.client.post("{ann.home}/proposal", ""))
+    ann.pin(a)
+    (menus, proposal) = (ann.client.get("{ann.home}/menus"), ann.propose())
 
     for route in ["[4]", "[2,1]"] { expect conflict(ann.try_move(ann, b, route)) == "blocked" }
     expect conflict(ann.try_move(ann, b, "[0]")) == "pinned"
@@ -66,7 +60,7 @@ test "a move that's refused, or goes nowhere, leaves the menus and the proposal 
     expect bo.try_move(ann, b, "[6]").status() == 403
       and eve.try_move(ann, b, "[6]").status() == 404
     expect ann.client.get("{ann.home}/menus").body == menus.body
-    expect proposal.status() == 201 and ann.client.get("{ann.home}/proposal").body == proposal.body
+    expect proposal.status() == 201 and ann.waiting_proposal().body == proposal.body
 
     for route in ["[100]", json.encode([61].list() + List.filled(39, 1))] {
       expect moves_in(ann.try_move(ann, b, route)).ends_with("to {route}")
@@ -78,12 +72,12 @@ test "a move that races with an acceptance and an upload isn't undone, and loses
   with_helper((ann, bo) => {
     (halo, doom) = (ann.upload(ann, "halo"), ann.upload(ann, "doom"))
     ann.download(doom)
-    proposal = ann.client.post("{ann.home}/proposal", "").text_at("id")
+    proposal = ann.propose()
     (moved, accepted, _) = simulate(
       only: [],
       () => tasks.all(
         () => ann.try_move(ann, halo, "[9]").status(),
-        () => ann.client.post("{ann.home}/proposal/{proposal}/accept", "").status(),
+        () => ann.try_accept(ann, proposal).status(),
         () => bo.upload(ann, "new"),
       ),
     )
@@ -97,21 +91,14 @@ test "a move that races with an acceptance and an upload isn't undone, and loses
 
 fn menus_of(gamer: Person) -> Text { gamer.client.get("{gamer.home}/menus").body }
 
-fn accept_new_proposal(gamer: Person) -> Reply {
-  proposal = gamer.client.post("{gamer.home}/proposal", "")
-  accepted = gamer.client.post("{gamer.home}/proposal/{proposal.text_at("id")}/accept", "")
-  expect accepted.status() == 204
-  proposal
-}
-
 test "there's nothing to undo until something has moved, and the proposal goes on waiting" {
   with_server(() => {
     ann = sign_up("ann")
     _ = ann.upload_and_download_six()
     expect conflict(ann.try_undo(ann)) == "nothing_to_undo"
-    expect ann.client.post("{ann.home}/proposal", "").status() == 201
+    expect ann.propose().status() == 201
     expect conflict(ann.try_undo(ann)) == "nothing_to_undo"
-    expect ann.client.get("{ann.home}/proposal").status() == 200
+    expect ann.waiting_proposal().status() == 200
   })
 }
 
@@ -121,7 +108,7 @@ test "an undo takes back an accepted proposal, and is harmless if it's sent twic
     _ = ann.upload_and_download_six()
     menus = menus_of(ann)
     ann.set_pace(2, 0)
-    expect moves_in(accept_new_proposal(ann)) == "A [0] to [5], F [5] to [0]"
+    expect moves_in(ann.accept_new_proposal()) == "A [0] to [5], F [5] to [0]"
 
     undone = ann.try_undo(ann)
     expect moves_in(undone) == "A [5] to [0], F [0] to [5]" and efforts(undone) == (630, 1_080)
@@ -132,7 +119,7 @@ test "an undo takes back an accepted proposal, and is harmless if it's sent twic
 test "a move behind a pinned file is blocked, and a swap and its undo list the older file first" {
   with_helper((ann, _) => {
     [a, b, _, _, _, f] = ann.upload_six()
-    expect ann.client.put("{ann.home}/files/{a}/pin", "").status() == 204
+    ann.pin(a)
     expect conflict(ann.try_move(ann, b, "[0,1]")) == "blocked"
     expect conflict(ann.try_move(ann, a, "[1,0]")) == "pinned"
 
@@ -166,9 +153,9 @@ test "an undo ignores the pace, and gives its efforts by the current history and
   with_server(() => {
     ann = sign_up("ann")
     ids = ann.upload_and_download_six()
-    expect accept_new_proposal(ann).int_at("moves.size") == 4
+    expect ann.accept_new_proposal().int_at("moves.size") == 4
     ann.set_pace(1, 1_000_000)
-    expect ann.client.put("{ann.home}/costs", `{"switches":2,"wait":10,"press":20}`).status() == 200
+    ann.set_costs(switches: 2, wait: 10, press: 20)
     ann.download(ids[5])
 
     undone = ann.try_undo(ann)
@@ -202,15 +189,14 @@ test "an undo is the gamer's alone, leaves a newer file where it is, and discard
     ids = ann.upload_and_download_six()
     expect ann.try_move(ann, ids[5], "[0]").status() == 200
     g = bo.upload(ann, "G")
-    proposal = ann.client.post("{ann.home}/proposal", "")
+    proposal = ann.propose()
     expect ann.scan_menus()[g] == [6, 0] and proposal.status() == 201
 
     expect bo.try_undo(ann).status() == 403 and eve.try_undo(ann).status() == 404
     undone = ann.try_undo(ann)
     expect undone.status() == 200 and moves_in(undone) == "A [5] to [0], F [0] to [5]"
     expect ann.scan_menus()[g] == [6, 0]
-    expect ann.client.post("{ann.home}/proposal/{proposal.text_at("id")}/accept", "").status()
-      == 404
+    expect ann.try_accept(ann, proposal).status() == 404
   })
 }
 
@@ -219,7 +205,7 @@ test "a save that's uploaded after a proposal doesn't stop its undo" {
     ann = sign_up("ann")
     ids = "ABCDEFGHIJKL".char_list().map(name => ann.upload(ann, "{name}"))
     ann.download(ids[11], times: 10)
-    expect moves_in(accept_new_proposal(ann)) == "A [0] to [9], L [7,1] to [0]"
+    expect moves_in(ann.accept_new_proposal()) == "A [0] to [9], L [7,1] to [0]"
 
     save = ann.try_upload(ann, "M", "save")
     expect save.json_at("route") is "[6,3]" | "[7,2]" | "[8,1]"
@@ -266,7 +252,7 @@ test "a proposal or a move by hand may use a route that's held" {
     [_, b, c, ..] = ann.upload_and_download_six()
     expect ann.try_move(ann, b, "[9]").status() == 200
     ann.set_pace(1, 0)
-    expect moves_in(ann.client.post("{ann.home}/proposal", "")) == "F [5] to [1]"
+    expect moves_in(ann.propose()) == "F [5] to [1]"
     expect moves_in(ann.try_move(ann, c, "[1]")) == "C [2] to [1]"
   })
 }
@@ -284,18 +270,16 @@ test "an undo that a pin stops changes nothing, and its routes are held until it
   with_helper((ann, bo) => {
     [a, _, _, _, _, f] = ann.upload_and_download_six()
     expect ann.try_move(ann, a, "[9]").status() == 200
-    for file in [a, f] {
-      expect ann.client.put("{ann.home}/files/{file}/pin", "").status() == 204
-    }
+    for file in [a, f] { ann.pin(file) }
 
     expect bo.try_upload(ann, "G").json_at("route") == "[6,0]"
-    (menus, proposal) = (menus_of(ann), ann.client.post("{ann.home}/proposal", ""))
+    (menus, proposal) = (menus_of(ann), ann.propose())
 
     expect conflict(ann.try_undo(ann)) == "pinned" and menus_of(ann) == menus
     expect proposal.status() == 201
-    expect ann.client.get("{ann.home}/proposal").text_at("id") == proposal.text_at("id")
+    expect ann.waiting_proposal().text_at("id") == proposal.text_at("id")
 
-    expect ann.client.delete("{ann.home}/files/{a}/pin").status() == 204
+    ann.unpin(a)
     expect moves_in(ann.try_undo(ann)) == "A [9] to [0]"
   })
 }
@@ -327,9 +311,9 @@ test "a retried undo takes back no later change, and gets its first reply only i
     ann = sign_up("ann")
     ids = List.filled_by(count, number => ann.upload(ann, number.zero_pad(95)))
     for id in ids[count / 3..] { ann.download(id) }
-    _ = accept_new_proposal(ann)
+    _ = ann.accept_new_proposal()
 
-    retrying = Person { ..ann, client: ann.client.with_header("idempotency-key", "k") }
+    retrying = ann.with_key("k")
     first = retrying.try_undo(ann)
     expect first.status() == 200 and ann.try_move(ann, ids[0], "[99]").status() == 200
 

@@ -1,5 +1,5 @@
 import server/scenarios
-import ./scenes { sign_up, with_helper, with_server }
+import ./scenes { conflict, sign_up, with_helper, with_server }
 
 with scenarios
 
@@ -65,8 +65,7 @@ test "a name with a blank Braille pattern, a null notehead or a Hangul filler is
       expect bo.try_upload(ann, name).status() == 201
     }
 
-    taken = bo.try_upload(ann, "HALO%20%203")
-    expect taken.status() == 409 and taken.text_at("error") == "name_taken"
+    expect conflict(bo.try_upload(ann, "HALO%20%203")) == "name_taken"
   })
 }
 

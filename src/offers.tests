@@ -1,6 +1,6 @@
 import tasks
 import server/scenarios { becomes_true }
-import ./scenes { Person, with_helper }
+import ./scenes { Person, conflict, with_helper }
 
 with scenarios
 
@@ -39,8 +39,7 @@ test "of two offers that are accepted in turn, restores swap just those two" {
   with_helper((ann, bo) => {
     [a, ..] = ann.upload_six()
     path = "{ann.home}/files/{a}"
-    refused = ann.client.post("{path}/restore", "")
-    expect refused.status() == 409 and refused.text_at("error") == "no_previous"
+    expect conflict(ann.client.post("{path}/restore", "")) == "no_previous"
 
     for offer in ["second", "third"].map(contents => bo.offer(ann, a, contents)) {
       expect ann.client.post("{offer}/accept", "").status() == 200

@@ -12,7 +12,7 @@ test "a pace outlasts new costs and a crash, and a helper can read it but not se
     expect ann.client.get(path).body == unset
 
     ann.set_pace(2, 5)
-    expect ann.client.put("{ann.home}/costs", `{"switches":2,"wait":1,"press":7}`).status() == 200
+    ann.set_costs(switches: 2, wait: 1, press: 7)
     kill()
     start([])
     expect bo.client.put(path, unset).status() == 403

@@ -29,7 +29,7 @@ test "a helper can't tell that there's a download, a last change, a proposal or 
 
       // No upload comes near the route that this holds, so none has to skip it.
       for route in ["[50]", "[1]"] { expect ann.try_move(ann, forza, route).status() == 200 }
-      ann.client.post("{ann.home}/proposal", "")
+      ann.propose()
     })
 
     expect proposal.status() == 201

@@ -4,7 +4,7 @@ import json
 import tasks
 import server/scenarios { Reply }
 import ./effort { Costs, Pace }
-import ./scenes { Person, sign_up, with_server }
+import ./scenes { Person, conflict, sign_up, with_server }
 
 with scenarios
 
@@ -29,11 +29,11 @@ data Gamer { person: Person, files: List<Text> }
 fn Gamer.make(self, change: Change) {
   (client, home) = (@person.client, @person.home)
   _ = match change {
-    :set_costs(costs) => client.put("{home}/costs", json.encode(costs))
+    :set_costs(costs) => @person.try_set_costs(@person, costs)
     :set_pace(pace) => client.put("{home}/pace", json.encode(pace))
     :download(at) => client.post("{home}/files/{@files[at]}/download", "")
-    :pin(at) => client.put("{home}/files/{@files[at]}/pin", "")
-    :unpin(at) => client.delete("{home}/files/{@files[at]}/pin")
+    :pin(at) => @person.try_pin(@person, @files[at])
+    :unpin(at) => @person.try_unpin(@person, @files[at])
     :move(at, position) => @person.try_move(@person, @files[at], "[{position}]")
     :delete(at) => client.delete("{home}/files/{@files[at]}")
     :upload => @person.try_upload(@person, "new")
@@ -41,11 +41,9 @@ fn Gamer.make(self, change: Change) {
   }
 }
 
-fn Gamer.propose(self) -> Reply { @person.client.post("{@person.home}/proposal", "") }
-
 // Whether the proposal is still stored, even if it's withheld.
 fn Gamer.can_decline(self, proposal: Reply) -> Bool {
-  @person.client.delete("{@person.home}/proposal/{proposal.text_at("id")}").status() == 204
+  @person.try_decline(@person, proposal).status() == 204
 }
 
 fn gamer_after(name: Str, changes: [Change]) -> Gamer {
@@ -58,14 +56,15 @@ fn gamer_after(name: Str, changes: [Change]) -> Gamer {
 fn race(earlier: [Change], change: Change) {
   with_server(() => {
     (ann, twin) = (gamer_after("ann", earlier), gamer_after("twin", earlier))
-    (waiting, before) = (ann.propose(), twin.propose())
+    (waiting, before) = (ann.person.propose(), twin.person.propose())
     twin.make(change)
     is_kept = before.status() == 201 and twin.can_decline(before)
-    after = twin.propose()
+    after = twin.person.propose()
 
-    (reply, _) = simulate(only: [], () => tasks.all(() => ann.propose(), () => ann.make(change)))
+    (reply, _) =
+      simulate(only: [], () => tasks.all(() => ann.person.propose(), () => ann.make(change)))
     if reply.status() == 409 {
-      expect reply.text_at("error") == "outdated"
+      expect conflict(reply) == "outdated"
       expect not is_kept or ann.can_decline(waiting)
     } else {
       expect reply.status() == before.status() or reply.status() == after.status()

@@ -1,7 +1,9 @@
-// Helpers for the tests that run the real server on a simulated network, disk and clock.
+// Helpers for the tests that run the real server on a simulated network, disk and clock. A method
+// whose name begins with `try_` returns whatever reply it gets, and can be aimed at another gamer.
 import arrays
 import json
 import server/scenarios { Reply, TestClient, anonymous, as_user, main_host }
+import ./effort { Costs }
 import ./main
 
 pub fn with_server(scene: fn()) { scenarios.run(main.main, scene) }
@@ -24,6 +26,11 @@ fn signed_in(path: Str, name: Str) -> Person {
   reply = anonymous().post(path, "name={name}&password={name}+password", :form)
   id = reply.text_at("id")
   Person { id, home: "/gamers/{id}", client: as_user(name).with_login(reply) }
+}
+
+// The same person, sending this idempotency key with each request.
+pub fn Person.with_key(self, key: Str) -> Person {
+  Person { ..self, client: @client.with_header("idempotency-key", key) }
 }
 
 pub fn Person.try_upload(self, gamer: Person, name: Str, kind: Str = "profile") -> Reply {
@@ -79,17 +86,61 @@ pub fn Person.add_helper(self, name: Str) -> Person {
   helper
 }
 
+pub fn Person.try_set_costs(self, gamer: Person, costs: Costs) -> Reply {
+  @client.put("{gamer.home}/costs", json.encode(costs))
+}
+
+pub fn Person.set_costs(self, switches: Int, wait: Int, press: Int) {
+  expect @try_set_costs(self, Costs { switches, wait, press }).status() == 200
+}
+
 pub fn Person.set_pace(self, max_moves: Int, relearn: Int) {
   pace = json.object().put("max_moves", max_moves).put("relearn", relearn).finish()
   reply = @client.put("{@home}/pace", pace)
   expect reply.status() == 200 and reply.body == pace
 }
 
+pub fn Person.try_pin(self, gamer: Person, file: Str) -> Reply {
+  @client.put("{gamer.home}/files/{file}/pin", "")
+}
+
+pub fn Person.try_unpin(self, gamer: Person, file: Str) -> Reply {
+  @client.delete("{gamer.home}/files/{file}/pin")
+}
+
+pub fn Person.pin(self, file: Str) { expect @try_pin(self, file).status() == 204 }
+pub fn Person.unpin(self, file: Str) { expect @try_unpin(self, file).status() == 204 }
+
 pub fn Person.try_move(self, gamer: Person, file: Str, route: Str) -> Reply {
   @client.put("{gamer.home}/files/{file}/route", "\{\"route\":{route}}")
 }
 
 pub fn Person.try_undo(self, gamer: Person) -> Reply { @client.post("{gamer.home}/undo", "") }
+
+pub fn Person.propose(self) -> Reply { @client.post("{@home}/proposal", "") }
+pub fn Person.waiting_proposal(self) -> Reply { @client.get("{@home}/proposal") }
+
+// `proposal` is a reply that showed it.
+pub fn Person.try_accept(self, gamer: Person, proposal: Reply) -> Reply {
+  @client.post("{gamer.home}/proposal/{proposal.text_at("id")}/accept", "")
+}
+
+pub fn Person.try_decline(self, gamer: Person, proposal: Reply) -> Reply {
+  @client.delete("{gamer.home}/proposal/{proposal.text_at("id")}")
+}
+
+// Returns the reply that showed the proposal.
+pub fn Person.accept_new_proposal(self) -> Reply {
+  proposal = @propose()
+  expect proposal.status() == 201 and @try_accept(self, proposal).status() == 204
+  proposal
+}
+
+// The code of a reply, which has to be a 409.
+pub fn conflict(reply: Reply) -> Text {
+  expect reply.status() == 409
+  reply.text_at("error")
+}
 
 pub type Damage = cut_short | deleted | altered
 
