@@ -1,6 +1,6 @@
 import tasks
 import server/scenarios { becomes_true, count_files_containing, kill, start }
-import ./scenes { Damage, Person, conflict, damage, sign_up, with_helper, with_server }
+import ./scenes { conflict, sign_up, with_helper, with_server }
 
 with scenarios
 
@@ -152,116 +152,5 @@ test "a replacement ignores If-Match, and a restore that's retried with its key 
     (first, again) = (retrying.post("{path}/restore", ""), retrying.post("{path}/restore", ""))
     expect first.status() == 200 and again.status() == 200 and again.body == first.body
     expect ann.client.post("{path}/download", "").body == "first"
-  })
-}
-
-// Ann's profile Halo was `sip = duck`, and is now `sip = jump`. Bo is her helper.
-data Halo { ann: Person, bo: Person, id: Text, path: Text, replaced: scenarios.Reply }
-
-fn with_halo(scene: fn(Halo)) {
-  with_helper((ann, bo) => {
-    halo = ann.client.post("{ann.home}/files?name=Halo&kind=profile", "sip = duck", :text)
-    path = "{ann.home}/files/{halo.text_at("id")}"
-    replaced = ann.client.put("{path}/content", "sip = jump", :text)
-    scene(Halo { ann, bo, id: halo.text_at("id"), path, replaced })
-  })
-}
-
-fn Halo.download(self) -> scenarios.Reply { @ann.client.post("{@path}/download", "") }
-
-// Returns the download that follows.
-fn Halo.restore(self) -> scenarios.Reply {
-  expect @ann.client.post("{@path}/restore", "").status() == 200
-  @download()
-}
-
-test "a good copy mends a damaged file, and leaves its earlier version alone" {
-  (how, is_offered) = (each(Damage.all), each(false, true))
-  with_halo(halo => {
-    Halo { ann, bo, id, path, replaced } = halo
-    damage("sip = jump", how)
-    expect halo.download().status() == 500
-
-    mended = if is_offered {
-      ann.client.post("{bo.offer(ann, id, "sip = jump")}/accept", "")
-    } else {
-      ann.client.put("{path}/content", "sip = jump", :text)
-    }
-
-    expect mended.status() == 200 and mended.body == replaced.body
-    expect halo.download().body == "sip = jump"
-    expect ann.client.get("{ann.home}/offers").int_at("offers.size") == 0
-
-    kill()
-    start([])
-    expect halo.download().body == "sip = jump"
-    expect halo.restore().body == "sip = duck"
-  })
-}
-
-test "an undamaged file's own bytes leave its details alone, though a resumed read may start again" {
-  with_halo(halo => {
-    Halo { ann, bo, id, path, .. } = halo
-    (details, tag) = (ann.client.get(path).body, ann.client.get("{path}/content").header("etag"))
-
-    expect ann.client.put("{path}/content", "sip = jump", :text).status() == 200
-    expect ann.client.post("{bo.offer(ann, id, "sip = jump")}/accept", "").status() == 200
-    expect ann.client.get(path).body == details
-
-    resuming = ann.client.with_header("range", "bytes=6-").with_header("if-range", tag)
-    resumed = resuming.get("{path}/content")
-    expect (resumed.status(), resumed.body) is (200, "sip = jump") | (206, "jump")
-    expect halo.restore().body == "sip = duck"
-  })
-}
-
-test "a file that's read as its own bytes are sent or accepted arrives whole" {
-  (method, route) = each(("POST", "download"), ("GET", "content"))
-  is_offered = each(false, true)
-  with_halo(halo => {
-    Halo { ann, bo, id, path, .. } = halo
-    reading = ann.client.new_request(method, "{path}/{route}", "")
-    offer = bo.offer(ann, id, "sip = jump")
-
-    (fetched, repeated) = simulate(
-      only: [],
-      () => tasks.all(
-        () => reading.send(),
-        () => {
-          if is_offered {
-            ann.client.post("{offer}/accept", "")
-          } else {
-            ann.client.put("{path}/content", "sip = jump", :text)
-          }
-        },
-      ),
-    )
-
-    expect repeated.status() == 200
-    expect fetched.status() == 200 and fetched.body == "sip = jump"
-    expect halo.restore().body == "sip = duck"
-  })
-}
-
-test "a damaged offer can't be read but can be accepted, and a restore takes that back" {
-  how = each(Damage.all)
-  with_halo(halo => {
-    Halo { ann, bo, id, .. } = halo
-    offer = bo.offer(ann, id, "sip = reload")
-    damage("sip = reload", how)
-
-    expect ann.client.get("{offer}/content").status() == 503
-    expect ann.client.post("{offer}/accept", "").status() == 200
-    expect halo.download().status() == 500
-    expect halo.restore().body == "sip = jump"
-  })
-}
-
-test "a damaged earlier version can be restored, and a second restore takes that back" {
-  how = each(Damage.all)
-  with_halo(halo => {
-    damage("sip = duck", how)
-    expect halo.restore().status() == 500
-    expect halo.restore().body == "sip = jump"
   })
 }

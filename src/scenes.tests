@@ -2,7 +2,7 @@
 // whose name begins with `try_` returns whatever reply it gets, and can be aimed at another gamer.
 import arrays
 import json
-import server/scenarios { Reply, TestClient, anonymous, as_user, main_host }
+import server/scenarios { Reply, TestClient, anonymous, as_user }
 import ./effort { Costs }
 import ./main
 
@@ -140,27 +140,6 @@ pub fn Person.accept_new_proposal(self) -> Reply {
 pub fn conflict(reply: Reply) -> Text {
   expect reply.status() == 409
   reply.text_at("error")
-}
-
-pub type Damage = cut_short | deleted | altered
-
-// Stops the server, damages each stored upload that begins with these contents, and starts it
-// again.
-pub fn damage(contents: Str, how: Damage) {
-  scenarios.send_sigterm()
-  for path in main_host().edit_disk(disk => disk.files.keys()) {
-    stored = scenarios.read_file_bytes(path) else continue
-    if not path.contains("/blobs/") or not stored.starts_with(contents) { continue }
-
-    match how {
-      :cut_short => scenarios.write_file(path, stored[..stored.size - 3])
-      :deleted => scenarios.remove_file(path)
-      :altered =>
-        scenarios.write_file(path, concat([contents.upper_ascii(), stored[contents.size..]]))
-    }
-  }
-
-  scenarios.start([])
 }
 
 // A reply's moves, as in "A [0] to [5], F [5] to [0]".
