@@ -4,14 +4,11 @@ from harness import Gamer, count_uploads, fill_memory, server, wait_for_removal
 
 with server(memory="64M"):
     ann = Gamer("ann")
-    costs = '{"switches": 1, "wait": 1000, "press": 1}'
-    assert ann.send("PUT", f"{ann.home}/costs", costs)[0] == 200
+    ann.set_costs(switches=1, wait=1000, press=1)
     for number in range(1000):
-        file = ann.upload(number, "ann's")
-        assert ann.send("POST", f"{file}/download")[0] == 200
-    proposal = ann.create(f"{ann.home}/proposal")
+        ann.download([ann.upload(number, "ann's")])
+    proposal = ann.accept_proposal()
     assert max(len(move["to"]) for move in proposal["moves"]) == 40
-    assert ann.send("POST", f"{ann.home}/proposal/{proposal['id']}/accept")[0] == 204
     ann.connection.close()
     assert count_uploads(b"ann's") == 1000
 

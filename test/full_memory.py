@@ -7,7 +7,7 @@ with server(memory="32M"):
     for number in range(1000):
         file = ann.upload(number, "ann's")
         ann.create(f"{file}/offers", "ann's")
-        assert ann.send("POST", f"{file}/download")[0] == 200
+        ann.download([file])
     ann.create(f"{ann.home}/proposal")
     assert count_uploads(b"ann's") == 2000
 

@@ -5,11 +5,9 @@ from harness import Gamer, fill_memory, server
 with server(memory="32M"):
     ann = Gamer("ann")
     files = [ann.upload("%F0%9F%8E%AE" * 97 + str(number), "ann's") for number in range(200)]
-    for file in files * 5:
-        assert ann.send("POST", f"{file}/download")[0] == 200
+    ann.download(files * 5)
     ann.connection.close()
 
     fill_memory()
-    for route in ["[61]", "[0]"]:
-        status, reply = ann.send("PUT", f"{files[4]}/route", f'{{"route": {route}}}')
-        assert status == 200, (status, reply)
+    for route in [[61], [0]]:
+        ann.put(f"{files[4]}/route", route=route)

@@ -14,11 +14,12 @@ import urllib.parse
 
 @contextlib.contextmanager
 def server(memory=None):
-    environment = os.environ | {"DATA": "data"} | ({"STET_MEMORY": memory} if memory else {})
+    """Runs the built server, whose data goes in data/, and gives its process."""
+    environment = os.environ | ({"STET_MEMORY": memory} if memory else {})
     process = subprocess.Popen([os.environ["PROGRAM"]], stdout=subprocess.PIPE, env=environment)
     try:
         assert process.stdout.readline(), "the server didn't start"
-        yield
+        yield process
     finally:
         process.kill()
         process.wait()
@@ -26,11 +27,6 @@ def server(memory=None):
 
 def connect():
     return http.client.HTTPConnection("127.0.0.1", os.environ["PORT"], timeout=60)
-
-
-def at_once(work, items):
-    with concurrent.futures.ThreadPoolExecutor(len(items)) as pool:
-        return list(pool.map(work, items))
 
 
 def key(number):
@@ -59,20 +55,60 @@ class Gamer:
         connection.request(method, path, None, self.headers | headers)
         return connection
 
-    def create(self, path, body=None):
-        status, reply = self.send("POST", path, body)
+    def create(self, path, body=None, headers={}):
+        status, reply = self.send("POST", path, body, headers)
         assert status in (200, 201), (path, status, reply)
         self.connection.close()  # The server would drop it if it sat idle.
         return json.loads(reply)
 
-    def upload(self, name, contents):
-        file = self.create(f"{self.home}/files?kind=save&name={name}", contents)
+    def get(self, path):
+        status, reply = self.send("GET", path)
+        assert status == 200, (path, status, reply)
+        return json.loads(reply)
+
+    def put(self, path, **fields):
+        status, reply = self.send("PUT", path, json.dumps(fields))
+        assert status == 200, (path, status, reply)
+
+    def set_costs(self, switches, wait, press):
+        self.put(f"{self.home}/costs", switches=switches, wait=wait, press=press)
+
+    def upload(self, name, contents, kind="save"):
+        """Returns the new file's path."""
+        file = self.create(f"{self.home}/files?kind={kind}&name={name}", contents)
         return f"{self.home}/files/{file['id']}"
+
+    def download(self, files):
+        for file in files:
+            assert self.send("POST", f"{file}/download")[0] == 200
 
     def accept_proposal(self):
         proposal = self.create(f"{self.home}/proposal")
         assert self.send("POST", f"{self.home}/proposal/{proposal['id']}/accept")[0] == 204
         return proposal
+
+
+def repeat_at_once(actions, seconds):
+    """Repeats each action on its own thread, and gives it a session of Ann's."""
+    def repeat(action):
+        ann = Gamer("ann", "/login")
+        deadline = time.monotonic() + seconds
+        while time.monotonic() < deadline:
+            action(ann)
+
+    with concurrent.futures.ThreadPoolExecutor(len(actions)) as pool:
+        list(pool.map(repeat, actions))
+
+
+def ask_without_reading(gamer, method, pause, is_keyed=False):
+    """Returns an attack that keeps asking for a proposal, and leaves each connection open."""
+    def attack(stop):
+        connections = []
+        while not stop.wait(pause):
+            headers = key(len(connections)) if is_keyed else {}
+            connections.append(gamer.begin(method, f"{gamer.home}/proposal", headers))
+
+    return attack
 
 
 def play_during(save, attacks, seconds):

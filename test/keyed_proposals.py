@@ -10,8 +10,7 @@ for count, downloaded, sizes in [(200, 20, range(30_000, 99_000)), (13, 1, range
         save = Gamer("ann").upload("Halo", "level 1")
         eve = Gamer("eve")
         files = [eve.upload(str(number).rjust(95, "x"), "eve's") for number in range(count)]
-        for file in files[-downloaded:]:
-            assert eve.send("POST", f"{file}/download")[0] == 200
+        eve.download(files[-downloaded:])
         for number in range(1000):
             status, reply = eve.send("POST", f"{eve.home}/proposal", headers=key(number))
             assert status == 201 and len(reply) in sizes, (status, len(reply))

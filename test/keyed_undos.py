@@ -6,8 +6,7 @@ with server(memory="32M"):
     save = Gamer("ann").upload("Halo", "level 1")
     eve = Gamer("eve")
     files = [eve.upload("%F0%9F%8E%AE" * 97 + str(number), "eve's") for number in range(100)]
-    for file in files[-50:]:
-        assert eve.send("POST", f"{file}/download")[0] == 200
+    eve.download(files[-50:])
     for number in range(1000):
         eve.accept_proposal()
         status, reply = eve.send("POST", f"{eve.home}/undo", headers=key(number))

@@ -21,9 +21,9 @@ with server():
     status, reply = ann.send("POST", f"{ann.home}/undo")
     assert status == 409 and json.loads(reply)["error"] == "blocked"
     assert ann.send("GET", f"{ann.home}/files") == files
-    assert json.loads(ann.send("GET", f"{ann.home}/proposal")[1]) == proposal
+    assert ann.get(f"{ann.home}/proposal") == proposal
 
-    top = json.loads(ann.send("GET", f"{ann.home}/menus")[1])["menus"][0]
+    top = ann.get(f"{ann.home}/menus")["menus"][0]
     assert top["choices"][0]["label"] == "\u2800"
     assert ann.send("PUT", f"{blank}/content", "new")[0] == 200
     assert ann.send("POST", f"{blank}/download") == (200, b"new")

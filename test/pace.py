@@ -6,12 +6,8 @@ import time
 from harness import Gamer, server
 
 
-def put(path, **body):
-    assert ann.send("PUT", path, json.dumps(body))[0] == 200
-
-
 def propose(max_moves, relearn):
-    put(f"{ann.home}/pace", max_moves=max_moves, relearn=relearn)
+    ann.put(f"{ann.home}/pace", max_moves=max_moves, relearn=relearn)
     began = time.monotonic()
     status, reply = ann.send("POST", f"{ann.home}/proposal")
     seconds = time.monotonic() - began
@@ -27,12 +23,11 @@ def propose(max_moves, relearn):
 with server():
     ann = Gamer("ann")
     files = [ann.upload(number, "ann's") for number in range(1000)]
-    for file in files[-50:] * 20:
-        assert ann.send("POST", f"{file}/download")[0] == 200
+    ann.download(files[-50:] * 20)
     assert [propose(10, 0), propose(1000, 1), propose(1000, 1_000_000)] == [201, 201, 204]
 
     # The largest menus that can be made by hand have a long chain of submenus for each file.
     for number, file in enumerate(files):
         route = [30 + number // 100, number // 10 % 10, number % 10] + [1] * 36
-        put(f"{file}/route", route=route + [100 - sum(route)])
+        ann.put(f"{file}/route", route=route + [100 - sum(route)])
     assert [propose(1, 0), propose(1000, 0), propose(1000, 1_000_000)] == [201, 201, 204]

@@ -48,9 +48,9 @@ with server():
     expect_over_quota(ann.send("POST", new_file, "1"))
     expect_over_quota(ann.send("POST", offers, "1"))
     expect_over_quota(ann.send("PUT", f"{forza}/content", "1"))
-    waiting = json.loads(ann.send("GET", f"{ann.home}/offers")[1])["offers"]
+    waiting = ann.get(f"{ann.home}/offers")["offers"]
     assert len(waiting) == 14
-    assert len(json.loads(ann.send("GET", f"{ann.home}/files")[1])["files"]) == 2
+    assert len(ann.get(f"{ann.home}/files")["files"]) == 2
 
     # None of these adds to the total, and the last makes room.
     assert ann.send("PUT", f"{forza}/content", largest)[0] == 200

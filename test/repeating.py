@@ -3,7 +3,7 @@
 import os
 import time
 
-from harness import Gamer, at_once, server
+from harness import Gamer, repeat_at_once, server
 
 
 def send(ann, contents):
@@ -23,18 +23,11 @@ def download(ann):
     assert ann.send("POST", f"{halo}/download") == (200, b"sip = jump")
 
 
-def repeat(action):
-    ann = Gamer("ann", "/login")
-    deadline = time.monotonic() + 10
-    while time.monotonic() < deadline:
-        action(ann)
-
-
 with server():
     ann = Gamer("ann")
     halo = ann.upload("Halo", b"sip = duck")
     send_again(ann)
-    at_once(repeat, [send_again, accept_again] + [download] * 3)
+    repeat_at_once([send_again, accept_again] + [download] * 3, seconds=10)
     assert ann.send("POST", f"{halo}/restore")[0] == 200
     assert ann.send("POST", f"{halo}/download") == (200, b"sip = duck")
     send_again(ann)

@@ -4,7 +4,7 @@ import os
 import pathlib
 import time
 
-from harness import Gamer, at_once, server
+from harness import Gamer, repeat_at_once, server
 
 uploads = {b"first"}
 
@@ -25,16 +25,9 @@ def read(ann):
     assert status == 200 and contents in uploads, (status, contents)
 
 
-def repeat(action):
-    ann = Gamer("ann", "/login")
-    deadline = time.monotonic() + 30
-    while time.monotonic() < deadline:
-        action(ann)
-
-
 with server():
     halo = Gamer("ann").upload("Halo", b"first")
-    at_once(repeat, [replace] * 3 + [download] * 3 + [read])
+    repeat_at_once([replace] * 3 + [download] * 3 + [read], seconds=30)
 
     # A slow download outlasts its version.
     ann, slow = Gamer("ann", "/login"), Gamer("ann", "/login")

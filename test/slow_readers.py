@@ -6,7 +6,7 @@ Each goes on for 20 seconds, or for as many as the argument says.
 import shutil
 import sys
 
-from harness import Gamer, key, play_during, server
+from harness import Gamer, ask_without_reading, play_during, server
 
 seconds = int(sys.argv[1]) if sys.argv[1:] else 20
 
@@ -17,12 +17,6 @@ def download_slowly(stop):
     while response.read(10_000) and not stop.wait(0.1):
         pass
     return response.status
-
-
-def ask_without_reading(stop):
-    connections = []
-    while not stop.wait(0.5):
-        connections.append(eve.begin("POST", f"{eve.home}/proposal", key(len(connections))))
 
 
 def upload_files(first):
@@ -38,6 +32,5 @@ with server(memory="32M"):
 shutil.rmtree("data")
 with server(memory="32M"):
     save, eve = Gamer("ann").upload("Halo", "level 0"), Gamer("eve")
-    for file in upload_files(first="eve's")[-20:]:
-        assert eve.send("POST", f"{file}/download")[0] == 200
-    play_during(save, [ask_without_reading], seconds)
+    eve.download(upload_files(first="eve's")[-20:])
+    play_during(save, [ask_without_reading(eve, "POST", pause=0.5, is_keyed=True)], seconds)

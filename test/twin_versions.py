@@ -16,7 +16,7 @@ for lost in [earlier, current]:
     pathlib.Path("data/blobs", lost).unlink()
     with server():
         ann = Gamer("ann", "/login")
-        [file] = json.loads(ann.send("GET", f"{ann.home}/files")[1])["files"]
+        [file] = ann.get(f"{ann.home}/files")["files"]
         halo = f"{ann.home}/files/{file['id']}"
         if lost == current:
             assert ann.send("POST", f"{halo}/download")[0] == 500

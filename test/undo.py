@@ -1,14 +1,8 @@
 #!/usr/bin/env python3
 """Undoes proposals for 1,000 files, each of which has five seconds."""
-import json
 import time
 
 from harness import Gamer, server
-
-
-def download(files):
-    for file in files:
-        assert ann.send("POST", f"{file}/download")[0] == 200
 
 
 def accept_and_undo():
@@ -26,14 +20,14 @@ def accept_and_undo():
 with server():
     ann = Gamer("ann")
     files = [ann.upload(number, "ann's") for number in range(1000)]
-    download(files[-50:] * 20)
+    ann.download(files[-50:] * 20)
     accept_and_undo()
 
     # Here every file goes back to a route of 40 positions, which is the most that an undo can do.
-    download(files)
+    ann.download(files)
     for number, file in enumerate(files):
         route = [50] + [0] * 36 + [number // 100, number // 10 % 10, number % 10]
-        assert ann.send("PUT", f"{file}/route", json.dumps({"route": route}))[0] == 200
+        ann.put(f"{file}/route", route=route)
     accept_and_undo()
 
     # The last upload that there's room for has to keep off 999 of those routes.
