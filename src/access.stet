@@ -178,6 +178,14 @@ pub fn Viewer.downloads(self, state: State) -> List<Download> {
   state.downloads.all().under(@gamer()).values().map(stored => @open(stored))
 }
 
+// The file of each download, which is all that an effort depends on.
+pub fn Viewer.history(self, state: State) -> List<FileId> {
+  proved require @is_gamer
+  claim result == state.history_of(@gamer())
+
+  @downloads(state).map(download => download.file)
+}
+
 pub fn Viewer.helpers(self, state: State) -> List<Text> {
   proved require @is_gamer
 

@@ -7,7 +7,7 @@ import server/verbs { Verbs }
 import ./access { Viewer }
 import ./layout { Layout, Obstacle, Route, max_depth }
 import ./planner { total_effort }
-import ./proposals { Move }
+import ./rearrangements { Move, kept_only_if_short, list_moves }
 import ./state { database, State }
 
 pub fn add_routes(edit router: http.Router<Text>) {
@@ -73,20 +73,16 @@ fn undo(caller: SignedIn<Text>, request: Request, gamer: Str) -> Response {
     state.layouts.put(gamer, Private(gamer, layout))
     state.last_changes.remove(gamer)
     state.proposals.remove(gamer)
-    proposals.kept_only_if_short(edit tx, report(state, viewer, current, layout))
+    kept_only_if_short(edit tx, report(state, viewer, current, layout))
   })
 }
 
 fn report(state: State, viewer: Viewer, from: Layout, to: Layout) -> Response {
   proved require viewer.is_gamer
 
-  // A full server has no room to read the other files. Ids sort oldest first.
-  moved = from.routes.keys().filter(id => to.route_of(id) != from.route_of(id))
-  files = Map.of(moved.sorted(), id => (copy id, viewer.file(state, id)))
-
-  (history, costs) = (proposals.history(state, viewer), viewer.costs(state))
+  (history, costs) = (viewer.history(state), viewer.costs(state))
   http.json_of(200, Moved {
-    moves: proposals.list_moves(from, to, files),
+    moves: list_moves(from, to, id => viewer.file(state, id).name),
     effort_before: total_effort(from.routes, history, costs),
     effort_after: total_effort(to.routes, history, costs),
   })

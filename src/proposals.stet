@@ -7,7 +7,6 @@ import json { Json }
 import server/http { Created, Reply, Request, Response, SignedIn }
 import server/members { Members }
 import server/private_rows { Private }
-import server/saved_state { Tx }
 import server/slots
 import server/verbs { Verbs }
 import ./access { Viewer }
@@ -15,20 +14,14 @@ import ./effort { Costs, Pace }
 import ./layout { FileId, Layout, Route }
 import ./menus { MenuView }
 import ./planner { Improvement, Rejection }
-import ./state { database, GameFile, Proposal, State }
+import ./rearrangements { Move, kept_only_if_short, list_moves }
+import ./state { database, Proposal, State }
 
 pub fn add_routes(edit router: http.Router<Text>) {
   router.write("POST /gamers/:gamer/proposal", propose)
   router.read("GET /gamers/:gamer/proposal", show)
   router.write("POST /gamers/:gamer/proposal/:id/accept", accept)
   router.write("DELETE /gamers/:gamer/proposal/:id", decline)
-}
-
-pub fn history(state: State, viewer: Viewer) -> List<FileId> {
-  proved require viewer.is_gamer
-  claim result == state.history_of(viewer.gamer())
-
-  viewer.downloads(state).map(download => download.file)
 }
 
 fn review(state: State, viewer: Viewer, planned: Layout) -> Improvement {
@@ -40,7 +33,7 @@ fn review(state: State, viewer: Viewer, planned: Layout) -> Improvement {
   planner.review(
     viewer.layout(state),
     planned,
-    history(state, viewer),
+    viewer.history(state),
     viewer.costs(state),
     viewer.pace(state),
   )
@@ -55,15 +48,6 @@ fn refusal(rejection: Rejection) -> error.Error {
     )
     :no_saving => error.conflict("It would no longer save effort. Ask again.", code: "no_saving")
   }
-}
-
-pub data Move { id: FileId, name: Text, from: Route, to: Route }
-
-pub fn list_moves(current: Layout, planned: Layout, files: Map<FileId, GameFile>) -> List<Move> {
-  files.filter_map((id, file) => {
-    (from, to) = (current.route_of(id), planned.route_of(id))
-    if from != to { Move { id, name: file.name, from, to } } else { none }
-  })
 }
 
 // The efforts are totals over the `downloads` in the history.
@@ -95,18 +79,9 @@ fn view(state: State, viewer: Viewer, id: Str, improvement: Improvement) -> Prop
     saving,
     relearning: improvement.relearning,
     net_saving: saving - improvement.relearning,
-    moves: list_moves(current, improvement.layout, files),
+    moves: list_moves(current, improvement.layout, file => files[file].name),
     menus: menus.view(improvement.layout, files, viewer.costs(state)),
   }
-}
-
-// A reply is kept in memory with its idempotency key for a day, unless it's marked as secret. So
-// one with more bytes than this is marked, and its retry gets 409.
-const max_kept_reply = 4_096
-
-pub fn kept_only_if_short(edit tx: Tx, take response: Response) -> Response {
-  if response.bytes() is some(body) and body.size > max_kept_reply { tx.mark_response_secret() }
-  response
 }
 
 // All that a search reads.
@@ -117,7 +92,7 @@ fn inputs_for(state: State, viewer: Viewer) -> Inputs {
 
   Inputs {
     layout: viewer.layout(state),
-    history: history(state, viewer),
+    history: viewer.history(state),
     costs: viewer.costs(state),
     pace: viewer.pace(state),
   }
