@@ -2,7 +2,6 @@
 import error
 import json { Json }
 import server/http { Request, Response, SignedIn }
-import server/private_rows { Private }
 import server/verbs { Verbs }
 import ./access { Viewer }
 import ./layout { Layout, Obstacle, Route, max_depth }
@@ -70,9 +69,7 @@ fn undo(caller: SignedIn<Text>, request: Request, gamer: Str) -> Response {
     var layout = copy current
     layout.move_back(origins) catch obstacle { fail refusal(obstacle) }
     state.decide(:undo)
-    state.layouts.put(gamer, Private(gamer, layout))
-    state.last_changes.remove(gamer)
-    state.proposals.remove(gamer)
+    state.undo_to(gamer, layout)
     kept_only_if_short(edit tx, report(state, viewer, current, layout))
   })
 }

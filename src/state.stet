@@ -197,6 +197,13 @@ pub fn State.rearrange(edit self, gamer: Str, from: Layout, to: Layout) {
   @proposals.remove(gamer)
 }
 
+// Saves the layout that taking back the last change gives. An undo isn't a change to take back.
+pub fn State.undo_to(edit self, gamer: Str, layout: Layout) {
+  @last_changes.remove(gamer)
+  @layouts.put(gamer, Private(gamer, layout))
+  @proposals.remove(gamer)
+}
+
 // A helper's offers go with them.
 pub fn State.remove_helper(edit self, gamer: Str, helper: Str) {
   claim @offers.count_by(it => it.author, (gamer, helper)) == 0

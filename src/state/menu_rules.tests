@@ -178,8 +178,7 @@ test "no new file is on, before or behind a route that an undo would give back" 
 // Saves an undo that leaves Ann with this layout.
 fn undo_to(edit state: State, layout: Layout) {
   state.decide(:undo)
-  state.last_changes.remove("ann")
-  state.layouts.put("ann", Private("ann", layout))
+  state.undo_to("ann", layout)
 }
 
 test "an undo can't move a file that has been pinned since" {
