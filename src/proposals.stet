@@ -39,9 +39,11 @@ fn review(state: State, viewer: Viewer, planned: Layout) -> Improvement {
   )
 }
 
+const files_or_pins_changed: error.Sentence = "The files or pins have changed. Ask again."
+
 fn refusal(rejection: Rejection) -> error.Error {
   match rejection {
-    :outdated => error.conflict("The files or pins have changed. Ask again.", code: "outdated")
+    :outdated => error.conflict(files_or_pins_changed, code: "outdated")
     :too_many_moves => error.conflict(
       "It moves more files than your pace allows. Ask again.",
       code: "too_many_moves",
@@ -98,7 +100,24 @@ fn inputs_for(state: State, viewer: Viewer) -> Inputs {
   }
 }
 
-data Search { inputs: Inputs, planned: Layout }
+data Search { seen: Inputs, planned: Layout }
+
+// Other requests go on during a search. If one has left its answer in doubt, this says how, and the
+// gamer gets 409 `outdated`. `gains` is whether the plan passes review as things are `now`.
+fn Search.why_outdated(self, now: Inputs, gains: Bool) -> error.Sentence? {
+  // A plan's moves are chosen for the routes and the pace that the search saw.
+  if now.layout.routes != @seen.layout.routes or now.pace != @seen.pace {
+    return "The menus or the pace have changed. Ask again."
+  }
+
+  // It would move a file that has been pinned since.
+  if not now.layout.can_become(@planned) { return files_or_pins_changed }
+
+  // A plan that doesn't gain only shows that none does for the inputs that it was made from.
+  if not gains and now != @seen { return "The costs, history or pins have changed. Ask again." }
+
+  none
+}
 
 // A member's searches take turns, since several at once can leave a small server no memory for a
 // login. Each takes two seconds at most, and the request has 30.
@@ -114,28 +133,19 @@ fn propose(caller: SignedIn<Text>, request: Request, gamer: Str) -> Response {
 fn search_and_save(caller: SignedIn<Text>, request: Request, gamer: Str) -> Response {
   // The search runs in a read, so that other writers don't wait for it.
   search = access.read(request, (state, members) => {
-    inputs = inputs_for(state, access.viewer_for(state, members, caller, gamer, :gamer_only))
-    planned = planner.plan(inputs.layout, inputs.history, inputs.costs, inputs.pace)
-    Frozen.of(Search { inputs, planned })
+    seen = inputs_for(state, access.viewer_for(state, members, caller, gamer, :gamer_only))
+    planned = planner.plan(seen.layout, seen.history, seen.costs, seen.pace)
+    Frozen.of(Search { seen, planned })
   })
 
   database.write(request, caller, (state, tx) => {
     viewer = access.writer_for(state, tx, gamer, :gamer_only)
-
-    // A plan's moves are chosen for the routes and the pace that the search saw.
-    seen = search.inputs
-    if viewer.layout(state).routes != seen.layout.routes or viewer.pace(state) != seen.pace {
-      fail error.conflict("The menus or the pace have changed. Ask again.", code: "outdated")
+    reviewed: Improvement? = review(state, viewer, search.planned) catch Rejection(_) { none }
+    if search.why_outdated(inputs_for(state, viewer), gains: reviewed is not none) is some(why) {
+      fail error.conflict(why, code: "outdated")
     }
 
-    improvement = review(state, viewer, search.planned) catch rejection {
-      if rejection is :outdated { fail refusal(rejection) }
-
-      // A plan that doesn't gain only shows that none does for the inputs that it was made from.
-      if inputs_for(state, viewer) != seen {
-        fail error.conflict("The costs, history or pins have changed. Ask again.", code: "outdated")
-      }
-
+    improvement = reviewed else {
       state.proposals.remove(gamer)
       return http.empty(204)
     }

@@ -1,5 +1,6 @@
 import tasks
 import server/scenarios { kill, start }
+import ./effort { default_costs, default_pace }
 import ./scenes { Person, conflict, moves_in, sign_up, with_helper, with_server }
 
 with scenarios
@@ -265,4 +266,33 @@ test "eight proposals that are asked for at once are all made, and one of them w
     shown = ann.waiting_proposal().body
     expect proposals.count(proposal => proposal.body == shown) == 1
   })
+}
+
+test "a plan that gains outlasts any change but to the routes, the pace or a pin that it moves" {
+  var layout = Layout()
+  expect layout.add("halo", [0]) and layout.add("forza", [1]) and layout.add("doom", [2])
+  seen = Inputs { layout, history: ["doom"], costs: default_costs, pace: default_pace }
+
+  var swapped = copy layout, kept_pinned = copy layout, moved_pinned = copy layout
+  swapped.move("doom", [0])
+  kept_pinned.set_pinned("forza", true)
+  moved_pinned.set_pinned("doom", true)
+
+  (search, gains) = (Search { seen, planned: swapped }, each(true, false))
+  expect search.why_outdated(seen, gains) is none
+  for now in [
+    Inputs { ..seen, layout: swapped },
+    Inputs { ..seen, pace: Pace { max_moves: 2, relearn: 0 } },
+    Inputs { ..seen, layout: moved_pinned },
+  ] {
+    expect search.why_outdated(now, gains) is not none
+  }
+
+  for now in [
+    Inputs { ..seen, layout: kept_pinned },
+    Inputs { ..seen, history: [] },
+    Inputs { ..seen, costs: Costs { ..default_costs, switches: 2 } },
+  ] {
+    expect (search.why_outdated(now, gains) is none) == gains
+  }
 }
