@@ -16,13 +16,24 @@ pub type Origins = Map<FileId, Route>
 // The most positions in a new route. It isn't part of `Route`, since a stored one may have more.
 pub const max_depth = 40
 
+// Selecting a file ends the scan, so two routes are in each other's way if one begins with the
+// other.
+fn is_in_the_way(one: Route, other: Route) -> Bool {
+  if one.size < other.size { other.starts_with(one) } else { one.starts_with(other) }
+}
+
+// Whether any file but `file` is in the way of `route`.
+fn is_blocked(routes: Map<FileId, Route>, file: Str, route: Route) -> Bool {
+  routes.any((other, taken) => is_in_the_way(taken, route) and other != file)
+}
+
 pub type Layout {
   pub readonly routes: Map<FileId, Route> = Map(),
   pub readonly pinned: Set<FileId> = Set(),
 }
   claim every file in @pinned { @routes.has(file) }
 
-  // Every file can be reached. Selecting a file ends the scan, so no file is on another's route.
+  // Every file can be reached, since none is in another's way.
   // allow(slow-guard): it's only read from the store, and a gamer has at most 1,000 files.
   claim every file, route in @routes {
     every other, other_route in @routes { other == file or not other_route.starts_with(route) }
@@ -106,7 +117,7 @@ pub fn Layout.origins_since(self, earlier: Layout) -> Origins {
 
 // Whether a new file on `route` would be in the way of one that `origins` puts back.
 pub fn Layout.would_block(self, origins: Origins, route: Route) -> Bool {
-  origins.any((file, held) => @has(file) and (held.starts_with(route) or route.starts_with(held)))
+  origins.any((file, held) => @has(file) and is_in_the_way(held, route))
 }
 
 // Whether every route that's too deep is one that its file had in `earlier`.
@@ -130,10 +141,7 @@ pub fn Layout.add(edit self, file: Str, take route: Route) -> Bool {
   claim identical(@pinned, old @pinned)
   claim @only_adds_to(old self) and @moves_nothing_of(old self)
 
-  if @has(file) { return false }
-  if @routes.any((_, taken) => taken.starts_with(route) or route.starts_with(taken)) {
-    return false
-  }
+  if @has(file) or is_blocked(@routes, file, route) { return false }
 
   @routes[file] = route
   true
@@ -178,9 +186,7 @@ pub fn Layout.move(edit self, file: Str, to: Route) {
     if @pinned.has(occupant) { fail Obstacle.pinned }
     if from.size > max_depth { fail Obstacle.blocked }
     @routes[occupant] = from
-  } else if @routes.any(
-    (other, taken) => other != file and (taken.starts_with(to) or to.starts_with(taken))
-  ) {
+  } else if is_blocked(@routes, file, to) {
     fail Obstacle.blocked
   }
 
@@ -213,9 +219,7 @@ pub fn Layout.move_back(edit self, origins: Origins) {
   }
 
   for file, route in routes {
-    if routes.any((other, taken) => other != file and taken.starts_with(route)) {
-      fail Obstacle.blocked
-    }
+    if is_blocked(routes, file, route) { fail Obstacle.blocked }
   }
 
   @routes = routes
