@@ -7,8 +7,8 @@ import server/private_rows { Private, Reader }
 import server/saved_state { Tx }
 import ./effort { Costs, Pace, default_costs, default_pace }
 import ./layout { FileId, Layout, Origins, Route }
+import ./new_files
 import ./state { database, Download, GameFile, Offer, Proposal, State, quota, quota_for_helpers }
-import ./tree
 
 // The right to work with one gamer's rows.
 pub check Viewer { reader: Reader, pub readonly is_gamer: Bool }
@@ -138,7 +138,7 @@ pub fn Viewer.last_change(self, state: State) -> Origins {
 pub fn Viewer.route_for_new_file(self, state: State, layout: Layout) -> Route {
   claim not layout.would_block(state.last_change_of(@gamer()), result)
 
-  tree.route_for_new_file(layout, @costs(state), @origins(state))
+  new_files.route_for_new_file(layout, @costs(state), @origins(state))
 }
 
 fn Viewer.origins(self, state: State) -> Origins {

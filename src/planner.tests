@@ -1,6 +1,7 @@
 import random
 import ./effort { default_costs, default_pace }
-import ./tree
+import ./layout { Origins }
+import ./new_files
 
 // One menu, with a file for each letter.
 fn one_menu(letters: Str) -> Layout {
@@ -85,7 +86,7 @@ test "every plan keeps the files and pins, and once it's accepted the next saves
   for event in [Event.upload_all].list() + events + [Event.rearrange(default_costs)] {
     match event {
       :upload_all => for number in 0..16 {
-        _ = current.add("{number}", tree.route_for_new_file(current, default_costs))
+        _ = current.add("{number}", new_files.route_for_new_file(current, default_costs, Origins()))
       }
       :delete(number) => _ = current.remove("{number}")
       :pin(number) => if current.has("{number}") { current.set_pinned("{number}", true) }

@@ -6,7 +6,7 @@
 // is good, but isn't always the best.
 import ./effort { Costs }
 import ./layout { Layout, Route, max_depth }
-import ./tree
+import ./tree { Menu }
 
 // A free position, and the effort of selecting it. Using a menu's end makes a new end after it.
 // `depth` is the size of its route, and is a byte because copying spots is most of the work.
@@ -38,7 +38,7 @@ pub fn routes_for(layout: Layout, weights: [Int], costs: Costs) -> List<Route> {
   if weights.is_empty() { return [] }
 
   menus = tree.menus(layout)
-  free = tree.openings(menus).map(opening => Spot {
+  free = openings(menus).map(opening => Spot {
     effort: costs.effort(menus[opening.menu].route) + costs.effort([opening.position]),
     menu: opening.menu,
     position: opening.position,
@@ -53,6 +53,31 @@ pub fn routes_for(layout: Layout, weights: [Int], costs: Costs) -> List<Route> {
   var menu_routes = menus.map(menu => menu.route)
   for spot in best.menus { menu_routes.push(menu_routes[spot.menu] + [spot.position]) }
   best.files.map(spot => menu_routes[spot.menu] + [spot.position])
+}
+
+// A position that nothing uses: a blank, or the one after a menu's last choice, which `is_end`.
+data Opening { menu: Size, position: Size, is_end: Bool }
+
+// Leaves out those that are too deep for a new route.
+fn openings(menus: [Menu]) -> List<Opening> {
+  claim every opening in result {
+    opening.menu < menus.size and menus[opening.menu].route.size < max_depth
+  }
+
+  var openings = List<Opening>()
+  for index, menu in menus {
+    if menu.route.size >= max_depth { continue }
+
+    for position, choice in menu.choices {
+      if choice is :blank {
+        openings.push(Opening { menu: index, position, is_end: false })
+      }
+    }
+
+    openings.push(Opening { menu: index, position: menu.choices.size, is_end: true })
+  }
+
+  openings
 }
 
 fn best_draft(start: Draft, weights: [Int], costs: Costs, thrift: F64) -> Draft {

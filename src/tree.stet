@@ -1,6 +1,5 @@
 // A layout as the gamer meets it: menus of choices that light up in turn.
-import ./effort { Costs }
-import ./layout { FileId, Layout, Origins, Route, max_depth }
+import ./layout { FileId, Layout }
 
 // `submenu` holds an index into the list of menus.
 pub type Choice = blank | file(FileId) | submenu(Size)
@@ -138,78 +137,4 @@ proof fn routes_still_lead(before: [Menu], after: [Menu], route: [Size]) {
   claim follow(before, route) is :blank or follow(after, route) == follow(before, route)
 
   if route.size > 0 { routes_still_lead(before, after, route[..route.size - 1]) }
-}
-
-// A position that nothing uses: a blank, or the one after a menu's last choice, which `is_end`.
-pub data Opening { menu: Size, position: Size, is_end: Bool }
-
-// Leaves out those that are too deep for a new route.
-pub fn openings(menus: [Menu]) -> List<Opening> {
-  claim every opening in result {
-    opening.menu < menus.size and menus[opening.menu].route.size < max_depth
-  }
-
-  var openings = List<Opening>()
-  for index, menu in menus {
-    if menu.route.size >= max_depth { continue }
-
-    for position, choice in menu.choices {
-      if choice is :blank {
-        openings.push(Opening { menu: index, position, is_end: false })
-      }
-    }
-
-    openings.push(Opening { menu: index, position: menu.choices.size, is_end: true })
-  }
-
-  openings
-}
-
-const short_menu_size = 6
-
-// The cheapest route that's free, so that a new file moves nothing. Those that an undo of the last
-// change would give back count as taken.
-pub fn route_for_new_file(layout: Layout, costs: Costs, last_change: Origins = Origins()) -> Route {
-  claim result.size <= 40
-  claim not layout.would_block(last_change, result)
-
-  var taken = layout.routes.values()
-  for file, held in last_change {
-    if layout.has(file) { taken.push(held) }
-  }
-
-  taken.sort()
-  route = cheapest_behind([], taken, costs) else panic("the top menu always has an end")
-  if layout.would_block(last_change, route) {
-    panic("a new file keeps off the routes that are held")
-  }
-
-  route
-}
-
-// `taken` has the routes that begin with `menu`, in order. Unlike a layout's, they may overlap.
-//
-// Nothing can be put under a file later, so a library that only grew by files would be one long
-// menu. Once a menu isn't short, and scanning it costs more than a press, new files start submenus.
-fn cheapest_behind(menu: [Size], taken: [Route], costs: Costs) -> Route? {
-  claim if result is some(route) { route.size <= 40 }
-  decreases max_depth - menu.size
-
-  depth = menu.size
-  if depth >= max_depth or taken.any(route => route.size == depth) { return none }
-
-  choices = taken.chunks_by(route => route[depth])
-  var position: Size = 0
-  while position < choices.size and choices[position][0][depth] == position { position += 1 }
-
-  var best: Route = menu + [position]
-  is_far = position >= short_menu_size and position * costs.pass() > costs.press
-  if is_far and best.size < max_depth { best.push(0) }
-
-  for routes in choices {
-    route = cheapest_behind(routes[0][..depth + 1], routes, costs) else continue
-    if costs.effort(route) < costs.effort(best) { best = route }
-  }
-
-  best
 }
