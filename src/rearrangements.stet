@@ -20,9 +20,13 @@ pub fn list_moves<E>(
     }
   }
 
-  moved = before.routes.keys().filter(id => after.route_of(id) != before.route_of(id))
-  moved.sorted()
-    .map(id => Move { id, name: name_of(id), from: before.route_of(id), to: after.route_of(id) })
+  var moves = before.routes.filter_map((id, from) => {
+    to = after.route_of(id)
+    if from != to { Move { id, name: name_of(id), from, to } } else { none }
+  })
+
+  moves.sort_by(move => move.id[..])
+  moves
 }
 
 // A reply is kept in memory with its idempotency key for a day, unless it's marked as secret. So
