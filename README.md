@@ -136,9 +136,10 @@ moves (1 to 1,000), counting any unused file that only makes way. Each move cost
 1,000,000), in the unit of the costs. A proposal shows that total as `relearning`, and its `saving`
 less that as `net_saving`, which has to be above 0.
 
-`POST /proposal` searches for the highest net saving, and then for the fewest moves. A new proposal
-takes the place of the waiting one. If no move or swap gains, the answer is 204, and the waiting one
-is discarded.
+`POST /proposal` searches for the highest net saving, and then for the fewest moves. No one move or
+swap within the pace does better than what it proposes, whether that's made to the current menus or the
+proposed ones. A new proposal takes the place of the waiting one. If no move or swap gains, the answer
+is 204, and the waiting one is discarded.
 
 If the routes or the pace change during the search, the answer is 409 `outdated`, which leaves the
 waiting proposal. If the costs, the history or the pins change, it's a proposal that still gains, or
