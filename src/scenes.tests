@@ -1,6 +1,5 @@
 // Helpers for the tests that run the real server on a simulated network, disk and clock. A method
 // whose name begins with `try_` returns whatever reply it gets, and can be aimed at another gamer.
-import arrays
 import json
 import server/scenarios { Reply, TestClient, anonymous, as_user }
 import ./effort { Costs }
@@ -57,9 +56,12 @@ pub fn Person.download(self, file: Str, times: Int = 1) {
 
 // Uploads the profiles A to F, which each hold `first`, and get the routes [0] to [5].
 pub fn Person.upload_six(self) -> [Text; 6] {
-  arrays.map(["A", "B", "C", "D", "E", "F"], name => {
-    @client.post("{@home}/files?name={name}&kind=profile", "first", :text).text_at("id")
-  })
+  var ids: [Text; 6] = [""; 6]
+  for at, name in ["A", "B", "C", "D", "E", "F"] {
+    ids[at] = @client.post("{@home}/files?name={name}&kind=profile", "first", :text).text_at("id")
+  }
+
+  ids
 }
 
 // The same, and then downloads them for a total effort of 1,080.
